@@ -1,0 +1,10 @@
+// A stretch of a text, as byte offsets from its start. The byte at `end` isn't part of it.
+pub data Span { start: Size, end: Size } where start <= end
+
+pub fn Span.size(self) -> Size { @end - @start }
+
+pub fn Span.is_empty(self) -> Bool { @start == @end }
+
+pub fn Span.has(self, position: Int) -> Bool { @start <= position < @end }
+
+pub fn Span.text_in(self, text: Str) -> Str { text[@start..@end] }

@@ -1,0 +1,40 @@
+// The punctuation that marks are made of.
+
+pub table Kind | opener: Str | closer: Str {
+  insertion    | `{++`       | `++}`
+  deletion     | `{--`       | `--}`
+  replacement  | `{~~`       | `~~}`
+  highlight    | `{==`       | `==}`
+  comment      | `{>>`       | `<<}`
+}
+
+// The arrow is the ~> between a replacement's old text and its new text.
+pub type Token = opener(Kind) | arrow | closer(Kind)
+
+// An empty comment means nothing, so it can stand between characters that would otherwise be read
+// as a token.
+pub const separator = `{>><<}`
+
+pub fn Token.size(self) -> Size {
+  if self is :arrow { 2 } else { 3 }
+}
+
+// Returns the token that begins at a position. Tokens can overlap, as in {--}, and whoever reads
+// from left to right then finds the opener. That's the safe reading, since an opener that's left
+// unclosed deletes nothing.
+pub fn token_at(text: [u8], at: Size) -> Token? {
+  match text[at..] {
+    ['{', '+', '+', ..] => :opener(:insertion)
+    ['{', '-', '-', ..] => :opener(:deletion)
+    ['{', '~', '~', ..] => :opener(:replacement)
+    ['{', '=', '=', ..] => :opener(:highlight)
+    ['{', '>', '>', ..] => :opener(:comment)
+    ['+', '+', '}', ..] => :closer(:insertion)
+    ['-', '-', '}', ..] => :closer(:deletion)
+    ['~', '~', '}', ..] => :closer(:replacement)
+    ['=', '=', '}', ..] => :closer(:highlight)
+    ['<', '<', '}', ..] => :closer(:comment)
+    ['~', '>', ..] => :arrow
+    else => none
+  }
+}
