@@ -17,7 +17,8 @@ pub type Role =
   | faulty(Token, Fault)  // A token that makes no mark, and so is kept as text.
   | unused(Token)         // The same, for the arrows and the closer of a replacement that's faulty.
 
-pub data Piece { span: Span, role: Role }
+// The owner is the id of the mark that the piece goes away with. It's set once the marks are known.
+pub data Piece { span: Span, role: Role, owner: Size? = none }
 
 // An opener whose closer hasn't been seen yet. The numbers are indexes of pieces.
 type OpenMark { kind: Kind, opener: Size, arrow: Size? = none, has_more_arrows: Bool = false }

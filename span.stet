@@ -8,3 +8,8 @@ pub fn Span.is_empty(self) -> Bool { @start == @end }
 pub fn Span.has(self, position: Int) -> Bool { @start <= position < @end }
 
 pub fn Span.text_in(self, text: Str) -> Str { text[@start..@end] }
+
+pub fn Span.empty_at(position: Size) -> Span { Span { start: position, end: position } }
+
+// Returns the span with the same start and another end.
+pub fn Span.up_to(self, end: Size) -> Span { Span { start: @start, end } }

@@ -1,0 +1,44 @@
+// Describes each mark in a few words.
+fn Document.summary(self) -> List<Text> {
+  @marks.map(mark => match mark.body {
+    :insertion(added) => "add {@quote(added)}"
+    :deletion(removed) => "remove {@quote(removed)}"
+    :replacement(removed, added) => "change {@quote(removed)} to {@quote(added)}"
+    :highlight(passage) => "highlight {@quote(passage)}"
+  })
+}
+
+test "marks are listed in the order in which they begin" {
+  document = parse(`A {~~big {--red --}~>small~~} {==café==}{++!++}`)
+  expect document.summary()
+    == [`change big {--red --} to small`, "remove red ", "highlight café", "add !"]
+  expect document.marks.map(mark => mark.id) == [0, 1, 2, 3]
+  expect document.quote(document.marks[1].span) == `{--red --}`
+}
+
+test "a broken mark is reported with its line and column" {
+  source = "one\r\ndéjà \{--vu\n\{++new++} \{~~x~~} ==}"
+  expect parse(source) fails BrokenMarks { .. }
+
+  document = parse_lenient(source)
+  expect document.summary() == ["add new"]
+  expect document.problems.map(problem => document.quote(problem.span)) == [`{--`, `{~~`, `==}`]
+  expect document.problems.map(problem => "{problem}") == [
+    `line 2, column 6: this {-- isn't closed by a --}`,
+    `line 3, column 11: this replacement has no ~>`,
+    `line 3, column 19: this ==} isn't directly inside a {==`,
+  ]
+}
+
+test "the failure's message lists every problem" {
+  message = {
+    _ = parse(`{~~a~>b~>c~~}{>>`)
+    "parsed"
+  } catch e {
+    "{e}"
+  }
+
+  expect message
+    == `line 1, column 1: this replacement has more than one ~>; `
+      + `line 1, column 14: this {>> isn't closed by a <<}`
+}
