@@ -6,6 +6,7 @@ pub module
 import ./marks
 import ./pieces { Piece }
 import ./problems
+import ./review { Review }
 import ./span
 import ./tokens
 
@@ -16,14 +17,17 @@ pub type Id = marks.Id
 pub type Kind = tokens.Kind
 pub type Mark = marks.Mark
 pub type Problem = problems.Problem
+pub type Refusal = review.Refusal
 pub type Span = span.Span
+pub type Status = review.Status
 
-// A text and its marks.
+// A text, its marks, and what has been decided about them. Settling a mark never changes the source
+// or any mark's id.
 pub type Document {
   pub readonly source: Text,
-  pub readonly marks: List<Mark>,
   pub readonly problems: List<Problem>,
   pieces: List<Piece>,
+  review: Review,
 }
 
 // The text has a mark that isn't whole. The list is never empty.
@@ -45,8 +49,23 @@ pub fn parse(source: Str) -> Document fails BrokenMarks {
 pub fn parse_lenient(source: Str) -> Document {
   var cut = pieces.cut(source)
   found = marks.find(edit cut)
-  Document { source, marks: found, problems: problems.find(source, cut), pieces: cut }
+  Document { source, problems: problems.find(source, cut), pieces: cut, review: Review(found) }
 }
 
 // Returns a part of the source, such as the text that a mark adds.
 pub fn Document.quote(self, part: Span) -> Str { part.text_in(@source) }
+
+// Returns every mark, settled or not. A mark's id is its index.
+pub fn Document.marks(self) -> [Mark] { @review.marks }
+
+// Returns none if there's no such mark.
+pub fn Document.status(self, id: Int) -> Status? { @review.statuses.get(id) }
+
+// Accepts or rejects a pending mark, and drops the marks inside any text that this throws away.
+// Either decision just removes a highlight, and leaves its text. A refusal changes nothing.
+pub fn Document.settle(edit self, id: Int, decision: Decision) fails Refusal {
+  @review.settle(id, decision)
+}
+
+// Settles every mark that's still pending.
+pub fn Document.settle_all(edit self, decision: Decision) { @review.settle_all(decision) }

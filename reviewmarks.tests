@@ -1,6 +1,6 @@
 // Describes each mark in a few words.
 fn Document.summary(self) -> List<Text> {
-  @marks.map(mark => match mark.body {
+  @marks().map(mark => match mark.body {
     :insertion(added) => "add {@quote(added)}"
     :deletion(removed) => "remove {@quote(removed)}"
     :replacement(removed, added) => "change {@quote(removed)} to {@quote(added)}"
@@ -12,8 +12,8 @@ test "marks are listed in the order in which they begin" {
   document = parse(`A {~~big {--red --}~>small~~} {==café==}{++!++}`)
   expect document.summary()
     == [`change big {--red --} to small`, "remove red ", "highlight café", "add !"]
-  expect document.marks.map(mark => mark.id) == [0, 1, 2, 3]
-  expect document.quote(document.marks[1].span) == `{--red --}`
+  expect document.marks().map(mark => mark.id) == [0, 1, 2, 3]
+  expect document.quote(document.marks()[1].span) == `{--red --}`
 }
 
 test "a broken mark is reported with its line and column" {
@@ -41,4 +41,45 @@ test "the failure's message lists every problem" {
   expect message
     == `line 1, column 1: this replacement has more than one ~>; `
       + `line 1, column 14: this {>> isn't closed by a <<}`
+}
+
+fn Document.statuses(self) -> List<Status> { @review.statuses }
+
+test "rejecting an insertion drops the suggestions inside it" {
+  var document = parse(`{++a {--b {++c++}--}++}{--d--}`)
+  document.settle(1, :accept)
+  document.settle(0, :reject)
+  expect document.statuses() == [:settled(:reject), :dropped, :dropped, :pending]
+}
+
+test "accepting an insertion leaves the suggestions inside it pending" {
+  var document = parse(`{++a {--b--}++}`)
+  document.settle(0, :accept)
+  expect document.statuses() == [:settled(:accept), :pending]
+}
+
+test "settling a replacement drops the suggestions on the side that loses" {
+  var accepted = parse(`{~~{++a++}~>{--b--}~~}`), rejected = copy accepted
+  accepted.settle(0, :accept)
+  rejected.settle(0, :reject)
+  expect accepted.statuses() == [:settled(:accept), :dropped, :pending]
+  expect rejected.statuses() == [:settled(:reject), :pending, :dropped]
+}
+
+test "only a pending mark can be settled" {
+  var document = parse(`{--{++a++}--}`)
+  document.settle(0, :accept)
+  expect document.settle(0, :reject) fails :already_settled(0, :accept)
+  expect document.settle(1, :accept) fails :already_dropped(1)
+  expect document.settle(2, :accept) fails :unknown_mark(2)
+  expect document.settle(-1, :accept) fails :unknown_mark(-1)
+  expect document.statuses() == [:settled(:accept), :dropped]
+  expect document.status(1) == :dropped and document.status(2) is none
+}
+
+test "settling all the marks leaves earlier decisions alone" {
+  var document = parse(`{++a++}{++{--b--}++}{==c==}`)
+  document.settle(0, :accept)
+  document.settle_all(:reject)
+  expect document.statuses() == [:settled(:accept), :settled(:reject), :dropped, :settled(:reject)]
 }
