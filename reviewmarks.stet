@@ -9,6 +9,7 @@ import ./problems
 import ./review { Review }
 import ./span
 import ./tokens
+import ./views
 
 pub type Body = marks.Body
 pub type Decision = marks.Decision
@@ -20,6 +21,7 @@ pub type Problem = problems.Problem
 pub type Refusal = review.Refusal
 pub type Span = span.Span
 pub type Status = review.Status
+pub type View = views.View
 
 // A text, its marks, and what has been decided about them. Settling a mark never changes the source
 // or any mark's id.
@@ -69,3 +71,11 @@ pub fn Document.settle(edit self, id: Int, decision: Decision) fails Refusal {
 
 // Settles every mark that's still pending.
 pub fn Document.settle_all(edit self, decision: Decision) { @review.settle_all(decision) }
+
+// Returns the text as a view shows it.
+pub fn Document.text(self, view: View) -> Text {
+  outcomes = @review.statuses.map(status => views.outcome(view, status))
+  var text = ""
+  for piece in views.remaining(@pieces, @review.marks, outcomes) { text.add(@quote(piece.span)) }
+  text
+}

@@ -83,3 +83,44 @@ test "settling all the marks leaves earlier decisions alone" {
   document.settle_all(:reject)
   expect document.statuses() == [:settled(:accept), :settled(:reject), :dropped, :settled(:reject)]
 }
+
+test "the original has none of the suggestions, and the revised text has them all" {
+  document =
+    parse(`A {~~big {--red --}~>small~~} {==café==}{>>Which?<<}{++!{--!--}++}{--{++?++}.--}`)
+  expect document.text(:original) == "A big red  café."
+  expect document.text(:revised) == "A small café!"
+}
+
+test "the current and revised texts follow the decisions, and the original doesn't" {
+  var document = parse(`{++a++}{++b++}{++c++}{--x--}{--y--}{--z--}`)
+  for id in [0, 3] { document.settle(id, :accept) }
+  for id in [1, 4] { document.settle(id, :reject) }
+  expect document.text(:original) == "xyz"
+  expect document.text(:current) == "ayz"
+  expect document.text(:revised) == "acy"
+}
+
+test "a text without a whole mark is the same in every view" {
+  source = each(
+    "",
+    " \\ \{ } ~> \r\n",
+    `keep {--all of this`,
+    `{--keep {++this--}`,
+    `{++keep {--this++}`,
+    `{>>keep this`,
+    `{~~keep~>this`,
+    `{~~keep this~~}`,
+    `{~~keep~>all~>this~~}`,
+    `{--keep pages 1{--}2`,
+  )
+
+  var document = parse_lenient(source)
+  document.settle_all(each(Decision.all))
+  expect document.text(each(View.all)) == source
+}
+
+test "whole marks still work after an unclosed one" {
+  document = parse_lenient(`a {--b {--c--} {>>d {>>e<<} {++f++}`)
+  expect document.text(:original) == `a {--b c {>>d  `
+  expect document.text(:revised) == `a {--b  {>>d  f`
+}
