@@ -1,5 +1,6 @@
 // What a mark says, and how marks are read from a text's pieces.
 
+import ./comments { Passage, read_comment }
 import ./pieces { Piece }
 import ./span { Span }
 import ./tokens { Kind }
@@ -15,9 +16,19 @@ pub type Body =
   | deletion(Span)
   | replacement(Span, Span)  // The old text, and then the new.
   | highlight(Span)
+  | comment(Span, Subject)  // The comment's words, without its author's name.
+
+// What a comment is about: a change or a highlight, or else the passage before it.
+pub type Subject = mark(Id) | passage(Span)
 
 // Spans are positions in the source. A mark's own span runs from its opener to its closer.
-pub data Mark { id: Id, span: Span, body: Body }
+pub data Mark {
+  id: Id,
+  span: Span,
+  body: Body,
+  author: Text? = none,
+  comments: List<Id> = [],  // The comments whose subject is this mark.
+}
 
 // Returns the text that a decision throws away.
 pub fn Mark.discarded_by(self, decision: Decision) -> Span? {
@@ -25,28 +36,74 @@ pub fn Mark.discarded_by(self, decision: Decision) -> Span? {
     :insertion(added) => if decision == :reject { added } else { none }
     :deletion(removed) => if decision == :accept { removed } else { none }
     :replacement(removed, added) => if decision == :accept { removed } else { added }
-    :highlight(_) => none
+    :highlight(_) | :comment(_, _) => none
   }
 }
 
-// Returns the marks in the order of their ids, and records which one owns each piece of markup.
-pub fn find(edit pieces: [Piece]) -> List<Mark> {
-  var finder = Finder {}
+// Returns the marks in the order of their ids, and records which one owns each piece of markup and
+// each comment.
+pub fn find(source: Str, edit pieces: [Piece]) -> List<Mark> {
+  var finder = Finder { source }
   for edit piece in pieces {
     piece.owner = match piece.role {
       :markup(:opener(kind)) => finder.begin(kind, piece.span)
       :markup(:arrow) => finder.divide(piece.span)
       :markup(:closer(_)) => finder.finish(piece.span)
-      :text | :comment | :separator | :faulty(_, _) | :unused(_) => none
+      :comment => finder.add_comment(piece.span)
+      :text | :separator | :faulty(_, _) | :unused(_) => none
     }
+
+    finder.move_past(piece)
   }
 
   take finder.marks
 }
 
-// `open` has the marks whose closers are still to come, with the innermost last. Until a mark is
-// finished, its spans only say where they start.
-type Finder { marks: List<Mark> = [], open: List<Id> = [] }
+type Finder {
+  source: Str,
+  marks: List<Mark> = [],
+
+  // The marks whose closers are still to come, with the innermost last. Until a mark is finished,
+  // its spans only say where they start.
+  open: List<Id> = [],
+
+  // The mark whose token came last, if only comments, spaces and tabs have come since.
+  followed: Id? = none,
+  passage: Passage = Passage(),
+}
+
+fn Finder.move_past(edit self, piece: Piece) {
+  match piece.role {
+    :separator => {}
+    :comment => @passage.end()
+    :markup(_) | :text | :faulty(_, _) | :unused(_) => {
+      @passage.extend(@source, piece.span)
+      is_gap = piece.span.text_in(@source).bytes.all(byte => byte is ' ' | '\t')
+      if not is_gap { @followed = piece.owner }
+    }
+  }
+}
+
+// Returns the comment's id. But the first comment on a mark that has a name and nothing else is the
+// mark's signature, and then this returns the id of that mark.
+fn Finder.add_comment(edit self, span: Span) -> Id {
+  comment = read_comment(@source, span)
+  id = @marks.size
+  var subject = Subject.passage(@passage.span)
+  if @followed is some(followed) {
+    edit mark = @marks[followed]
+    if mark.author is none and comment.author is not none and comment.words.is_empty() {
+      mark.author = comment.author
+      return followed
+    }
+
+    mark.comments.push(id)
+    subject = :mark(followed)
+  }
+
+  @marks.push(Mark { id, span, body: :comment(comment.words, subject), author: comment.author })
+  id
+}
 
 fn Finder.begin(edit self, kind: Kind, opener: Span) -> Id {
   inside = Span.empty_at(opener.end)
@@ -80,6 +137,7 @@ fn Finder.finish(edit self, closer: Span) -> Id {
     :deletion(removed) => :deletion(removed.up_to(closer.start))
     :replacement(removed, added) => :replacement(removed, added.up_to(closer.start))
     :highlight(passage) => :highlight(passage.up_to(closer.start))
+    :comment(_, _) => panic("a comment is never open")
   }
 
   id

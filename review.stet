@@ -32,7 +32,7 @@ pub fn Review.settle(edit self, id: Int, decision: Decision) fails Refusal {
   }
 }
 
-// A mark comes before those that it can drop, so none is dropped twice, however deeply they nest.
+// A mark comes before those that it can drop, so this takes linear time however deeply they nest.
 pub fn Review.settle_all(edit self, decision: Decision) {
   for id in 0..@marks.size {
     if @statuses[id] is :pending { @settle_pending(id, decision) }
@@ -41,6 +41,7 @@ pub fn Review.settle_all(edit self, decision: Decision) {
 
 fn Review.settle_pending(edit self, id: Id, decision: Decision) {
   @statuses[id] = :settled(decision)
+  for comment in @marks[id].comments { @statuses[comment] = :dropped }
   discarded = @marks[id].discarded_by(decision) else return
   for inner in id + 1..@marks.size {
     start = @marks[inner].span.start

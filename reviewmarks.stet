@@ -21,6 +21,7 @@ pub type Problem = problems.Problem
 pub type Refusal = review.Refusal
 pub type Span = span.Span
 pub type Status = review.Status
+pub type Subject = marks.Subject
 pub type View = views.View
 
 // A text, its marks, and what has been decided about them. Settling a mark never changes the source
@@ -50,7 +51,7 @@ pub fn parse(source: Str) -> Document fails BrokenMarks {
 // document's `problems`.
 pub fn parse_lenient(source: Str) -> Document {
   var cut = pieces.cut(source)
-  found = marks.find(edit cut)
+  found = marks.find(source, edit cut)
   Document { source, problems: problems.find(source, cut), pieces: cut, review: Review(found) }
 }
 
@@ -63,8 +64,9 @@ pub fn Document.marks(self) -> [Mark] { @review.marks }
 // Returns none if there's no such mark.
 pub fn Document.status(self, id: Int) -> Status? { @review.statuses.get(id) }
 
-// Accepts or rejects a pending mark, and drops the marks inside any text that this throws away.
-// Either decision just removes a highlight, and leaves its text. A refusal changes nothing.
+// Accepts or rejects a pending mark. That drops its comments, and the marks inside any text that
+// the decision throws away. Either decision removes a comment, or removes a highlight and leaves
+// its text. A refusal changes nothing.
 pub fn Document.settle(edit self, id: Int, decision: Decision) fails Refusal {
   @review.settle(id, decision)
 }

@@ -1,11 +1,15 @@
 // Describes each mark in a few words.
 fn Document.summary(self) -> List<Text> {
-  @marks().map(mark => match mark.body {
-    :insertion(added) => "add {@quote(added)}"
-    :deletion(removed) => "remove {@quote(removed)}"
-    :replacement(removed, added) => "change {@quote(removed)} to {@quote(added)}"
-    :highlight(passage) => "highlight {@quote(passage)}"
-  })
+  @marks().map(
+    mark => (if mark.author is some(name) { "{name}: " } else { "" }) + match mark.body {
+      :insertion(added) => "add {@quote(added)}"
+      :deletion(removed) => "remove {@quote(removed)}"
+      :replacement(removed, added) => "change {@quote(removed)} to {@quote(added)}"
+      :highlight(passage) => "highlight {@quote(passage)}"
+      :comment(words, :mark(id)) => "'{@quote(words)}' on {id}"
+      :comment(words, :passage(passage)) => "'{@quote(words)}' on '{@quote(passage)}'"
+    }
+  )
 }
 
 test "marks are listed in the order in which they begin" {
@@ -123,4 +127,44 @@ test "whole marks still work after an unclosed one" {
   document = parse_lenient(`a {--b {--c--} {>>d {>>e<<} {++f++}`)
   expect document.text(:original) == `a {--b c {>>d  `
   expect document.text(:revised) == `a {--b  {>>d  f`
+}
+
+test "a comment is attached to the change or highlight that it follows" {
+  document = parse(`{--a--}{>>why?<<} {>> too long <<} and {==b {++c++}==} {>>nice<<}`)
+  expect document.summary()
+    == ["remove a", "'why?' on 0", "'too long' on 0", `highlight b {++c++}`, "add c", "'nice' on 3"]
+  expect document.marks().map(mark => mark.comments) == [[1, 2], [], [], [5], [], []]
+}
+
+test "a comment at the start of a mark's text is attached to that mark" {
+  expect parse(`{++a++}{--{>>b<<}c--}`).summary()[2] == "'b' on 1"
+  expect parse(`{~~{++a++}~> {>>b<<}c~~}`).summary()[2] == "'b' on 0"
+}
+
+test "any other comment is attached to the passage before it" {
+  expect parse("One.\r\n  Two, \{>>a<<}\{>>b<<} three. \r\n\r\n\{>>c<<}").summary()
+    == ["'a' on 'Two,'", "'b' on 'Two,'", "'c' on 'three.'"]
+  expect parse(`A {++new++} word.{>>a<<}`).summary()[1] == `'a' on 'A {++new++} word.'`
+  expect parse("\{++new++}\n\{>>a<<}").summary()[1] == `'a' on '{++new++}'`
+  expect parse(`{>>a<<}b`).summary() == ["'a' on ''"]
+}
+
+test "a comment can begin with its author's name" {
+  expect parse(`{>>@ann: see: this<<}{>> @zoë.b@x.org:ok <<}{>>@ann<<}`).summary()
+    == ["ann: 'see: this' on ''", "zoë.b@x.org: 'ok' on ''", "ann: '' on ''"]
+
+  words = each("@bob can you check: this?", "@bob?", "@: x", "@", "note: x", "")
+  expect parse("\{>>{words} <<}").summary() == ["'{words}' on ''"]
+}
+
+test "a name by itself signs a mark, and a reply doesn't" {
+  expect parse(`{++a++}{>>@bob: no<<}`).summary() == ["add a", "bob: 'no' on 0"]
+  expect parse(`{++a++}{>>@bob: no<<}{>>@ann<<}{>>@cy<<}`).summary()
+    == ["ann: add a", "bob: 'no' on 0", "cy: '' on 0"]
+}
+
+test "a mark's comments go when it's settled, and a passage's stay" {
+  var document = parse(`{++a{>>b<<}++}{>>c<<}{>>d<<} e{>>f<<}`)
+  document.settle(0, :accept)
+  expect document.statuses() == [:settled(:accept), :pending, :dropped, :dropped, :pending]
 }

@@ -13,3 +13,10 @@ pub fn Span.empty_at(position: Size) -> Span { Span { start: position, end: posi
 
 // Returns the span with the same start and another end.
 pub fn Span.up_to(self, end: Size) -> Span { Span { start: @start, end } }
+
+// Returns the span without the ASCII whitespace at either end.
+pub fn Span.trimmed(self, text: Str) -> Span {
+  rest = @text_in(text).trim_start()
+  start = @end - rest.size
+  Span { start, end: start + rest.trim_end().size }
+}

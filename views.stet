@@ -20,7 +20,7 @@ pub table outcome(view: View, status: Status) -> Decision {
 pub fn remaining(pieces: [Piece], marks: [Mark], outcomes: [Decision]) -> List<Piece> {
   var kept = List<Piece>(), hidden_until: Size = 0
   for piece in pieces {
-    if piece.span.start < hidden_until or piece.role is :separator | :comment { continue }
+    if piece.span.start < hidden_until or piece.role is :separator { continue }
     if piece.owner is some(id) {
       if marks[id].discarded_by(outcomes[id]) is some(text) and text.start == piece.span.end {
         hidden_until = text.end
