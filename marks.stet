@@ -1,9 +1,6 @@
-// What a mark says, and how marks are read from a text's pieces.
+// What a mark says, and how it bears on other marks.
 
-import ./comments { Passage, read_comment }
-import ./pieces { Piece }
 import ./span { Span }
-import ./tokens { Kind }
 
 // Marks are numbered from 0, in the order in which they begin.
 pub type Id = Size
@@ -21,11 +18,15 @@ pub type Body =
 // What a comment is about: a change or a highlight, or else the passage before it.
 pub type Subject = mark(Id) | passage(Span)
 
+// The change that a mark is inside, and the decision on it that keeps the text around that mark.
+pub data Dependency { change: Id, needs: Decision }
+
 // Spans are positions in the source. A mark's own span runs from its opener to its closer.
 pub data Mark {
   id: Id,
   span: Span,
   body: Body,
+  depends_on: Dependency?,  // The innermost change that this mark is inside.
   author: Text? = none,
   comments: List<Id> = [],  // The comments whose subject is this mark.
 }
@@ -40,105 +41,14 @@ pub fn Mark.discarded_by(self, decision: Decision) -> Span? {
   }
 }
 
-// Returns the marks in the order of their ids, and records which one owns each piece of markup and
-// each comment.
-pub fn find(source: Str, edit pieces: [Piece]) -> List<Mark> {
-  var finder = Finder { source }
-  for edit piece in pieces {
-    piece.owner = match piece.role {
-      :markup(:opener(kind)) => finder.begin(kind, piece.span)
-      :markup(:arrow) => finder.divide(piece.span)
-      :markup(:closer(_)) => finder.finish(piece.span)
-      :comment => finder.add_comment(piece.span)
-      :text | :separator | :faulty(_, _) | :unused(_) => none
-    }
-
-    finder.move_past(piece)
-  }
-
-  take finder.marks
+// Whether a decision on this mark would drop another.
+pub fn Mark.drops(self, decision: Decision, other: Mark) -> Bool {
+  @comments.has(other.id) or (@discarded_by(decision) is some(text) and text.has(other.span.start))
 }
 
-type Finder {
-  source: Str,
-  marks: List<Mark> = [],
-
-  // The marks whose closers are still to come, with the innermost last. Until a mark is finished,
-  // its spans only say where they start.
-  open: List<Id> = [],
-
-  // The mark whose token came last, if only comments, spaces and tabs have come since.
-  followed: Id? = none,
-  passage: Passage = Passage(),
+// Whether two marks can both be settled in any way, and in either order.
+pub fn Mark.is_independent_of(self, other: Mark) -> Bool {
+  @id != other.id and not @can_drop(other) and not other.can_drop(self)
 }
 
-fn Finder.move_past(edit self, piece: Piece) {
-  match piece.role {
-    :separator => {}
-    :comment => @passage.end()
-    :markup(_) | :text | :faulty(_, _) | :unused(_) => {
-      @passage.extend(@source, piece.span)
-      is_gap = piece.span.text_in(@source).bytes.all(byte => byte is ' ' | '\t')
-      if not is_gap { @followed = piece.owner }
-    }
-  }
-}
-
-// Returns the comment's id. But the first comment on a mark that has a name and nothing else is the
-// mark's signature, and then this returns the id of that mark.
-fn Finder.add_comment(edit self, span: Span) -> Id {
-  comment = read_comment(@source, span)
-  id = @marks.size
-  var subject = Subject.passage(@passage.span)
-  if @followed is some(followed) {
-    edit mark = @marks[followed]
-    if mark.author is none and comment.author is not none and comment.words.is_empty() {
-      mark.author = comment.author
-      return followed
-    }
-
-    mark.comments.push(id)
-    subject = :mark(followed)
-  }
-
-  @marks.push(Mark { id, span, body: :comment(comment.words, subject), author: comment.author })
-  id
-}
-
-fn Finder.begin(edit self, kind: Kind, opener: Span) -> Id {
-  inside = Span.empty_at(opener.end)
-  body: Body = match kind {
-    :insertion => :insertion(inside)
-    :deletion => :deletion(inside)
-    :replacement => :replacement(inside, inside)
-    :highlight => :highlight(inside)
-    :comment => panic("a comment is a single piece")
-  }
-
-  id = @marks.size
-  @marks.push(Mark { id, span: opener, body })
-  @open.push(id)
-  id
-}
-
-fn Finder.divide(edit self, arrow: Span) -> Id {
-  id = @open.last() else panic("markup nests properly")
-  :replacement(removed, _) = @marks[id].body else panic("only a replacement has an arrow")
-  @marks[id].body = :replacement(removed.up_to(arrow.start), Span.empty_at(arrow.end))
-  id
-}
-
-fn Finder.finish(edit self, closer: Span) -> Id {
-  id = @open.pop() else panic("markup nests properly")
-  edit mark = @marks[id]
-  mark.span = mark.span.up_to(closer.end)
-  mark.body = match mark.body {
-    :insertion(added) => :insertion(added.up_to(closer.start))
-    :deletion(removed) => :deletion(removed.up_to(closer.start))
-    :replacement(removed, added) => :replacement(removed, added.up_to(closer.start))
-    :highlight(passage) => :highlight(passage.up_to(closer.start))
-    :comment(_, _) => panic("a comment is never open")
-  }
-
-  id
-}
+fn Mark.can_drop(self, other: Mark) -> Bool { @drops(:accept, other) or @drops(:reject, other) }

@@ -3,6 +3,7 @@
 
 pub module
 
+import ./finder { find_marks }
 import ./marks
 import ./pieces { Piece }
 import ./problems
@@ -13,6 +14,7 @@ import ./views
 
 pub type Body = marks.Body
 pub type Decision = marks.Decision
+pub type Dependency = marks.Dependency
 pub type Fault = pieces.Fault
 pub type Id = marks.Id
 pub type Kind = tokens.Kind
@@ -51,7 +53,7 @@ pub fn parse(source: Str) -> Document fails BrokenMarks {
 // document's `problems`.
 pub fn parse_lenient(source: Str) -> Document {
   var cut = pieces.cut(source)
-  found = marks.find(source, edit cut)
+  found = find_marks(source, edit cut)
   Document { source, problems: problems.find(source, cut), pieces: cut, review: Review(found) }
 }
 
@@ -63,6 +65,18 @@ pub fn Document.marks(self) -> [Mark] { @review.marks }
 
 // Returns none if there's no such mark.
 pub fn Document.status(self, id: Int) -> Status? { @review.statuses.get(id) }
+
+// Returns every change that a mark is inside, from the innermost out, or none if there's no such
+// mark. The mark is dropped if any of them doesn't get the decision that it needs.
+pub fn Document.dependencies(self, id: Int) -> List<Dependency>? {
+  var chain = List<Dependency>(), next = (try @marks().get(id)).depends_on
+  while next is some(dependency) {
+    chain.push(dependency)
+    next = @marks()[dependency.change].depends_on
+  }
+
+  chain
+}
 
 // Accepts or rejects a pending mark. That drops its comments, and the marks inside any text that
 // the decision throws away. Either decision removes a comment, or removes a highlight and leaves

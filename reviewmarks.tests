@@ -168,3 +168,25 @@ test "a mark's comments go when it's settled, and a passage's stay" {
   document.settle(0, :accept)
   expect document.statuses() == [:settled(:accept), :pending, :dropped, :dropped, :pending]
 }
+
+fn needs(change: Id, decision: Decision) -> Dependency { Dependency { change, needs: decision } }
+
+test "a mark depends on each change that it's inside, and not on a highlight" {
+  document = parse(`{++{=={~~{--a--}~>{--{++b++}--}~~}==}++}{--c--}`)
+  expect document.marks()[0].depends_on is none and document.marks()[6].depends_on is none
+  expect document.marks()[2].depends_on == needs(0, :accept)
+  expect document.dependencies(3) == [needs(2, :reject), needs(0, :accept)]
+  expect document.dependencies(5) == [needs(4, :reject), needs(2, :accept), needs(0, :accept)]
+  expect document.dependencies(7) is none
+}
+
+test "marks are independent unless one can drop the other" {
+  marks = copy parse(`{++{--a--}{--b--}++}{>>c<<}{=={++d++}==}`).marks()
+  expect marks[0].drops(:reject, marks[1]) and not marks[0].drops(:accept, marks[1])
+  for first in marks {
+    for second in marks {
+      is_linked = min(first.id, second.id) == 0 and max(first.id, second.id) <= 3
+      expect first.is_independent_of(second) == (first.id != second.id and not is_linked)
+    }
+  }
+}
