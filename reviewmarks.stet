@@ -90,8 +90,13 @@ pub fn Document.settle_all(edit self, decision: Decision) { @review.settle_all(d
 
 // Returns the text as a view shows it.
 pub fn Document.text(self, view: View) -> Text {
-  outcomes = @review.statuses.map(status => views.outcome(view, status))
   var text = ""
-  for piece in views.remaining(@pieces, @review.marks, outcomes) { text.add(@quote(piece.span)) }
+  for part in views.parts(@source, @pieces, @review, view) {
+    match part {
+      :copied(copied) => text.add(@quote(copied))
+      :separator => text.add(tokens.separator)
+    }
+  }
+
   text
 }

@@ -1,0 +1,62 @@
+// Writes the marked text that remains, so that it's read back as the same marks.
+//
+// Taking a mark out brings the text on either side together, and puts the text inside it under
+// another mark. Either can make a token out of plain text. Accepting the deletion in
+// "{{--x--}-- keep --}" mustn't leave a deletion of " keep ", so a separator splits each such
+// token.
+
+import ./pieces { Piece, active_token_at }
+import ./span { Span }
+import ./tokens { Kind, Token }
+
+pub type Part = copied(Span) | separator
+
+// Returns the parts of the marked text, given the pieces that remain. Tokens that were already
+// faulty are left as they are wherever that's safe, so that they're reported again.
+pub fn write(source: Str, pieces: [Piece]) -> List<Part> {
+  var joined = ""
+  for piece in pieces { joined.add(piece.span.text_in(source)) }
+
+  // `open` has the marks that a reader would have open, and `at` is a position in `joined`.
+  var parts = List<Part>(), open = List<Kind>(), at: Size = 0
+  for piece in pieces {
+    match piece.role {
+      :text => add_text(edit parts, piece.span, joined.bytes[at..], open.last())
+      :faulty(:closer(kind), _) if open.last() == kind => {
+        add_text(edit parts, piece.span, joined.bytes[at..], kind)
+      }
+      :faulty(:closer(_), _) | :comment | :separator => parts.push(:copied(piece.span))
+      :markup(token) | :faulty(token, _) | :unused(token) => {
+        track(edit open, token)
+        parts.push(:copied(piece.span))
+      }
+    }
+
+    at += piece.span.size()
+  }
+
+  parts
+}
+
+fn track(edit open: List<Kind>, token: Token) {
+  match token {
+    :opener(kind) => open.push(kind)
+    :closer(_) => _ = open.pop() else panic("a closer that has no open mark is stray")
+    :arrow => {}
+  }
+}
+
+// Adds a span that has to be read as text, with a separator after the first byte of each token that
+// begins in it. `ahead` is the span's text and all that follows it.
+fn add_text(edit parts: List<Part>, span: Span, ahead: [u8], innermost: Kind?) {
+  var start = span.start
+  for offset in 0..span.size() {
+    if active_token_at(ahead, offset, innermost) is none { continue }
+    end = span.start + offset + 1
+    parts.push(:copied(Span { start, end }))
+    parts.push(:separator)
+    start = end
+  }
+
+  if start < span.end { parts.push(:copied(Span { start, end: span.end })) }
+}

@@ -1,0 +1,47 @@
+import ./reviewmarks { Decision, parse, parse_lenient }
+
+// Returns the marked text after one decision, having checked that it means the same when it's read.
+fn after(source: Str, id: Int, decision: Decision) -> Text {
+  var document = parse_lenient(source)
+  document.settle(id, decision)
+  marked = document.text(:marked)
+  reread = parse_lenient(marked)
+  expect reread.text(:original) == document.text(:current)
+  expect reread.text(:revised) == document.text(:revised)
+  expect reread.text(:marked) == marked
+  marked
+}
+
+test "the marked text has the marks that are still pending" {
+  source = `{++a {--b--}{>>@bob<<}++}{>>@ann<<}{>>@cy: ok<<} {==c==}{>>d<<}`
+  expect parse(source).text(:marked) == source
+  expect after(source, 0, :accept) == `a {--b--}{>>@bob<<} {==c==}{>>d<<}`
+  expect after(source, 0, :reject) == ` {==c==}{>>d<<}`
+  expect after(source, 1, :reject) == `{++a b++}{>>@ann<<}{>>@cy: ok<<} {==c==}{>>d<<}`
+  expect after(source, 2, :accept) == `{++a {--b--}{>>@bob<<}++}{>>@ann<<} {==c==}{>>d<<}`
+  expect after(source, 3, :reject) == `{++a {--b--}{>>@bob<<}++}{>>@ann<<}{>>@cy: ok<<} c`
+}
+
+test "text that comes together never makes a mark" {
+  expect after(`{{--x--}-- keep -{++x++}-}`, 0, :accept) == `{{>><<}-- keep -{++x++}-}`
+  expect after(`{--a-{++x++}-}b--}`, 1, :reject) == `{--a-{>><<}-}b--}`
+  expect after(`{++a{{--x--}++}`, 1, :accept) == `{++a{{>><<}++}`
+}
+
+test "text that comes under another mark doesn't divide or close it" {
+  expect after(`{~~{++~>++}a~>b~~}`, 1, :accept) == `{~~~{>><<}>a~>b~~}`
+  expect after(`{~~keep {++~>++} this~~}`, 0, :accept) == `{~~keep ~{>><<}> this~~}`
+  expect after(`{--keep {++this--}++}`, 0, :accept) == `{--keep this-{>><<}-}`
+  expect after(`{++a ~> b++}`, 0, :accept) == `a ~> b`
+}
+
+test "a broken mark stays as it was typed" {
+  expect after(`==} {~~a~~} {--b {++c++} {>>d`, 0, :accept) == `==} {~~a~~} {--b c {>>d`
+}
+
+test "a separator is kept only while it's needed" {
+  source = `{++\emph{{>><<}++}word{++}++}`
+  expect parse(source).text(:revised) == `\emph{word}`
+  expect after(source, 1, :accept) == `{++\emph{{>><<}++}word}`
+  expect after(source, 0, :accept) == `\emph{word{++}++}`
+}
