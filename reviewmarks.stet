@@ -10,6 +10,7 @@ import ./problems
 import ./review { Review }
 import ./span
 import ./tokens
+import ./version
 import ./views
 
 pub type Body = marks.Body
@@ -18,12 +19,14 @@ pub type Dependency = marks.Dependency
 pub type Fault = pieces.Fault
 pub type Id = marks.Id
 pub type Kind = tokens.Kind
+pub type Lean = version.Lean
 pub type Mark = marks.Mark
 pub type Problem = problems.Problem
 pub type Refusal = review.Refusal
 pub type Span = span.Span
 pub type Status = review.Status
 pub type Subject = marks.Subject
+pub type Version = version.Version
 pub type View = views.View
 
 // A text, its marks, and what has been decided about them. Settling a mark never changes the source
@@ -89,14 +92,10 @@ pub fn Document.settle(edit self, id: Int, decision: Decision) fails Refusal {
 pub fn Document.settle_all(edit self, decision: Decision) { @review.settle_all(decision) }
 
 // Returns the text as a view shows it.
-pub fn Document.text(self, view: View) -> Text {
-  var text = ""
-  for part in views.parts(@source, @pieces, @review, view) {
-    match part {
-      :copied(copied) => text.add(@quote(copied))
-      :separator => text.add(tokens.separator)
-    }
-  }
+pub fn Document.text(self, view: View) -> Text { @version(view).text }
 
-  text
+// Returns the same text, along with what it takes to map positions to the document's other
+// versions.
+pub fn Document.version(self, view: View) -> Version {
+  version.assemble(@source, views.parts(@source, @pieces, @review, view))
 }

@@ -1,0 +1,66 @@
+import ./reviewmarks { View, parse }
+
+// Maps the position of the | in a version's text, and returns the target's text with a | there.
+fn moved(from: Version, caret: Str, target: Version, lean: Lean) -> Text {
+  expect caret.replace("|", "") == from.text
+  position = from.map_position(caret.find_or_end('|'), target, lean) else panic("a position")
+  "{target.text[..position]}|{target.text[position..]}"
+}
+
+fn moved_span(from: Version, part: Str, target: Version) -> Text {
+  start = from.text.find_bytes(part) else panic("a part of the text")
+  span = from.map_span(Span { start, end: start + part.size }, target) else panic("a span")
+  span.text_in(target.text)
+}
+
+test "a position leans to one side of what the target has added" {
+  document = parse(`{++a++}b{++c++}d{++e++}`)
+  original = document.version(:original)
+  revised = document.version(:revised)
+  expect moved(original, "|bd", revised, :left) == "|abcde"
+  expect moved(original, "|bd", revised, :right) == "a|bcde"
+  expect moved(original, "b|d", revised, :left) == "ab|cde"
+  expect moved(original, "b|d", revised, :right) == "abc|de"
+  expect moved(original, "bd|", revised, :left) == "abcd|e"
+  expect moved(original, "bd|", revised, :right) == "abcde|"
+}
+
+test "a position in text that's gone goes to where that text was" {
+  document = parse(`a {--big --}café`)
+  lean = each(Lean.all)
+  revised = document.version(:revised)
+  expect moved(document.version(:original), "a b|ig café", revised, lean) == "a |café"
+  expect moved(document.version(:source), `a {-|-big --}café`, revised, lean) == "a |café"
+}
+
+test "a position follows its text as marks are settled" {
+  var document = parse(`{{--x--}++ {++new++}`)
+  before = document.version(:marked)
+  document.settle(0, :accept)
+  after = document.version(:marked)
+  expect moved(before, `{{--x--}++ {++n|ew++}`, after, :left) == `{{>><<}++ {++n|ew++}`
+  expect moved(after, `{{>>|<<}++ {++new++}`, before, :left) == `{|{--x--}++ {++new++}`
+}
+
+test "a span takes in what was added inside it, and not at its ends" {
+  document = parse(`{++A ++}red{++der++} {~~fox~>hen~~}{--!--}`)
+  original = document.version(:original)
+  revised = document.version(:revised)
+  expect moved_span(original, "red", revised) == "red"
+  expect moved_span(original, "ed ", revised) == "edder "
+  expect moved_span(original, "fox", revised) == ""
+  expect moved_span(document.version(:source), `{~~fox~>hen~~}`, revised) == "hen"
+  expect moved_span(document.version(:source), `{~~fox~>hen~~}`, original) == "fox"
+}
+
+test "an offset outside the text or inside a character isn't a position" {
+  version = parse("é").version(each(View.all))
+  position = each(Int.min_value(), -1, 1, 3, Int.max_value())
+  expect version.map_position(position, version) is none
+  expect version.map_span(Span { start: 0, end: 1 }, version) is none
+}
+
+test "an empty text has one position" {
+  version = parse("").version(each(View.all))
+  expect version.map_position(0, version, each(Lean.all)) == 0
+}
