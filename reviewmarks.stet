@@ -61,7 +61,11 @@ pub fn parse_lenient(source: Str) -> Document {
 }
 
 // Returns a part of the source, such as the text that a mark adds.
-pub fn Document.quote(self, part: Span) -> Str { part.text_in(@source) }
+pub fn Document.quote(self, part: Span) -> Str {
+  require part.fits(@source)
+
+  part.text_in(@source)
+}
 
 // Returns every mark, settled or not. A mark's id is its index.
 pub fn Document.marks(self) -> [Mark] { @review.marks }

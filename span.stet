@@ -7,7 +7,16 @@ pub fn Span.is_empty(self) -> Bool { @start == @end }
 
 pub fn Span.has(self, position: Int) -> Bool { @start <= position < @end }
 
-pub fn Span.text_in(self, text: Str) -> Str { text[@start..@end] }
+// Whether the span is within a text, and cuts none of its characters in two.
+pub fn Span.fits(self, text: Str) -> Bool {
+  @end <= text.size and text.is_boundary(@start) and text.is_boundary(@end)
+}
+
+pub fn Span.text_in(self, text: Str) -> Str {
+  require @fits(text)
+
+  text[@start..@end]
+}
 
 pub fn Span.empty_at(position: Size) -> Span { Span { start: position, end: position } }
 
