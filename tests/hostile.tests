@@ -1,0 +1,185 @@
+// Tries texts that are made of little but tokens and their characters, whole or broken.
+
+import reviewmarks { Decision, Document, Kind, Lean, View, parse_lenient }
+
+const scraps: List<Text> = [
+  `{`,
+  `}`,
+  "+",
+  "-",
+  "~",
+  "=",
+  ">",
+  "<",
+  "++",
+  "--",
+  "~>",
+  " ",
+  "\n",
+  "é",
+  "@a",
+  `{>><<}`,
+  `{++`,
+  `++}`,
+  `{--`,
+  `--}`,
+  `{~~`,
+  `~~}`,
+  `{==`,
+  `==}`,
+  `{>>`,
+  `<<}`,
+  `{>>@a<<}`,
+  `{>>b<<}`,
+]
+
+type Scrap = Int where 0 <= it < scraps.size
+type Step = scrap(Scrap) | open(Kind) | close
+
+// Writes the scraps inside marks that are properly nested, though the scraps may break them.
+fn compose(steps: [Step]) -> Text {
+  var text = "", owed = List<Text>()
+  for step in steps {
+    match step {
+      :scrap(index) => text.add(scraps[index])
+      :open(kind) => {
+        text.add(kind.opener)
+        owed.push(kind.closer)
+        if kind == :replacement { owed.push("~>") }
+      }
+      :close => if owed.pop() is some(token) { text.add(token) }
+    }
+  }
+
+  text + owed.reversed().join("")
+}
+
+fn pending_ids(document: Document) -> List<Int> {
+  document.marks().map(mark => Int(mark.id)).filter(id => document.status(id) == :pending)
+}
+
+// Describes the pending marks, in words that don't depend on their ids or positions.
+fn describe(document: Document) -> List<Text> {
+  pending = pending_ids(document)
+  pending.map(id => {
+    mark = document.marks()[id]
+    what = match mark.body {
+      :comment(words, :mark(subject)) =>
+        "{document.quote(words)} on {pending.find(subject) else -1}"
+      :comment(words, :passage(_)) => "{document.quote(words)} on a passage"
+      else => "{document.source[mark.span.start..mark.span.start + 3]}"
+    }
+
+    chain = document.dependencies(id) else panic("a mark")
+    needs = chain.filter_map(link => pending.find(link.change).map(at => (at, link.needs)))
+    "{what} by {mark.author else "nobody"}, which needs {needs}"
+  })
+}
+
+fn reread(document: Document) -> Document { parse_lenient(document.text(:marked)) }
+
+fn expect_same_when_reread(document: Document) {
+  again = reread(document)
+  expect describe(again) == describe(document)
+  expect again.text(:original) == document.text(:current)
+  expect again.text(:revised) == document.text(:revised)
+  expect again.text(:marked) == again.source
+  expect again.problems.size <= document.problems.size
+  expect unclosed_marks(again) == unclosed_marks(document)
+}
+
+fn unclosed_marks(document: Document) -> List<Kind> {
+  document.problems.filter_map(problem => if problem.fault is :unclosed(kind) {
+    some(kind)
+  } else {
+    none
+  })
+}
+
+test "the marked text means the same when it's read again" (
+  steps: List<Step>,
+  picks: List<(u8, Decision)>,
+) {
+  var document = parse_lenient(compose(steps))
+  expect_same_when_reread(document)
+  for (pick, decision) in picks {
+    pending = pending_ids(document)
+    if pending.is_empty() { break }
+    document.settle(pending[Int(pick) % pending.size], decision)
+    expect_same_when_reread(document)
+  }
+}
+
+test "any three scraps can meet where a mark was, inside any other mark" {
+  set_time_limit(120s)
+  (opening, closing) =
+    each(("", ""), (`{--`, `--}`), (`{~~`, `~>~~}`), (`{~~`, `~~}`), (`{++x++}`, ""), (`{>>`, ""))
+  decision = each(Decision.all)
+  for before in scraps {
+    for inside in scraps {
+      for after in scraps {
+        source = "{opening}{before}\{++{inside}++}{after}{closing}"
+        var document = parse_lenient(source)
+        mark = document.marks().first_where(mark => mark.span.start == opening.size + before.size)
+        document.settle(mark?.id else continue, decision)
+        expect_same_when_reread(document)
+      }
+    }
+  }
+}
+
+// Settles a mark, saves the text, and settles another mark in what's read back.
+fn settle_in_turn(source: Str, first: (Int, Decision), second: (Int, Decision)) -> Text {
+  var document = parse_lenient(source)
+  document.settle(first.0, first.1)
+  new_id = pending_ids(document).find(second.0) else panic("an independent mark is still pending")
+  var again = reread(document)
+  again.settle(new_id, second.1)
+  again.text(:marked)
+}
+
+test "independent marks can be settled in either order, even with a save between" (
+  steps: List<Step>,
+  a: u8,
+  b: u8,
+  for_a: Decision,
+  for_b: Decision,
+) {
+  source = compose(steps)
+  document = parse_lenient(source)
+  marks = document.marks()
+  if marks.is_empty() { return }
+  first = (Int(a) % marks.size, for_a)
+  second = (Int(b) % marks.size, for_b)
+  if not marks[first.0].is_independent_of(marks[second.0]) { return }
+
+  one_way = settle_in_turn(source, first, second)
+  other_way = settle_in_turn(source, second, first)
+
+  // A stray closer that needed a separator at the save keeps it, so only then may separators
+  // differ.
+  if document.problems.is_empty() { expect one_way == other_way }
+  expect describe(parse_lenient(one_way)) == describe(parse_lenient(other_way))
+  for view in [View.original, :revised] {
+    expect parse_lenient(one_way).text(view) == parse_lenient(other_way).text(view)
+  }
+}
+
+test "mapped positions keep their order, and never fall inside a character" (
+  steps: List<Step>,
+  from_view: View,
+  to_view: View,
+  lean: Lean,
+) {
+  var document = parse_lenient(compose(steps))
+  if not document.marks().is_empty() { document.settle(document.marks().size - 1, :accept) }
+  from = document.version(from_view)
+  target = document.version(to_view)
+  var previous = 0
+  for position in 0..=from.text.size {
+    if not from.text.is_boundary(position) { continue }
+    mapped = from.map_position(position, target, lean) else panic("a position")
+    expect previous <= mapped <= target.text.size and target.text.is_boundary(mapped)
+    previous = mapped
+  }
+}
