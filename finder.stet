@@ -1,16 +1,25 @@
 // Reads the marks from a text's pieces, with their authors, comments and dependencies.
 
 import ./comments { Passage, read_comment }
-import ./marks { Body, Dependency, Id, Mark, Subject }
-import ./pieces { Piece }
+import ./marks { Body, Dependency, Id, Mark, Subject, are_in_order }
+import ./pieces { Piece, cover }
 import ./span { Span }
 import ./tokens { Kind }
 
 // Returns the marks in the order of their ids, and records which one owns each piece of markup and
 // each comment.
 pub fn find_marks(source: Str, edit pieces: [Piece]) -> List<Mark> {
+  proved require cover(pieces, source.size)
+  claim are_in_order(result)
+
   var finder = Finder { source }
-  for edit piece in pieces {
+  for at, edit piece in pieces {
+    invariant every i in at..pieces.size { pieces[i].span == (old pieces)[i].span }
+    invariant are_in_order(finder.marks)
+    invariant every mark in finder.marks {
+      at > 0 and mark.span.start < (old pieces)[at - 1].span.end
+    }
+
     piece.owner = match piece.role {
       :markup(:opener(kind)) => finder.begin(kind, piece.span)
       :markup(:arrow) => finder.divide(piece.span)

@@ -52,3 +52,21 @@ pub fn Mark.is_independent_of(self, other: Mark) -> Bool {
 }
 
 fn Mark.can_drop(self, other: Mark) -> Bool { @drops(:accept, other) or @drops(:reject, other) }
+
+// Whether marks are numbered in the order in which they begin, and each comes before its own text
+// and its comments.
+pub spec fn are_in_order(marks: [Mark]) -> Bool {
+  every i, mark in marks {
+    mark.id == i
+      and mark.comes_first()
+      and every j in 0..i { marks[j].span.start < mark.span.start }
+  }
+}
+
+spec fn Mark.comes_first(self) -> Bool {
+  (every comment in @comments { comment > @id }) and match @body {
+    :insertion(text) | :deletion(text) => text.start > @span.start
+    :replacement(removed, added) => removed.start > @span.start and added.start > @span.start
+    :highlight(_) | :comment(_, _) => true
+  }
+}

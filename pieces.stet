@@ -26,9 +26,14 @@ type OpenMark { kind: Kind, opener: Size, arrow: Size? = none, has_more_arrows: 
 // Returns pieces that cover the text in order. Those that are markup nest properly, and each whole
 // replacement has just one arrow.
 pub fn cut(text: [u8]) -> List<Piece> {
+  claim cover(result, text.size)
+  claim terminates
+
   comment_ends = find_comment_ends(text)
   var pieces = List<Piece>(), open = List<OpenMark>(), at: Size = 0
   while at < text.size {
+    invariant at <= text.size and cover(pieces, at)
+
     piece = piece_at(text, at, comment_ends, open.last()?.kind)
     pieces.push(piece)
     pair_last(edit pieces, edit open)
@@ -38,12 +43,25 @@ pub fn cut(text: [u8]) -> List<Piece> {
   pieces
 }
 
+// Whether each of a text's bytes is in exactly one of the pieces, and they're in order.
+pub spec fn cover(pieces: [Piece], size: Int) -> Bool {
+  (pieces.last()?.span.end else 0) == size and every i, piece in pieces {
+    piece.span.start < piece.span.end
+      and piece.span.start == if i == 0 { 0 } else { pieces[i - 1].span.end }
+  }
+}
+
 // Maps the start of each closed comment to its end. Comments are paired before the other marks,
 // whose tokens mean nothing inside one. They pair by depth, so that a comment that's left unclosed
 // can't take the next one's closer and swallow the text between them.
 fn find_comment_ends(text: [u8]) -> Map<Size, Size> {
+  claim every start, end in result { start < end <= text.size }
+
   var ends = Map<Size, Size>(), starts = List<Size>()
   for at in 0..text.size {
+    invariant every start in starts { start < at }
+    invariant every start, end in ends { start < end <= text.size }
+
     match token_at(text, at) {
       some(:opener(:comment)) => starts.push(at)
       some(:closer(:comment)) => if starts.pop() is some(start) { ends[start] = at + 3 }
@@ -89,6 +107,9 @@ pub fn active_token_at(text: [u8], at: Size, innermost: Kind?) -> Token? {
 // If it could reach past that one, a mistyped closer might close a deletion that was left open
 // pages earlier.
 fn pair_last(edit pieces: List<Piece>, edit open: List<OpenMark>) {
+  claim pieces.size == old pieces.size
+    and every i, piece in pieces { piece.span == (old pieces)[i].span }
+
   last = pieces.size - 1
   match pieces[last].role {
     :faulty(:opener(kind), _) => open.push(OpenMark { kind, opener: last })

@@ -1,6 +1,6 @@
 // Keeps track of which marks have been settled, and how.
 
-import ./marks { Decision, Id, Mark }
+import ./marks { Decision, Id, Mark, are_in_order }
 
 // A mark is dropped when what it belongs to is gone, even if it had been settled before that.
 pub type Status = pending | settled(Decision) | dropped
@@ -19,12 +19,19 @@ Refusal is Shown {
 }
 
 pub type Review { pub readonly marks: List<Mark>, pub readonly statuses: List<Status> }
+  claim @statuses.size == @marks.size and are_in_order(@marks)
 
 pub fn Review.new(take marks: List<Mark>) -> Review {
+  proved require are_in_order(marks)
+  claim result.statuses.all(status => status is :pending)
+
   Review { statuses: List.filled(marks.size, Status.pending), marks }
 }
 
 pub fn Review.settle(edit self, id: Int, decision: Decision) fails Refusal {
+  claim succeeds == ((old @statuses).get(id) == :pending)
+  claim if succeeds { @follows(old self, id, decision) } else { identical(self, old self) }
+
   match @statuses.get(id) else fail Refusal.unknown_mark(id) {
     :pending => @settle_pending(id, decision)
     :settled(earlier) => fail Refusal.already_settled(id, earlier)
@@ -34,18 +41,74 @@ pub fn Review.settle(edit self, id: Int, decision: Decision) fails Refusal {
 
 // A mark comes before those that it can drop, so this takes linear time however deeply they nest.
 pub fn Review.settle_all(edit self, decision: Decision) {
+  claim identical(@marks, old @marks)
+  claim every id, status in @statuses {
+    status is not :pending
+      and (status == :dropped or status == decided(old @statuses[id], decision))
+  }
+
   for id in 0..@marks.size {
+    invariant identical(@marks, old @marks)
+    invariant every other, status in @statuses {
+      status == :dropped
+        or status
+          == if other < id { decided(old @statuses[other], decision) } else { old @statuses[other] }
+    }
+
     if @statuses[id] is :pending { @settle_pending(id, decision) }
   }
 }
 
 fn Review.settle_pending(edit self, id: Id, decision: Decision) {
+  claim @follows(old self, id, decision)
+
   @statuses[id] = :settled(decision)
-  for comment in @marks[id].comments { @statuses[comment] = :dropped }
+  spec settled = @statuses
+  for at, comment in @marks[id].comments {
+    invariant @statuses.size == settled.size and every other, status in @statuses {
+      status == if @marks[id].comments[..at].has(other) { :dropped } else { settled[other] }
+    }
+
+    @statuses[comment] = :dropped
+  }
+
   discarded = @marks[id].discarded_by(decision) else return
+  spec before = @statuses
   for inner in id + 1..@marks.size {
+    invariant @statuses.size == before.size and every other, status in @statuses {
+      status
+        == if other < inner and discarded.has(@marks[other].span.start) {
+          :dropped
+        } else {
+          before[other]
+        }
+    }
+
     start = @marks[inner].span.start
     if start >= discarded.end { break }
     if start >= discarded.start { @statuses[inner] = :dropped }
   }
+}
+
+// Whether this is an earlier review with one more mark settled, and nothing else changed but the
+// marks that this drops.
+pub spec fn Review.follows(self, earlier: Review, id: Int, decision: Decision) -> Bool {
+  identical(@marks, earlier.marks)
+    and 0 <= id < @marks.size
+    and @statuses.size == earlier.statuses.size
+    and @statuses.size == @marks.size
+    and every other, status in @statuses {
+      status
+        == if other == id {
+          :settled(decision)
+        } else if @marks[id].drops(decision, @marks[other]) {
+          :dropped
+        } else {
+          earlier.statuses[other]
+        }
+    }
+}
+
+spec fn decided(status: Status, decision: Decision) -> Status {
+  if status is :pending { :settled(decision) } else { status }
 }
