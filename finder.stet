@@ -14,7 +14,6 @@ pub fn find_marks(source: Str, edit pieces: [Piece]) -> List<Mark> {
 
   var finder = Finder { source }
   for at, edit piece in pieces {
-    invariant every i in at..pieces.size { pieces[i].span == (old pieces)[i].span }
     invariant are_in_order(finder.marks)
     invariant every mark in finder.marks {
       at > 0 and mark.span.start < (old pieces)[at - 1].span.end

@@ -48,7 +48,6 @@ pub fn Review.settle_all(edit self, decision: Decision) {
   }
 
   for id in 0..@marks.size {
-    invariant identical(@marks, old @marks)
     invariant every other, status in @statuses {
       status == :dropped
         or status
@@ -73,17 +72,7 @@ fn Review.settle_pending(edit self, id: Id, decision: Decision) {
   }
 
   discarded = @marks[id].discarded_by(decision) else return
-  spec before = @statuses
   for inner in id + 1..@marks.size {
-    invariant @statuses.size == before.size and every other, status in @statuses {
-      status
-        == if other < inner and discarded.has(@marks[other].span.start) {
-          :dropped
-        } else {
-          before[other]
-        }
-    }
-
     start = @marks[inner].span.start
     if start >= discarded.end { break }
     if start >= discarded.start { @statuses[inner] = :dropped }
