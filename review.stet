@@ -49,9 +49,8 @@ pub fn Review.settle_all(edit self, decision: Decision) {
 
   for id in 0..@marks.size {
     invariant every other, status in @statuses {
-      status == :dropped
-        or status
-          == if other < id { decided(old @statuses[other], decision) } else { old @statuses[other] }
+      before = old @statuses[other]
+      status == :dropped or status == if other < id { decided(before, decision) } else { before }
     }
 
     if @statuses[id] is :pending { @settle_pending(id, decision) }

@@ -89,6 +89,15 @@ pub fn Document.dependencies(self, id: Int) -> List<Dependency>? {
 // the decision throws away. Either decision removes a comment, or removes a highlight and leaves
 // its text. A refusal changes nothing.
 pub fn Document.settle(edit self, id: Int, decision: Decision) fails Refusal {
+  claim succeeds == ((old self).status(id) == :pending)
+  claim if fails { identical(self, old self) }
+  claim if succeeds {
+    @status(id) == :settled(decision) and every other, mark in @marks() {
+      is_dropped = @marks()[id].drops(decision, mark)
+      other == id or @status(other) == if is_dropped { :dropped } else { (old self).status(other) }
+    }
+  }
+
   @review.settle(id, decision)
 }
 
