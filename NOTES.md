@@ -18,3 +18,25 @@
 5. If I save the remaining marked text and read it again, I find the same suggestions, authors and
    comments. Settling never creates a mark that nobody typed.
 6. A position in text that two versions share maps to the same character in both.
+
+## Other rules that a user would notice
+- A comment is attached to a mark only if nothing but spaces, tabs and other comments lies between
+  them. A comment at the very start of a mark's text is attached to that mark.
+- Any other comment's passage is the last line before it that has text, back to the start of that
+  line or to an earlier comment, without the whitespace around it. At the top of a text it's empty.
+- A name is one word, of letters, digits, `_ - . + @` and anything outside ASCII. `{>>@bob look<<}`
+  has no colon, so it's a comment with no author.
+- A reply such as `{>>@bob: no<<}` doesn't make Bob a change's author, and a mark doesn't inherit the
+  author of the one around it. Only the first name by itself signs a mark, and later ones are
+  comments with no words. A signature has no id.
+- A closer only closes the innermost open mark. Anywhere else it's text, and is reported.
+- `{--}` and its like are read as an opener, so that they can't close a deletion that was left open.
+- A stray closer that comes directly inside an unclosed mark of its kind can't be told from that
+  mark's own, and closes it.
+- `~>` is plain text, and isn't reported, unless it's directly inside a replacement.
+- A comment may contain `{>>` and `<<}` in pairs.
+- The marked text has a separator only where one is needed, after the first character of what it
+  splits. So it can differ from the source in its separators before anything is settled, and from
+  the current text after everything is.
+- A stray closer is given a separator if settling would let it close a mark. It's no longer reported
+  when that text is parsed.
