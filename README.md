@@ -91,6 +91,7 @@ These hold for every text, whenever the calls return. reviewmarks.stet and prove
 - Rejecting an insertion drops every mark that begins inside its text.
 - Settling succeeds exactly when the mark is pending, and changes the status of no other mark but
   those that it drops. A refusal changes nothing.
+- Parsing, making a version and listing a mark's dependencies never loop forever.
 
 ## What's only tested
 - That the parser finds the right marks, authors, subjects and dependencies, and that each view,

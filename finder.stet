@@ -15,6 +15,7 @@ pub fn find_marks(source: Str, edit pieces: [Piece]) -> List<Mark> {
   var finder = Finder { source }
   for at, edit piece in pieces {
     invariant are_in_order(finder.marks)
+    invariant if finder.dependency is some(outer) { outer.change < finder.marks.size }
     invariant every mark in finder.marks {
       at > 0 and mark.span.start < (old pieces)[at - 1].span.end
     }

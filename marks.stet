@@ -54,11 +54,12 @@ pub fn Mark.is_independent_of(self, other: Mark) -> Bool {
 fn Mark.can_drop(self, other: Mark) -> Bool { @drops(:accept, other) or @drops(:reject, other) }
 
 // Whether marks are numbered in the order in which they begin, and each comes before its own text
-// and its comments.
+// and its comments, and after the change that it depends on.
 pub spec fn are_in_order(marks: [Mark]) -> Bool {
   every i, mark in marks {
     mark.id == i
       and mark.comes_first()
+      and (mark.depends_on is not some(outer) or outer.change < i)
       and every j in 0..i { marks[j].span.start < mark.span.start }
   }
 }

@@ -55,6 +55,8 @@ pub fn parse(source: Str) -> Document fails BrokenMarks {
 // Reads any text. A broken mark stays in every version as it was typed, and is listed in the
 // document's `problems`.
 pub fn parse_lenient(source: Str) -> Document {
+  claim terminates
+
   var cut = pieces.cut(source)
   found = find_marks(source, edit cut)
   Document { source, problems: problems.find(source, cut), pieces: cut, review: Review(found) }
@@ -76,8 +78,12 @@ pub fn Document.status(self, id: Int) -> Status? { @review.statuses.get(id) }
 // Returns every change that a mark is inside, from the innermost out, or none if there's no such
 // mark. The mark is dropped if any of them doesn't get the decision that it needs.
 pub fn Document.dependencies(self, id: Int) -> List<Dependency>? {
+  claim terminates
+
   var chain = List<Dependency>(), next = (try @marks().get(id)).depends_on
   while next is some(dependency) {
+    decreases if next is some(outer) { outer.change + 1 } else { 0 }
+
     chain.push(dependency)
     next = @marks()[dependency.change].depends_on
   }
@@ -110,5 +116,7 @@ pub fn Document.text(self, view: View) -> Text { @version(view).text }
 // Returns the same text, along with what it takes to map positions to the document's other
 // versions.
 pub fn Document.version(self, view: View) -> Version {
+  claim terminates
+
   version.assemble(@source, views.parts(@source, @pieces, @review, view))
 }
