@@ -81,7 +81,8 @@ snapshot, so you can map from one that you took before settling to one that you 
 change as you settle, but parsing the marked text numbers its marks afresh.
 
 Parsing and making a version take linear time, and mapping a position takes logarithmic time.
-Settling a mark takes time in proportion to its comments and the marks inside it.
+Settling a mark takes time in proportion to its comments and the marks in the text that it throws
+away, plus at most one binary search. `settle_all` takes O(n log n) time for n marks at worst.
 
 ## What's proved
 These hold for every text, whenever the calls return. reviewmarks.stet and proved.stet state them.

@@ -39,7 +39,8 @@ pub fn Review.settle(edit self, id: Int, decision: Decision) fails Refusal {
   }
 }
 
-// A mark comes before those that it can drop, so this takes linear time however deeply they nest.
+// A mark comes before those that it can drop, so however deeply they nest, each costs a visit and
+// at most one binary search.
 pub fn Review.settle_all(edit self, decision: Decision) {
   claim identical(@marks, old @marks)
   claim every id, status in @statuses {
@@ -71,11 +72,18 @@ fn Review.settle_pending(edit self, id: Id, decision: Decision) {
   }
 
   discarded = @marks[id].discarded_by(decision) else return
-  for inner in id + 1..@marks.size {
-    start = @marks[inner].span.start
-    if start >= discarded.end { break }
-    if start >= discarded.start { @statuses[inner] = :dropped }
+  for inner in first_from(@marks, id + 1, discarded.start)..@marks.size {
+    if @marks[inner].span.start >= discarded.end { break }
+    @statuses[inner] = :dropped
   }
+}
+
+// Returns the first id from `id` on whose mark begins at a position or later. That's usually `id`
+// itself. But a replacement's new text comes after all the marks in its old text, and stepping over
+// those would take quadratic time when replacements nest there.
+fn first_from(marks: [Mark], id: Id, position: Size) -> Id {
+  if id == marks.size or marks[id].span.start >= position { return id }
+  id + marks[id..].partition_point(mark => mark.span.start < position)
 }
 
 // Whether this is an earlier review with one more mark settled, and nothing else changed but the

@@ -1,15 +1,24 @@
 // Runs large texts through every call. Each has a shape that would take quadratic time, or overflow
 // the stack, in a careless parser.
 
-import reviewmarks { View, parse_lenient }
+import reviewmarks { Decision, View, parse_lenient }
 
 const copies = 200_000
 
 data WrongAnswer { shape: Text, what: Text }
+data TooSlow { shape: Text, took: Duration, limit: Duration }
 
-fn check(shape: Str, source: Str, original: Str, revised: Str, problem_count: Int = 0) {
+// Returns how long it took, and fails if that's over the limit.
+fn check(
+  shape: Str,
+  limit: Duration,
+  source: Str,
+  original: Str,
+  revised: Str,
+  problem_count: Int = 0,
+) -> Duration {
   started = Clock.monotonic()
-  var document = parse_lenient(source)
+  document = parse_lenient(source)
   if document.problems.size != problem_count { fail WrongAnswer { shape, what: "problems" } }
   for (view, expected) in [
     (View.marked, source),
@@ -25,30 +34,53 @@ fn check(shape: Str, source: Str, original: Str, revised: Str, problem_count: In
     if from.map_span(mark.span, target) != mark.span { fail WrongAnswer { shape, what: "a span" } }
   }
 
-  for id in 0..document.marks().size {
-    if document.status(id) == :pending { document.settle(id, :reject) }
+  for (decision, expected) in [(Decision.reject, original), (Decision.accept, revised)] {
+    var at_once = copy document, in_turn = copy document
+    at_once.settle_all(decision)
+    for id in 0..in_turn.marks().size {
+      if in_turn.status(id) == :pending { in_turn.settle(id, decision) }
+    }
+
+    if at_once.text(:marked) != expected or in_turn.text(:marked) != expected {
+      fail WrongAnswer { shape, what: "the text after each {decision.name}" }
+    }
   }
 
-  if document.text(:marked) != original { fail WrongAnswer { shape, what: "the rejected text" } }
-  Console.print("{shape}: {source.size} bytes in {Clock.monotonic() - started}")
+  took = Clock.monotonic() - started
+  Console.print("{shape}: {source.size} bytes in {took}")
+  if took > limit { fail TooSlow { shape, took, limit } }
+  took
 }
 
 fn main() {
-  check(
+  line = `The {~~quick~>slow~~}{>>@ann<<} fox {++ran {--far--}++}{>>@bob: Why?<<} home.` + "\n"
+  prose_time = check(
     "prose",
-    "The {`{~~quick~>slow~~}{>>@ann<<}`} fox {`{++ran {--far--}++}{>>@bob: Why?<<}`} home.\n".repeat(
-      copies
-    ),
+    60s,
+    line.repeat(copies),
     "The quick fox  home.\n".repeat(copies),
     "The slow fox ran  home.\n".repeat(copies),
   )
 
+  // The prose measures this machine. The other texts have at most half as many marks, so they're
+  // quicker unless their time is quadratic, and then they take dozens of times as long.
+  limit = prose_time * 5
   letters = "a".repeat(copies)
-  check("nested insertions", `{++a`.repeat(copies) + `++}`.repeat(copies), "", letters)
-  check("nested deletions", `{--a`.repeat(copies) + `--}`.repeat(copies), letters, "")
-  check("one long thread", `{++a++}` + `{>>b<<}`.repeat(copies), "", "a")
-  check("comments on one line", `a{>>b<<}`.repeat(copies), letters, letters)
+  for (shape, opening, closing, original, revised) in [
+    ("nested insertions", `{++a`, `++}`, "", letters[..]),
+    ("nested deletions", `{--a`, `--}`, letters[..], ""),
+    ("nested highlights", `{==a`, `==}`, letters[..], letters[..]),
+    ("replacements nested in old text", `{~~a`, `~>b~~}`, letters[..], "b"),
+    ("replacements nested in new text", `{~~b~>a`, `~~}`, "b", letters[..]),
+    ("nested, with marks in new text", `{~~a`, `~>{++b++}~~}`, letters[..], "b"),
+    ("nested comments", `{>>a`, `<<}`, "", ""),
+  ] {
+    _ = check(shape, limit, opening.repeat(copies) + closing.repeat(copies), original, revised)
+  }
+
+  _ = check("one long thread", limit, `{++a++}` + `{>>b<<}`.repeat(copies), "", "a")
+  _ = check("comments on one line", limit, `a{>>b<<}`.repeat(copies), letters, letters)
 
   broken = `--}`.repeat(copies) + `{~~a{>>b`.repeat(copies)
-  check("broken marks", broken, broken, broken, 3 * copies)
+  _ = check("broken marks", limit, broken, broken, broken, 3 * copies)
 }
