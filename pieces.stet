@@ -1,5 +1,7 @@
 // Cuts a text into pieces, and works out which of its tokens make up whole marks.
 
+part proofs/pieces
+
 import ./span { Span }
 import ./tokens { Kind, Token, token_at }
 
@@ -27,12 +29,15 @@ type OpenMark { kind: Kind, opener: Size, arrow: Size? = none, has_more_arrows: 
 // replacement has just one arrow.
 pub fn cut(text: [u8]) -> List<Piece> {
   claim cover(result, text.size)
+  claim every piece in result { is_spelled(text, piece.span, piece.role) }
   claim terminates
 
   comment_ends = find_comment_ends(text)
   var pieces = List<Piece>(), open = List<OpenMark>(), at: Size = 0
   while at < text.size {
     invariant at <= text.size and cover(pieces, at)
+    invariant every piece in pieces { is_spelled(text, piece.span, piece.role) }
+    invariant are_waiting(pieces, open)
 
     piece = piece_at(text, at, comment_ends, open.last()?.kind)
     pieces.push(piece)
@@ -51,16 +56,66 @@ pub spec fn cover(pieces: [Piece], size: Int) -> Bool {
   }
 }
 
+// Whether a span of a text really has a role. No opener or closer begins in plain text.
+pub spec fn is_spelled(text: [u8], span: Span, role: Role) -> Bool {
+  match role {
+    :text => every at in span.start..span.end {
+      every kind: Kind {
+        not Token.opener(kind).is_at(text, at) and not Token.closer(kind).is_at(text, at)
+      }
+    }
+    :markup(token) => is_token(text, span, token)
+    :unused(token) => is_token(text, span, token) and token is not :opener(_)
+    :faulty(token, fault) => is_token(text, span, token) and match fault {
+      :unclosed(kind) => token == :opener(kind)
+      :stray_closer(kind) => token == :closer(kind)
+      :missing_arrow | :several_arrows => token == :opener(:replacement)
+    }
+    :comment => is_comment(text, span.start, span.end)
+    :separator => is_comment(text, span.start, span.end) and span.size() == 6
+  }
+}
+
+pub spec fn is_token(text: [u8], span: Span, token: Token) -> Bool {
+  token.is_at(text, span.start) and span.size() == token.size()
+}
+
+// Whether a comment begins at `start`, and ends at the first closer that balances its opener.
+pub spec fn is_comment(text: [u8], start: Int, end: Int) -> Bool {
+  opaque
+  Token.opener(:comment).is_at(text, start)
+    and Token.closer(:comment).is_at(text, end - 3)
+    and start + 6 <= end
+    and comment_depth(text, end - 2) == comment_depth(text, start)
+    and every at in start + 1..end - 2 { comment_depth(text, at) > comment_depth(text, start) }
+}
+
+// How many more comment openers than closers begin before a position.
+spec fn comment_depth(text: [u8], end: Int) -> Int {
+  if end <= 0 { return 0 }
+  comment_depth(text, end - 1)
+    + (if Token.opener(:comment).is_at(text, end - 1) { 1 } else { 0 })
+    - (if Token.closer(:comment).is_at(text, end - 1) { 1 } else { 0 })
+}
+
 // Maps the start of each closed comment to its end. Comments are paired before the other marks,
 // whose tokens mean nothing inside one. They pair by depth, so that a comment that's left unclosed
 // can't take the next one's closer and swallow the text between them.
 fn find_comment_ends(text: [u8]) -> Map<Size, Size> {
-  claim every start, end in result { start < end <= text.size }
+  claim every start, end in result { start < end <= text.size and is_comment(text, start, end) }
 
   var ends = Map<Size, Size>(), starts = List<Size>()
   for at in 0..text.size {
-    invariant every start in starts { start < at }
-    invariant every start, end in ends { start < end <= text.size }
+    invariant every start in starts { start < at and Token.opener(:comment).is_at(text, start) }
+    invariant every i, start in starts {
+      comment_depth(text, at) == comment_depth(text, start) + starts.size - i
+    }
+
+    invariant every start in starts {
+      every later in start + 1..at + 1 { comment_depth(text, later) > comment_depth(text, start) }
+    }
+
+    invariant every start, end in ends { start < end <= text.size and is_comment(text, start, end) }
 
     match token_at(text, at) {
       some(:opener(:comment)) => starts.push(at)
@@ -74,6 +129,14 @@ fn find_comment_ends(text: [u8]) -> Map<Size, Size> {
 
 // Every token starts out as text that makes no mark, and only `pair_last` turns one into markup.
 fn piece_at(text: [u8], start: Size, comment_ends: Map<Size, Size>, innermost: Kind?) -> Piece {
+  proved require start < text.size
+  proved require every from, end in comment_ends {
+    from < end <= text.size and is_comment(text, from, end)
+  }
+
+  claim start == result.span.start < result.span.end <= text.size
+  claim is_spelled(text, result.span, result.role) and result.is_unpaired(innermost)
+
   token = active_token_at(text, start, innermost) else {
     var end = start + 1
     while end < text.size and active_token_at(text, end, innermost) is none { end += 1 }
@@ -107,8 +170,11 @@ pub fn active_token_at(text: [u8], at: Size, innermost: Kind?) -> Token? {
 // If it could reach past that one, a mistyped closer might close a deletion that was left open
 // pages earlier.
 fn pair_last(edit pieces: List<Piece>, edit open: List<OpenMark>) {
+  proved require pieces.size > 0 and are_waiting(pieces[..pieces.size - 1], open)
+  proved require pieces[pieces.size - 1].is_unpaired(open.last()?.kind)
   claim pieces.size == old pieces.size
-    and every i, piece in pieces { piece.span == (old pieces)[i].span }
+    and every i, piece in pieces { piece.is_paired_from((old pieces)[i]) }
+  claim are_waiting(pieces, open)
 
   last = pieces.size - 1
   match pieces[last].role {

@@ -19,10 +19,20 @@ pub fn Token.size(self) -> Size {
   if self is :arrow { 2 } else { 3 }
 }
 
+pub spec fn Token.is_at(self, text: [u8], at: Int) -> Bool {
+  match self {
+    :opener(kind) => appears_at(text, kind.opener, at)
+    :arrow => appears_at(text, "~>", at)
+    :closer(kind) => appears_at(text, kind.closer, at)
+  }
+}
+
 // Returns the token that begins at a position. Tokens can overlap, as in {--}, and whoever reads
 // from left to right then finds the opener. That's the safe reading, since an opener that's left
 // unclosed deletes nothing.
 pub fn token_at(text: [u8], at: Size) -> Token? {
+  claim every token: Token { (result == token) == token.is_at(text, at) }
+
   match text[at..] {
     ['{', '+', '+', ..] => :opener(:insertion)
     ['{', '-', '-', ..] => :opener(:deletion)
