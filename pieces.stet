@@ -20,7 +20,17 @@ pub type Role =
   | unused(Token)         // The same, for the arrows and the closer of a replacement that's faulty.
 
 // The owner is the id of the mark that the piece goes away with. It's set once the marks are known.
-pub data Piece { span: Span, role: Role, owner: Size? = none }
+pub data Piece {
+  span: Span,
+  role: Role,
+  owner: Size? = none,
+
+  // If this is markup, the mark that it's a token of.
+  whole: ProofOnly<Whole> = proof_only(Whole { kind: :comment, opener: 0, arrow: none, closer: 0 }),
+}
+
+// Where a whole mark's tokens are, as indexes of pieces.
+pub data Whole { kind: Kind, opener: Size, arrow: Size?, closer: Size }
 
 // An opener whose closer hasn't been seen yet. The numbers are indexes of pieces.
 type OpenMark { kind: Kind, opener: Size, arrow: Size? = none, has_more_arrows: Bool = false }
@@ -30,6 +40,7 @@ type OpenMark { kind: Kind, opener: Size, arrow: Size? = none, has_more_arrows: 
 pub fn cut(text: [u8]) -> List<Piece> {
   claim cover(result, text.size)
   claim every piece in result { is_spelled(text, piece.span, piece.role) }
+  claim are_paired(result)
   claim terminates
 
   comment_ends = find_comment_ends(text)
@@ -37,7 +48,7 @@ pub fn cut(text: [u8]) -> List<Piece> {
   while at < text.size {
     invariant at <= text.size and cover(pieces, at)
     invariant every piece in pieces { is_spelled(text, piece.span, piece.role) }
-    invariant are_waiting(pieces, open)
+    invariant are_paired(pieces) and are_waiting(pieces, open)
 
     piece = piece_at(text, at, comment_ends, open.last()?.kind)
     pieces.push(piece)
@@ -54,6 +65,47 @@ pub spec fn cover(pieces: [Piece], size: Int) -> Bool {
     piece.span.start < piece.span.end
       and piece.span.start == if i == 0 { 0 } else { pieces[i - 1].span.end }
   }
+}
+
+// Whether each piece of markup is a token of a whole mark, which has no unclosed opener inside it,
+// and no mark that's only partly inside one of its texts.
+pub spec fn are_paired(pieces: [Piece]) -> Bool {
+  (every at, piece in pieces {
+    if piece.role is :markup(_) { piece.whole.has_token(at) and piece.whole.is_in(pieces) }
+  })
+    and every piece in pieces {
+      if piece.role is :markup(_) {
+        every at, other in pieces {
+          if piece.whole.opener < at < piece.whole.closer and not piece.whole.has_token(at) {
+            other.role is not :faulty(_, :unclosed(_))
+              and (other.role is not :markup(_) or piece.whole.encloses(other.whole))
+          }
+        }
+      }
+    }
+}
+
+pub spec fn Whole.has_token(self, at: Int) -> Bool {
+  at == @opener or at == @closer or (@arrow is some(arrow) and at == arrow)
+}
+
+pub spec fn Whole.is_in(self, pieces: [Piece]) -> Bool {
+  @opener < @closer < pieces.size
+    and pieces[@opener].is_markup(:opener(@kind), self)
+    and pieces[@closer].is_markup(:closer(@kind), self)
+    and (@arrow is not none) == (@kind == :replacement)
+    and (@arrow is not some(arrow)
+      or (@opener < arrow < @closer and pieces[arrow].is_markup(:arrow, self)))
+}
+
+spec fn Piece.is_markup(self, token: Token, whole: Whole) -> Bool {
+  @role == :markup(token) and @whole == whole
+}
+
+pub spec fn Whole.encloses(self, inner: Whole) -> Bool {
+  @opener < inner.opener
+    and inner.closer < @closer
+    and (@arrow is not some(arrow) or not inner.opener <= arrow <= inner.closer)
 }
 
 // Whether a span of a text really has a role. No opener or closer begins in plain text.
@@ -171,10 +223,11 @@ pub fn active_token_at(text: [u8], at: Size, innermost: Kind?) -> Token? {
 // pages earlier.
 fn pair_last(edit pieces: List<Piece>, edit open: List<OpenMark>) {
   proved require pieces.size > 0 and are_waiting(pieces[..pieces.size - 1], open)
+  proved require are_paired(pieces[..pieces.size - 1])
   proved require pieces[pieces.size - 1].is_unpaired(open.last()?.kind)
   claim pieces.size == old pieces.size
     and every i, piece in pieces { piece.is_paired_from((old pieces)[i]) }
-  claim are_waiting(pieces, open)
+  claim are_paired(pieces) and are_waiting(pieces, open)
 
   last = pieces.size - 1
   match pieces[last].role {
@@ -197,9 +250,15 @@ fn close(edit pieces: [Piece], mark: OpenMark, closer: Size) {
     return
   }
 
-  pieces[mark.opener].role = :markup(:opener(mark.kind))
-  if mark.arrow is some(arrow) { pieces[arrow].role = :markup(:arrow) }
-  pieces[closer].role = :markup(:closer(mark.kind))
+  spec whole = Whole { kind: mark.kind, opener: mark.opener, arrow: mark.arrow, closer }
+  pieces[mark.opener].make_markup(:opener(mark.kind), proof_only(whole))
+  if mark.arrow is some(arrow) { pieces[arrow].make_markup(:arrow, proof_only(whole)) }
+  pieces[closer].make_markup(:closer(mark.kind), proof_only(whole))
+}
+
+fn Piece.make_markup(edit self, token: Token, whole: ProofOnly<Whole>) {
+  @role = :markup(token)
+  @whole = whole
 }
 
 // Without exactly one arrow, there's no telling which part of a replacement is the original.

@@ -2,18 +2,37 @@
 
 part of pieces
 
-// Whether the open marks are in order, and their tokens are still waiting to become markup.
+// Whether the open marks are the unclosed openers, in order, and their tokens are still waiting to
+// become markup.
 spec fn are_waiting(pieces: [Piece], open: [OpenMark]) -> Bool {
-  every depth, mark in open {
-    mark.opener < pieces.size
-      and pieces[mark.opener].role == :faulty(:opener(mark.kind), :unclosed(mark.kind))
-      and (mark.arrow is not some(arrow)
-        or (mark.opener < arrow < pieces.size
-          and mark.kind == :replacement
-          and pieces[arrow].role == :unused(:arrow)))
-      and (mark.arrow is not none or not mark.has_more_arrows)
-      and every outer in 0..depth { (open[outer].arrow else open[outer].opener) < mark.opener }
-  }
+  (every mark in open { mark.is_waiting_in(pieces) })
+    and (every depth, mark in open {
+      every outer in 0..depth { (open[outer].arrow else open[outer].opener) < mark.opener }
+    })
+    and (every at, piece in pieces {
+      if piece.role is :faulty(_, :unclosed(_)) {
+        any mark in open { mark.opener == at }
+      }
+    })
+    and every piece in pieces {
+      if piece.role is :markup(_) {
+        every mark in open {
+          not piece.whole.opener <= mark.opener <= piece.whole.closer
+            and (mark.arrow is not some(arrow)
+              or not piece.whole.opener <= arrow <= piece.whole.closer)
+        }
+      }
+    }
+}
+
+spec fn OpenMark.is_waiting_in(self, pieces: [Piece]) -> Bool {
+  @opener < pieces.size
+    and pieces[@opener].role == :faulty(:opener(@kind), :unclosed(@kind))
+    and (@arrow is not none or not @has_more_arrows)
+    and (@arrow is not some(arrow)
+      or (@opener < arrow < pieces.size
+        and @kind == :replacement
+        and pieces[arrow].role == :unused(:arrow)))
 }
 
 // Whether this is a piece as `piece_at` makes it.
