@@ -1,37 +1,91 @@
 // Reads the marks from a text's pieces, with their authors, comments and dependencies.
 
+part proofs/finder
+
 import ./comments { Passage, read_comment }
-import ./marks { Body, Dependency, Id, Mark, Subject, are_in_order }
-import ./pieces { Piece, cover }
+import ./marks { Body, Dependency, Id, Mark, Subject, are_in_order, are_nested }
+import ./pieces { Piece, Role, Whole, are_paired, cover, is_spelled }
 import ./span { Span }
 import ./tokens { Kind }
 
 // Returns the marks in the order of their ids, and records which one owns each piece of markup and
 // each comment.
 pub fn find_marks(source: Str, edit pieces: [Piece]) -> List<Mark> {
-  proved require cover(pieces, source.size)
-  claim are_in_order(result)
+  proved require cover(pieces, source.size) and are_paired(pieces)
+  proved require every piece in pieces { is_spelled(source.bytes, piece.span, piece.role) }
+  claim pieces.size == old pieces.size and every at, piece in pieces {
+    piece.span == (old pieces)[at].span and piece.role == (old pieces)[at].role
+  }
 
+  claim are_in_order(result) and are_nested(result)
+  claim every mark in result { mark.is_whole_in(source.bytes) }
+  claim are_marks_of(result, pieces)
+
+  spec var here = Place { pieces, at: 0, wholes: [] }
   var finder = Finder { source }
   for at, edit piece in pieces {
-    invariant are_in_order(finder.marks)
-    invariant if finder.dependency is some(outer) { outer.change < finder.marks.size }
-    invariant every mark in finder.marks {
-      at > 0 and mark.span.start < (old pieces)[at - 1].span.end
-    }
+    invariant here.at == at and here.pieces == old pieces and here.is_valid() and finder.is_at(here)
+    invariant here.has_owners(pieces)
 
+    spec before = pieces
     piece.owner = match piece.role {
-      :markup(:opener(kind)) => finder.begin(kind, piece.span)
-      :markup(:arrow) => finder.divide(piece.span)
-      :markup(:closer(_)) => finder.finish(piece.span)
-      :comment => finder.add_comment(piece.span)
+      :markup(:opener(kind)) => finder.begin(kind, piece.span, proof_only(here))
+      :markup(:arrow) => finder.divide(piece.span, proof_only(here))
+      :markup(:closer(_)) => finder.finish(piece.span, proof_only(here))
+      :comment => finder.add_comment(piece.span, proof_only(here))
       :text | :separator | :faulty(_, _) | :unused(_) => none
     }
 
-    finder.move_past(piece)
+    proof if piece.owner is none { plain_piece_changes_nothing(finder, here) }
+    proof next_is_valid(here, piece.owner, before, pieces)
+    spec here = here.next(piece.owner)
+    finder.move_past(piece, proof_only(here))
   }
 
+  proof are_ordered_by_cover(here.pieces, source.size)
+  proof marks_are_whole(source.bytes, finder.marks, here)
+  proof marks_are_nested(finder.marks, here)
+  proof pieces_fit_marks(finder.marks, here, pieces)
   take finder.marks
+}
+
+// Whether the marks are just those that the pieces spell, and each owns its own pieces. Any other
+// piece is outside a mark or within one of its texts, and an unclosed opener is outside them all.
+pub spec fn are_marks_of(marks: [Mark], pieces: [Piece]) -> Bool {
+  (every piece in pieces {
+    if piece.owner is some(id) {
+      id < marks.size and can_own(marks[id], piece)
+    } else {
+      piece.role is not :markup(_) | :comment
+    }
+  })
+    and every piece in pieces {
+      every id, mark in marks {
+        if mark.span.overlaps(piece.span) {
+          if mark.encloses(piece.span) {
+            piece.role is not :faulty(_, :unclosed(_))
+          } else {
+            piece.owner == id and is_part_of(piece, mark)
+          }
+        }
+      }
+    }
+}
+
+// A comment that isn't a mark of its own is the signature of a change or a highlight.
+spec fn can_own(mark: Mark, piece: Piece) -> Bool {
+  is_part_of(piece, mark) or (piece.role is :comment and mark.kind() != :comment)
+}
+
+// Whether a piece is one of a mark's tokens, or the whole of a comment.
+spec fn is_part_of(piece: Piece, mark: Mark) -> Bool {
+  match piece.role {
+    :markup(:opener(kind)) => mark.kind() == kind and mark.span.start == piece.span.start
+    :markup(:arrow) => mark.body is :replacement(removed, _) and removed.end == piece.span.start
+    :markup(:closer(kind)) => mark.kind() == kind and mark.span.end == piece.span.end
+    :comment => mark.kind() == :comment and mark.span == piece.span
+    else => false
+  }
 }
 
 type Finder {
@@ -50,7 +104,11 @@ type Finder {
   passage: Passage = Passage(),
 }
 
-fn Finder.move_past(edit self, piece: Piece) {
+fn Finder.move_past(edit self, piece: Piece, here: ProofOnly<Place>) {
+  proved require @is_at(here)
+  proved require if piece.role is not :comment and piece.owner is some(id) { here.is_branch(id) }
+  claim @is_at(here)
+
   match piece.role {
     :separator => {}
     :comment => @passage.end()
@@ -64,7 +122,10 @@ fn Finder.move_past(edit self, piece: Piece) {
 
 // Returns the comment's id. But the first comment on a mark that has a name and nothing else is the
 // mark's signature, and then this returns the id of that mark.
-fn Finder.add_comment(edit self, span: Span) -> Id {
+fn Finder.add_comment(edit self, span: Span, here: ProofOnly<Place>) -> Id {
+  proved require @is_at(here) and here.is_valid() and here.is_before(span, :comment)
+  claim @is_at(here.next(result)) and here.next(result).is_owner(result, here.at)
+
   comment = read_comment(@source, span)
   id = @marks.size
   var subject = Subject.passage(@passage.span)
@@ -90,7 +151,10 @@ fn Finder.add_comment(edit self, span: Span) -> Id {
   id
 }
 
-fn Finder.begin(edit self, kind: Kind, opener: Span) -> Id {
+fn Finder.begin(edit self, kind: Kind, opener: Span, here: ProofOnly<Place>) -> Id {
+  proved require @is_at(here) and here.is_valid() and here.is_before(opener, :markup(:opener(kind)))
+  claim @is_at(here.next(result)) and here.next(result).is_owner(result, here.at)
+
   inside = Span.empty_at(opener.end)
   body: Body = match kind {
     :insertion => :insertion(inside)
@@ -113,7 +177,11 @@ fn Finder.begin(edit self, kind: Kind, opener: Span) -> Id {
   id
 }
 
-fn Finder.divide(edit self, arrow: Span) -> Id {
+fn Finder.divide(edit self, arrow: Span, here: ProofOnly<Place>) -> Id {
+  proved require @is_at(here) and here.is_valid() and here.is_before(arrow, :markup(:arrow))
+  claim @is_at(here.next(result)) and here.next(result).is_owner(result, here.at)
+
+  proof innermost_is_next(@open, here)
   id = @open.last() else panic("markup nests properly")
   :replacement(removed, _) = @marks[id].body else panic("only a replacement has an arrow")
   @marks[id].body = :replacement(removed.up_to(arrow.start), Span.empty_at(arrow.end))
@@ -121,7 +189,12 @@ fn Finder.divide(edit self, arrow: Span) -> Id {
   id
 }
 
-fn Finder.finish(edit self, closer: Span) -> Id {
+fn Finder.finish(edit self, closer: Span, here: ProofOnly<Place>) -> Id {
+  proved require @is_at(here) and here.is_valid()
+  proved require any kind: Kind { here.is_before(closer, :markup(:closer(kind))) }
+  claim @is_at(here.next(result)) and here.next(result).is_owner(result, here.at)
+
+  proof innermost_is_next(@open, here)
   id = @open.pop() else panic("markup nests properly")
   edit mark = @marks[id]
   @dependency = mark.depends_on

@@ -1,6 +1,7 @@
 // What a mark says, and how it bears on other marks.
 
 import ./span { Span }
+import ./tokens { Kind, Token }
 
 // Marks are numbered from 0, in the order in which they begin.
 pub type Id = Size
@@ -69,5 +70,49 @@ spec fn Mark.comes_first(self) -> Bool {
     :insertion(text) | :deletion(text) => text.start > @span.start
     :replacement(removed, added) => removed.start > @span.start and added.start > @span.start
     :highlight(_) | :comment(_, _) => true
+  }
+}
+
+pub spec fn Mark.kind(self) -> Kind {
+  match @body {
+    :insertion(_) => :insertion
+    :deletion(_) => :deletion
+    :replacement(_, _) => :replacement
+    :highlight(_) => :highlight
+    :comment(_, _) => :comment
+  }
+}
+
+// Whether the source has this mark's opener and closer at its ends, and its texts are just what
+// lies between its tokens.
+pub spec fn Mark.is_whole_in(self, source: [u8]) -> Bool {
+  Token.opener(@kind()).is_at(source, @span.start)
+    and Token.closer(@kind()).is_at(source, @span.end - 3)
+    and match @body {
+      :insertion(text) | :deletion(text) | :highlight(text) =>
+        text.start == @span.start + 3 and text.end == @span.end - 3
+      :replacement(removed, added) => removed.start == @span.start + 3
+        and Token.arrow.is_at(source, removed.end)
+        and added.start == removed.end + 2
+        and added.end == @span.end - 3
+      :comment(_, _) => @span.size() >= 6
+    }
+}
+
+// Whether a span is within one of this mark's texts. A comment's words don't count.
+pub spec fn Mark.encloses(self, inner: Span) -> Bool {
+  match @body {
+    :insertion(text) | :deletion(text) | :highlight(text) => text.encloses(inner)
+    :replacement(removed, added) => removed.encloses(inner) or added.encloses(inner)
+    :comment(_, _) => false
+  }
+}
+
+// Whether each mark is either after an earlier one, or within one of its texts.
+pub spec fn are_nested(marks: [Mark]) -> Bool {
+  every id, mark in marks {
+    every earlier in 0..id {
+      marks[earlier].span.end <= mark.span.start or marks[earlier].encloses(mark.span)
+    }
   }
 }

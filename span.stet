@@ -29,3 +29,7 @@ pub fn Span.trimmed(self, text: Str) -> Span {
   start = @end - rest.size
   Span { start, end: start + rest.trim_end().size }
 }
+
+pub spec fn Span.encloses(self, inner: Span) -> Bool { @start <= inner.start and inner.end <= @end }
+
+pub spec fn Span.overlaps(self, other: Span) -> Bool { @start < other.end and other.start < @end }
