@@ -22,8 +22,12 @@ Problem is Shown {
 
 // Returns the problems in the order of their positions.
 pub fn find(source: Str, pieces: [Piece]) -> List<Problem> {
+  claim are_problems_of(result, pieces)
+
   var problems = List<Problem>(), line = 1, column = 1, counted_to: Size = 0
-  for piece in pieces {
+  for at, piece in pieces {
+    invariant are_problems_of(problems, pieces[..at])
+
     :faulty(_, fault) = piece.role else continue
     for c in source[counted_to..piece.span.start].chars {
       if c == '\n' {
@@ -39,4 +43,20 @@ pub fn find(source: Str, pieces: [Piece]) -> List<Problem> {
   }
 
   problems
+}
+
+// Whether each faulty piece is reported, and nothing else is.
+pub spec fn are_problems_of(problems: [Problem], pieces: [Piece]) -> Bool {
+  (every piece in pieces {
+    if piece.role is :faulty(_, _) {
+      any problem in problems { problem.is_about(piece) }
+    }
+  })
+    and every problem in problems {
+      any piece in pieces { problem.is_about(piece) }
+    }
+}
+
+spec fn Problem.is_about(self, piece: Piece) -> Bool {
+  piece.role is :faulty(_, fault) and fault == @fault and piece.span == @span
 }

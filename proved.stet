@@ -1,6 +1,43 @@
 // Laws about several calls. This file is only here for its proofs, and users can't import it.
 
-import ./reviewmarks { Decision, Document, View, parse_lenient }
+import ./reviewmarks { Decision, Document, Kind, Problem, View, parse_lenient }
+import ./tokens { Token }
+
+// Outside comments, an opener either begins a whole mark or is reported.
+pub proof fn no_opener_is_overlooked(document: Document, kind: Kind, at: Size) {
+  require Token.opener(kind).is_at(document.source.bytes, at), not document.is_in_comment(at)
+  claim (any mark in document.marks() {
+    mark.span.start == at and mark.kind() == kind and mark.is_whole_in(document.source.bytes)
+  }) or any problem in document.problems { reports_opener(problem, kind, at) }
+
+  document.has_piece_at(at)
+}
+
+// The same from the writer's side, who knows only that they never typed the closer.
+pub proof fn an_opener_with_no_closer_is_reported(document: Document, kind: Kind, at: Size) {
+  require Token.opener(kind).is_at(document.source.bytes, at), not document.is_in_comment(at)
+  require every later in at + 3..document.source.size {
+    not Token.closer(kind).is_at(document.source.bytes, later)
+  }
+
+  claim any problem in document.problems { reports_opener(problem, kind, at) }
+
+  no_opener_is_overlooked(document, kind, at)
+}
+
+// So an unclosed mark can't take the closer of one that begins after it.
+pub proof fn no_two_marks_share_a_closer(document: Document, a: Size, b: Size) {
+  require a < b < document.marks().size
+  claim document.marks()[a].span.end != document.marks()[b].span.end
+}
+
+spec fn reports_opener(problem: Problem, kind: Kind, at: Int) -> Bool {
+  problem.span.start == at and match problem.fault {
+    :unclosed(unclosed) => unclosed == kind
+    :missing_arrow | :several_arrows => kind == :replacement
+    :stray_closer(_) => false
+  }
+}
 
 pub fn rejecting_everything_gives_the_original(source: Str) -> Bool {
   claim result

@@ -3,10 +3,10 @@
 
 pub module
 
-import ./finder { find_marks }
-import ./marks
-import ./pieces { Piece }
-import ./problems
+import ./finder { are_marks_of, find_marks }
+import ./marks { are_nested }
+import ./pieces { Piece, cover, is_spelled }
+import ./problems { are_problems_of }
 import ./review { Review }
 import ./span
 import ./tokens
@@ -37,6 +37,11 @@ pub type Document {
   pieces: List<Piece>,
   review: Review,
 }
+  claim cover(@pieces, @source.size)
+  claim every piece in @pieces { is_spelled(@source.bytes, piece.span, piece.role) }
+  claim are_problems_of(@problems, @pieces) and are_marks_of(@review.marks, @pieces)
+  claim are_nested(@review.marks)
+    and every mark in @review.marks { mark.is_whole_in(@source.bytes) }
 
 // The text has a mark that isn't whole. The list is never empty.
 pub data BrokenMarks { problems: List<Problem> }
@@ -47,6 +52,12 @@ BrokenMarks is Shown {
 
 // Reads a text, and fails if any of its marks is broken.
 pub fn parse(source: Str) -> Document fails BrokenMarks {
+  spec lenient = parse_lenient(source)
+
+  claim fails == not lenient.problems.is_empty()
+  claim if fails BrokenMarks { problems: reported } { reported == lenient.problems }
+  claim if succeeds { identical(result, lenient) }
+
   document = parse_lenient(source)
   if not document.problems.is_empty() { fail BrokenMarks { problems: document.problems } }
   document
@@ -55,6 +66,8 @@ pub fn parse(source: Str) -> Document fails BrokenMarks {
 // Reads any text. A broken mark stays in every version as it was typed, and is listed in the
 // document's `problems`.
 pub fn parse_lenient(source: Str) -> Document {
+  claim result.source == source
+  claim every id, _ in result.marks() { result.status(id) == :pending }
   claim terminates
 
   var cut = pieces.cut(source)
@@ -119,4 +132,15 @@ pub fn Document.version(self, view: View) -> Version {
   claim terminates
 
   version.assemble(@source, views.parts(@source, @pieces, @review, view))
+}
+
+// Whether a byte of the source is in a closed comment, which may be a signature or a separator.
+internal spec fn Document.is_in_comment(self, at: Int) -> Bool {
+  any piece in @pieces { piece.role is :comment | :separator and piece.span.has(at) }
+}
+
+// Returns the piece that has a byte of the source.
+internal proof fn Document.has_piece_at(self, at: Int) {
+  require 0 <= at < @source.size
+  claim any piece in @pieces { piece.span.has(at) }
 }
