@@ -3,7 +3,7 @@
 part proofs/finder
 
 import ./comments { Passage, read_comment }
-import ./marks { Body, Dependency, Id, Mark, Subject, are_in_order, are_nested }
+import ./marks { Body, Decision, Dependency, Id, Mark, Subject, are_in_order, are_nested }
 import ./pieces { Piece, Role, Whole, are_paired, cover, is_spelled }
 import ./span { Span }
 import ./tokens { Kind }
@@ -18,7 +18,7 @@ pub fn find_marks(source: Str, edit pieces: [Piece]) -> List<Mark> {
   }
 
   claim are_in_order(result) and are_nested(result)
-  claim every mark in result { mark.is_whole_in(source.bytes) }
+  claim every mark in result { mark.is_whole_in(source.bytes) and mark.is_linked_in(result) }
   claim are_marks_of(result, pieces)
 
   spec var here = Place { pieces, at: 0, wholes: [] }
@@ -45,6 +45,7 @@ pub fn find_marks(source: Str, edit pieces: [Piece]) -> List<Mark> {
   proof are_ordered_by_cover(here.pieces, source.size)
   proof marks_are_whole(source.bytes, finder.marks, here)
   proof marks_are_nested(finder.marks, here)
+  proof marks_are_linked(finder.marks, here)
   proof pieces_fit_marks(finder.marks, here, pieces)
   take finder.marks
 }

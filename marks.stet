@@ -116,3 +116,37 @@ pub spec fn are_nested(marks: [Mark]) -> Bool {
     }
   }
 }
+
+// Whether a byte of the source is in a text that this change only keeps if it gets a decision.
+pub spec fn Mark.keeps_only_if(self, decision: Decision, at: Int) -> Bool {
+  match @body {
+    :insertion(added) => decision == :accept and added.has(at)
+    :deletion(removed) => decision == :reject and removed.has(at)
+    :replacement(removed, added) => if decision == :accept {
+      added.has(at)
+    } else {
+      removed.has(at)
+    }
+    :highlight(_) | :comment(_, _) => false
+  }
+}
+
+pub spec fn Mark.is_comment_on(self, id: Int) -> Bool {
+  @body is :comment(_, :mark(subject)) and subject == id
+}
+
+// Whether a mark's `depends_on` leads to just the changes that it's inside, and its `comments` are
+// just those whose subject it is.
+pub spec fn Mark.is_linked_in(self, marks: [Mark]) -> Bool {
+  opaque
+  (@depends_on is not some(outer) or outer.change < marks.size)
+    and (every id, other in marks { @comments.has(id) == other.is_comment_on(@id) })
+    and every id, change in marks {
+      every needs: Decision {
+        change.keeps_only_if(needs, @span.start)
+          == (@depends_on is some(outer)
+            and ((outer.change == id and outer.needs == needs)
+              or change.keeps_only_if(needs, marks[outer.change].span.start)))
+      }
+    }
+}

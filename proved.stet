@@ -1,6 +1,6 @@
 // Laws about several calls. This file is only here for its proofs, and users can't import it.
 
-import ./reviewmarks { Decision, Document, Kind, Problem, View, parse_lenient }
+import ./reviewmarks { Decision, Dependency, Document, Kind, Mark, Problem, View, parse_lenient }
 import ./tokens { Token }
 
 // Outside comments, an opener either begins a whole mark or is reported.
@@ -54,6 +54,57 @@ pub fn settling_keeps_the_original(edit document: Document, id: Int, decision: D
   original = document.text(:original)
   document.settle(id, decision)
   document.text(:original) == original
+}
+
+// Whether a mark is a comment on another, or has it among its dependencies and needs it not to get
+// a decision.
+spec fn is_lost_by(mark: Mark, chain: [Dependency], other: Int, decision: Decision) -> Bool {
+  mark.is_comment_on(other) or any link in chain { link.change == other and link.needs != decision }
+}
+
+pub proof fn a_mark_drops_just_what_depends_on_it(
+  document: Document,
+  a: Size,
+  decision: Decision,
+  b: Size,
+) {
+  spec marks = document.marks()
+
+  require a < marks.size, b < marks.size
+
+  claim if document.dependencies(b) returns some(chain) {
+    marks[a].drops(decision, marks[b]) == is_lost_by(marks[b], chain, a, decision)
+  }
+}
+
+pub proof fn marks_are_independent_unless_one_depends_on_the_other(
+  document: Document,
+  a: Size,
+  b: Size,
+) {
+  spec marks = document.marks()
+
+  require a < marks.size, b < marks.size
+
+  claim if document.dependencies(a) returns some(around_a)
+      and document.dependencies(b) returns some(around_b) {
+    marks[a].is_independent_of(marks[b])
+      == (a != b
+        and not marks[a].is_comment_on(b)
+        and not marks[b].is_comment_on(a)
+        and (every link in around_a { link.change != b })
+        and every link in around_b { link.change != a })
+  }
+}
+
+// The same from the reader's side, who sees one suggestion end before another begins.
+pub proof fn separate_suggestions_are_independent(document: Document, a: Size, b: Size) {
+  spec marks = document.marks()
+
+  require a < marks.size, b < marks.size, marks[a].span.end <= marks[b].span.start
+  require not marks[b].is_comment_on(a)
+
+  claim marks[a].is_independent_of(marks[b])
 }
 
 pub fn order_makes_no_difference(

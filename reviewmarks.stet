@@ -40,8 +40,9 @@ pub type Document {
   claim cover(@pieces, @source.size)
   claim every piece in @pieces { is_spelled(@source.bytes, piece.span, piece.role) }
   claim are_problems_of(@problems, @pieces) and are_marks_of(@review.marks, @pieces)
-  claim are_nested(@review.marks)
-    and every mark in @review.marks { mark.is_whole_in(@source.bytes) }
+  claim are_nested(@review.marks) and every mark in @review.marks {
+    mark.is_whole_in(@source.bytes) and mark.is_linked_in(@review.marks)
+  }
 
 // The text has a mark that isn't whole. The list is never empty.
 pub data BrokenMarks { problems: List<Problem> }
@@ -91,10 +92,37 @@ pub fn Document.status(self, id: Int) -> Status? { @review.statuses.get(id) }
 // Returns every change that a mark is inside, from the innermost out, or none if there's no such
 // mark. The mark is dropped if any of them doesn't get the decision that it needs.
 pub fn Document.dependencies(self, id: Int) -> List<Dependency>? {
+  claim (result is none) == (@status(id) is none)
+  claim if result is some(chain) {
+    chain.first() == @marks()[id].depends_on
+      and (every i in 1..chain.size { chain[i].change < chain[i - 1].change })
+      and (every link in chain { link.change < id })
+      and every change, mark in @marks() {
+        every needs: Decision {
+          chain.has(Dependency { change, needs })
+            == mark.keeps_only_if(needs, @marks()[id].span.start)
+        }
+      }
+  }
+
   claim terminates
 
   var chain = List<Dependency>(), next = (try @marks().get(id)).depends_on
   while next is some(dependency) {
+    spec last = chain.last()?.change else id
+
+    invariant 0 <= last <= id and next == @marks()[last].depends_on
+    invariant chain.is_empty() or chain.first() == @marks()[id].depends_on
+    invariant every i in 1..chain.size { chain[i].change < chain[i - 1].change }
+    invariant every link in chain { link.change < id }
+    invariant every change, mark in @marks() {
+      every needs: Decision {
+        mark.keeps_only_if(needs, @marks()[id].span.start)
+          == (chain.has(Dependency { change, needs })
+            or mark.keeps_only_if(needs, @marks()[last].span.start))
+      }
+    }
+
     decreases if next is some(outer) { outer.change + 1 } else { 0 }
 
     chain.push(dependency)

@@ -78,8 +78,44 @@ spec fn Place.has_owners(self, owned: [Piece]) -> Bool {
 spec fn Finder.is_at(self, here: Place) -> Bool {
   here.are_read(@marks)
     and here.are_open(@open)
-    and (@dependency is not some(outer) or outer.change < @marks.size)
+    and here.leads_out(@dependency, here.at)
+    and (every id, mark in @marks { here.leads_out(mark.depends_on, here.wholes[id].opener) })
+    and are_comments_listed(@marks)
     and (@followed is not some(id) or here.is_branch(id))
+}
+
+// Whether a dependency leads to just the changes that are around the place before a piece.
+spec fn Place.leads_out(self, dependency: Dependency?, at: Int) -> Bool {
+  (dependency is not some(outer) or outer.change < @wholes.size) and every id, whole in @wholes {
+    every needs: Decision {
+      keeps_only_if(whole, needs, at)
+        == (dependency is some(outer)
+          and ((outer.change == id and outer.needs == needs)
+            or keeps_only_if(whole, needs, @wholes[outer.change].opener)))
+    }
+  }
+}
+
+spec fn keeps_only_if(whole: Whole, decision: Decision, at: Int) -> Bool {
+  whole.opener < at <= whole.closer and match whole.kind {
+    :insertion => decision == :accept
+    :deletion => decision == :reject
+    :replacement => whole.arrow is some(arrow) and (decision == :accept) == (at > arrow)
+    :highlight | :comment => false
+  }
+}
+
+spec fn are_comments_listed(marks: [Mark]) -> Bool {
+  (every id, mark in marks {
+    every comment in mark.comments {
+      id < comment < marks.size and marks[comment].is_comment_on(id)
+    }
+  })
+    and every id, mark in marks {
+      if mark.body is :comment(_, :mark(subject)) {
+        subject < id and marks[subject].comments.has(id)
+      }
+    }
 }
 
 // Whether these are the ids of the marks that haven't been closed, in order.
@@ -97,7 +133,6 @@ spec fn Place.are_read(self, marks: [Mark]) -> Bool {
   marks.size == @wholes.size and every id, mark in marks {
     mark.id == id
       and (mark.depends_on is not some(outer) or outer.change < id)
-      and (every comment in mark.comments { comment > id })
       and is_read(mark, @wholes[id], @pieces, @at)
   }
 }
@@ -175,8 +210,23 @@ proof fn marks_are_whole(source: [u8], marks: [Mark], end: Place) {
 }
 
 proof fn marks_are_nested(marks: [Mark], end: Place) {
-  require end.is_end(marks)
+  require end.is_end(marks), are_comments_listed(marks)
   claim are_in_order(marks) and are_nested(marks)
+}
+
+proof fn marks_are_linked(marks: [Mark], end: Place) {
+  require end.is_end(marks), are_comments_listed(marks)
+  require every id, mark in marks { end.leads_out(mark.depends_on, end.wholes[id].opener) }
+  claim every mark in marks { mark.is_linked_in(marks) }
+
+  prove every id, change in marks {
+    every inner, mark in marks {
+      every needs: Decision {
+        change.keeps_only_if(needs, mark.span.start)
+          == keeps_only_if(end.wholes[id], needs, end.wholes[inner].opener)
+      }
+    }
+  }
 }
 
 proof fn pieces_fit_marks(marks: [Mark], end: Place, pieces: [Piece]) {
