@@ -42,17 +42,10 @@ pub fn Review.settle(edit self, id: Int, decision: Decision) fails Refusal {
 // A mark comes before those that it can drop, so however deeply they nest, each costs a visit and
 // at most one binary search.
 pub fn Review.settle_all(edit self, decision: Decision) {
-  claim identical(@marks, old @marks)
-  claim every id, status in @statuses {
-    status is not :pending
-      and (status == :dropped or status == decided(old @statuses[id], decision))
-  }
+  claim @follows_all(old self, @marks.size, decision)
 
   for id in 0..@marks.size {
-    invariant every other, status in @statuses {
-      before = old @statuses[other]
-      status == :dropped or status == if other < id { decided(before, decision) } else { before }
-    }
+    invariant @follows_all(old self, id, decision)
 
     if @statuses[id] is :pending { @settle_pending(id, decision) }
   }
@@ -105,6 +98,27 @@ pub spec fn Review.follows(self, earlier: Review, id: Int, decision: Decision) -
     }
 }
 
-spec fn decided(status: Status, decision: Decision) -> Status {
-  if status is :pending { :settled(decision) } else { status }
+// Whether this is an earlier review with each pending mark before `end` settled, unless one of the
+// others that were settled drops it, and nothing else changed but the marks that those drop.
+pub spec fn Review.follows_all(self, earlier: Review, end: Int, decision: Decision) -> Bool {
+  identical(@marks, earlier.marks)
+    and 0 <= end <= @marks.size
+    and @statuses.size == earlier.statuses.size
+    and @statuses.size == @marks.size
+    and every other, status in @statuses {
+      is_dropped = any id in 0..end {
+        earlier.statuses[id] == :pending
+          and @statuses[id] == :settled(decision)
+          and @marks[id].drops(decision, @marks[other])
+      }
+
+      status
+        == if is_dropped {
+          :dropped
+        } else if other < end and earlier.statuses[other] == :pending {
+          :settled(decision)
+        } else {
+          earlier.statuses[other]
+        }
+    }
 }

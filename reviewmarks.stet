@@ -43,6 +43,11 @@ pub type Document {
   claim are_nested(@review.marks) and every mark in @review.marks {
     mark.is_whole_in(@source.bytes) and mark.is_linked_in(@review.marks)
   }
+  claim every method {
+    @source == old @source
+      and @problems == old @problems
+      and identical(@marks(), (old self).marks())
+  }
 
 // The text has a mark that isn't whole. The list is never empty.
 pub data BrokenMarks { problems: List<Problem> }
@@ -149,7 +154,27 @@ pub fn Document.settle(edit self, id: Int, decision: Decision) fails Refusal {
 }
 
 // Settles every mark that's still pending.
-pub fn Document.settle_all(edit self, decision: Decision) { @review.settle_all(decision) }
+pub fn Document.settle_all(edit self, decision: Decision) {
+  claim every other, mark in @marks() {
+    before = (old self).status(other)
+    is_dropped = any id, outer in @marks() {
+      (old self).status(id) == :pending
+        and @status(id) == :settled(decision)
+        and outer.drops(decision, mark)
+    }
+
+    @status(other)
+      == if is_dropped {
+        :dropped
+      } else if before == :pending {
+        :settled(decision)
+      } else {
+        before
+      }
+  }
+
+  @review.settle_all(decision)
+}
 
 // Returns the text as a view shows it.
 pub fn Document.text(self, view: View) -> Text { @version(view).text }
