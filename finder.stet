@@ -4,7 +4,9 @@ part proofs/finder
 
 import ./comments { Passage, read_comment }
 import ./marks { Body, Decision, Dependency, Id, Mark, Subject, are_in_order, are_nested }
-import ./pieces { Piece, Role, Whole, are_paired, cover, is_spelled }
+import ./pieces {
+  Piece, Role, Whole, are_ordered, are_ordered_by_cover, are_paired, cover, is_spelled,
+}
 import ./span { Span }
 import ./tokens { Kind }
 

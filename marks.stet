@@ -131,6 +131,14 @@ pub spec fn Mark.keeps_only_if(self, decision: Decision, at: Int) -> Bool {
   }
 }
 
+// Whether a decision takes a byte of the source out of the text. It takes all of the mark but the
+// text that it keeps.
+pub spec fn Mark.removes(self, decision: Decision, at: Int) -> Bool {
+  @span.has(at)
+    and not @keeps_only_if(decision, at)
+    and not (@body is :highlight(text) and text.has(at))
+}
+
 pub spec fn Mark.is_comment_on(self, id: Int) -> Bool {
   @body is :comment(_, :mark(subject)) and subject == id
 }

@@ -67,6 +67,31 @@ pub spec fn cover(pieces: [Piece], size: Int) -> Bool {
   }
 }
 
+pub spec fn are_ordered(pieces: [Piece]) -> Bool {
+  every at, piece in pieces {
+    piece.span.start < piece.span.end
+      and every earlier in 0..at { pieces[earlier].span.end <= piece.span.start }
+  }
+}
+
+pub proof fn are_ordered_by_cover(pieces: [Piece], size: Int) {
+  require cover(pieces, size)
+  claim are_ordered(pieces) and every piece in pieces { piece.span.end <= size }
+
+  if pieces.size > 1 {
+    are_ordered_by_cover(pieces[..pieces.size - 1], pieces[pieces.size - 2].span.end)
+  }
+}
+
+pub proof fn some_piece_has(pieces: [Piece], size: Int, at: Int) {
+  require cover(pieces, size), 0 <= at < size
+  claim any piece in pieces { piece.span.has(at) }
+
+  if pieces.size > 1 and at < pieces[pieces.size - 2].span.end {
+    some_piece_has(pieces[..pieces.size - 1], pieces[pieces.size - 2].span.end, at)
+  }
+}
+
 // Whether each piece of markup is a token of a whole mark, which has no unclosed opener inside it,
 // and no mark that's only partly inside one of its texts.
 pub spec fn are_paired(pieces: [Piece]) -> Bool {

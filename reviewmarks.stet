@@ -3,15 +3,15 @@
 
 pub module
 
-import ./finder { are_marks_of, find_marks }
-import ./marks { are_nested }
-import ./pieces { Piece, cover, is_spelled }
+import ./finder { find_marks }
+import ./marks
+import ./pieces { Piece }
 import ./problems { are_problems_of }
 import ./review { Review }
 import ./span
 import ./tokens
 import ./version
-import ./views
+import ./views { are_parsed_from }
 
 pub type Body = marks.Body
 pub type Decision = marks.Decision
@@ -37,12 +37,9 @@ pub type Document {
   pieces: List<Piece>,
   review: Review,
 }
-  claim cover(@pieces, @source.size)
-  claim every piece in @pieces { is_spelled(@source.bytes, piece.span, piece.role) }
-  claim are_problems_of(@problems, @pieces) and are_marks_of(@review.marks, @pieces)
-  claim are_nested(@review.marks) and every mark in @review.marks {
-    mark.is_whole_in(@source.bytes) and mark.is_linked_in(@review.marks)
-  }
+  claim are_parsed_from(@source.bytes, @pieces, @review.marks)
+  claim are_problems_of(@problems, @pieces)
+  claim every mark in @review.marks { mark.is_linked_in(@review.marks) }
   claim every method {
     @source == old @source
       and @problems == old @problems
@@ -196,4 +193,6 @@ internal spec fn Document.is_in_comment(self, at: Int) -> Bool {
 internal proof fn Document.has_piece_at(self, at: Int) {
   require 0 <= at < @source.size
   claim any piece in @pieces { piece.span.has(at) }
+
+  pieces.some_piece_has(@pieces, @source.size, at)
 }

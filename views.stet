@@ -1,10 +1,14 @@
 // Chooses the parts of the source that each view of a document is made of.
 
-import ./marks { Decision, Mark }
-import ./pieces { Piece }
+part proofs/views
+
+import ./finder { are_marks_of }
+import ./marks { Decision, Mark, are_nested }
+import ./pieces { Piece, are_ordered, are_ordered_by_cover, cover, is_spelled, some_piece_has }
+import ./selection { ascend_to, have, select }
 import ./review { Review, Status }
 import ./span { Span }
-import ./writer { Part }
+import ./writer { Part, origins_of }
 
 pub type View =
   | source    // The text that was parsed.
@@ -14,12 +18,65 @@ pub type View =
   | revised   // With every suggestion that wasn't rejected.
 
 pub fn parts(source: Str, pieces: [Piece], review: Review, view: View) -> List<Part> {
+  proved require are_parsed_from(source.bytes, pieces, review.marks)
+  claim select(origins_of(result), shown_bytes(source.size, pieces, review, view))
+
   if view == :source { return [:copied(Span { start: 0, end: source.size })] }
-  kept = remaining(pieces, review.marks, review.statuses.map(status => outcome(view, status)))
+  outcomes = review.statuses.map(status => outcome(view, status))
+  proof parsed_pieces_are_aligned(source.bytes, pieces, review.marks)
+  kept = remaining(pieces, review.marks, outcomes)
+  proof kept_pieces_select_the_view(source.size, pieces, review, view, outcomes, kept)
   if view == :marked {
     writer.write(source, kept)
   } else {
     kept.map(piece => Part.copied(piece.span))
+  }
+}
+
+// Whether the pieces cover a source, and the marks are the whole ones that they spell.
+pub spec fn are_parsed_from(source: [u8], pieces: [Piece], marks: [Mark]) -> Bool {
+  cover(pieces, source.size)
+    and (every piece in pieces { is_spelled(source, piece.span, piece.role) })
+    and are_marks_of(marks, pieces)
+    and are_nested(marks)
+    and every mark in marks { mark.is_whole_in(source) }
+}
+
+// Says of each byte of the source whether a view has it.
+pub spec fn shown_bytes(size: Int, pieces: [Piece], review: Review, view: View) -> [Bool] {
+  claim result.size == max(size, 0)
+  claim every at, shown in result { shown == is_shown(pieces, review, view, at) }
+
+  range_list(0, size).map(at => is_shown(pieces, review, view, at))
+}
+
+// A view has every byte but those that its decisions remove. A signature goes with its mark, and
+// the separators that were typed always go.
+pub spec fn is_shown(pieces: [Piece], review: Review, view: View, at: Int) -> Bool {
+  view == :source
+    or (every id, mark in review.marks {
+      decision_in(view, review.statuses[id]) is not some(decision) or not mark.removes(decision, at)
+    })
+      and every piece in pieces {
+        if piece.span.has(at) {
+          piece.role is not :separator
+            and not (piece.role is :comment
+              and piece.owner is some(id)
+              and id < review.statuses.size
+              and decision_in(view, review.statuses[id]) is not none)
+        }
+      }
+}
+
+// The README's table of views, for claims. It's kept apart from `outcome`, which it checks.
+pub spec fn decision_in(view: View, status: Status) -> Decision? {
+  as_settled: Decision = if status == :settled(:accept) { :accept } else { :reject }
+  match view {
+    :source => none
+    :marked => if status == :pending { none } else { as_settled }
+    :original => :reject
+    :current => as_settled
+    :revised => if status == :pending { :accept } else { as_settled }
   }
 }
 
@@ -37,8 +94,16 @@ table outcome(view: View, status: Status) -> Decision? {
 // Returns the pieces that are left once each mark has had its outcome. Separators are left out,
 // since the writer puts in just those that are still needed.
 fn remaining(pieces: [Piece], marks: [Mark], outcomes: [Decision?]) -> List<Piece> {
+  proved require outcomes.size == marks.size and are_aligned(pieces, marks)
+  claim result == pieces.filter(piece => is_kept(piece, marks, outcomes))
+
   var kept = List<Piece>(), hidden_until: Size = 0
-  for piece in pieces {
+  for at, piece in pieces {
+    invariant kept == pieces[..at].filter(earlier => is_kept(earlier, marks, outcomes))
+    invariant at == pieces.size
+      or is_hidden_until(hidden_until, pieces[at].span.start, marks, outcomes)
+
+    proof hiding_goes_on(pieces, marks, outcomes, at, hidden_until)
     if piece.span.start < hidden_until or piece.role is :separator { continue }
     if piece.owner is some(id) and outcomes[id] is some(decision) {
       if marks[id].discarded_by(decision) is some(text) and text.start == piece.span.end {

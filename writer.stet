@@ -6,20 +6,36 @@
 // token.
 
 import ./pieces { Piece, active_token_at }
+import ./selection { ascend_to, have }
 import ./span { Span }
 import ./tokens { Kind, Token }
 
 pub type Part = copied(Span) | separator
 
+pub spec fn origins_of(parts: [Part]) -> [Span] {
+  parts.filter_map(part => if part is :copied(origin) { some(origin) } else { none })
+}
+
 // Returns the parts of the marked text, given the pieces that remain. Tokens that were already
 // faulty are left as they are wherever that's safe, so that they're reported again.
 pub fn write(source: Str, pieces: [Piece]) -> List<Part> {
+  spec spans = pieces.map(piece => piece.span)
+
+  proved require ascend_to(spans, source.size)
+  claim ascend_to(origins_of(result), source.size)
+  claim every at in 0..source.size { have(origins_of(result), at) == have(spans, at) }
+
   var joined = ""
   for piece in pieces { joined.add(piece.span.text_in(source)) }
 
   // `open` has the marks that a reader would have open, and `at` is a position in `joined`.
   var parts = List<Part>(), open = List<Kind>(), at: Size = 0
-  for piece in pieces {
+  for done, piece in pieces {
+    invariant ascend_to(origins_of(parts), if done == 0 { 0 } else { spans[done - 1].end })
+    invariant every byte in 0..source.size {
+      have(origins_of(parts), byte) == have(spans[..done], byte)
+    }
+
     match piece.role {
       :text => add_text(edit parts, piece.span, joined.bytes[at..], open.last())
       :faulty(:closer(kind), _) if open.last() == kind => {
@@ -49,8 +65,21 @@ fn track(edit open: List<Kind>, token: Token) {
 // Adds a span that has to be read as text, with a separator after the first byte of each token that
 // begins in it. `ahead` is the span's text and all that follows it.
 fn add_text(edit parts: List<Part>, span: Span, ahead: [u8], innermost: Kind?) {
+  spec earlier = origins_of(old parts)
+
+  proved require ascend_to(earlier, span.start)
+  claim ascend_to(origins_of(parts), span.end)
+  claim every at: Int {
+    have(origins_of(parts), at) == (have(earlier, at) or span.has(at))
+  }
+
   var start = span.start
   for offset in 0..span.size() {
+    invariant span.start <= start <= span.start + offset and ascend_to(origins_of(parts), start)
+    invariant every at: Int {
+      have(origins_of(parts), at) == (have(earlier, at) or span.start <= at < start)
+    }
+
     if active_token_at(ahead, offset, innermost) is none { continue }
     end = span.start + offset + 1
     parts.push(:copied(Span { start, end }))

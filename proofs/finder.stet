@@ -183,22 +183,6 @@ proof fn innermost_is_next(open: [Id], here: Place) {
   }
 }
 
-spec fn are_ordered(pieces: [Piece]) -> Bool {
-  every at, piece in pieces {
-    piece.span.start < piece.span.end
-      and every earlier in 0..at { pieces[earlier].span.end <= piece.span.start }
-  }
-}
-
-proof fn are_ordered_by_cover(pieces: [Piece], size: Int) {
-  require cover(pieces, size)
-  claim are_ordered(pieces)
-
-  if pieces.size > 1 {
-    are_ordered_by_cover(pieces[..pieces.size - 1], pieces[pieces.size - 2].span.end)
-  }
-}
-
 spec fn Place.is_end(self, marks: [Mark]) -> Bool {
   @at == @pieces.size and @is_valid() and are_ordered(@pieces) and @are_read(marks)
 }
