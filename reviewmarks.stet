@@ -8,10 +8,12 @@ import ./marks
 import ./pieces { Piece }
 import ./problems { are_problems_of }
 import ./review { Review }
+import ./selection { joined_is_selected, selected }
 import ./span
-import ./tokens
+import ./tokens { has_no_token }
 import ./version
 import ./views { are_parsed_from }
+import ./writer { origins_of }
 
 pub type Body = marks.Body
 pub type Decision = marks.Decision
@@ -179,9 +181,25 @@ pub fn Document.text(self, view: View) -> Text { @version(view).text }
 // Returns the same text, along with what it takes to map positions to the document's other
 // versions.
 pub fn Document.version(self, view: View) -> Version {
+  claim result.unseparated() == @shown_text(view)
+  claim if view != :marked or has_no_token(@shown_text(view)) {
+    result.text.bytes == @shown_text(view)
+  }
+
   claim terminates
 
-  version.assemble(@source, views.parts(@source, @pieces, @review, view))
+  parts = views.parts(@source, @pieces, @review, view)
+  proof joined_is_selected(@source.bytes, origins_of(parts), @shown_bytes(view))
+  version.assemble(@source, parts)
+}
+
+// The bytes of the source that a view has, in order.
+internal spec fn Document.shown_text(self, view: View) -> [u8] {
+  selected(@source.bytes, @shown_bytes(view))
+}
+
+internal spec fn Document.shown_bytes(self, view: View) -> [Bool] {
+  views.shown_bytes(@source.size, @pieces, @review, view)
 }
 
 // Whether a byte of the source is in a closed comment, which may be a signature or a separator.

@@ -1,8 +1,9 @@
 // One text of a document, and where each part of it came from in the source.
 
+import ./selection { ascend_to, have, joined }
 import ./span { Span }
 import ./tokens
-import ./writer { Part }
+import ./writer { Part, are_split_singly, origins_of }
 
 // A position lies between two characters, which may not be next to each other in another version.
 // This says which of them it stays with.
@@ -16,10 +17,69 @@ pub type Version {
   origins: List<Span>,
   source_size: Size,
 }
+  claim ascend_to(@runs, @text.size) and ascend_to(@origins, @source_size)
+  claim @runs.size == @origins.size and every i, run in @runs { run.size() == @origins[i].size() }
+  claim are_separated(@text.bytes, @runs)
+
+// Whether a text is just its runs, with at most one separator after each.
+spec fn are_separated(text: [u8], runs: [Span]) -> Bool {
+  (runs.first()?.start else text.size) == 0 and every i, run in runs {
+    next = runs.get(i + 1)?.start else text.size
+    next == run.end or (next == run.end + 6 and appears_at(text, `{>><<}`, run.end))
+  }
+}
+
+// The text without the separators that were put in it.
+pub spec fn Version.unseparated(self) -> [u8] { joined(@text.bytes, @runs) }
+
+// Whether the byte at a position is a copy of one in the source.
+pub spec fn Version.copies(self, position: Int, origin: Int) -> Bool {
+  any i, run in @runs {
+    run.has(position) and origin - @origins[i].start == position - run.start
+  }
+}
+
+// Whether this was made from just these spans of a source.
+pub spec fn Version.is_made_of(self, source: [u8], spans: [Span]) -> Bool {
+  @origins == spans
+    and @source_size == source.size
+    and are_copies(@text.bytes, @runs, source, spans)
+}
+
+spec fn are_copies(text: [u8], runs: [Span], source: [u8], origins: [Span]) -> Bool {
+  runs.size == origins.size and every i, run in runs {
+    run.end <= text.size
+      and origins[i].end <= source.size
+      and run.size() == origins[i].size()
+      and every at in run.start..run.end { text[at] == source[origins[i].start + at - run.start] }
+  }
+}
+
+proof fn copies_join_alike(text: [u8], runs: [Span], source: [u8], origins: [Span]) {
+  require are_copies(text, runs, source, origins)
+  claim joined(text, runs) == joined(source, origins)
+
+  if runs.size > 0 {
+    last = runs.size - 1
+    copies_join_alike(text, runs[..last], source, origins[..last])
+    prove text[runs[last].start..runs[last].end] == source[origins[last].start..origins[last].end]
+  }
+}
 
 pub fn assemble(source: Str, parts: [Part]) -> Version {
+  proved require ascend_to(origins_of(parts), source.size) and are_split_singly(parts)
+  claim result.is_made_of(source.bytes, origins_of(parts))
+  claim result.unseparated() == joined(source.bytes, origins_of(parts))
+  claim if not parts.has(:separator) { result.text.bytes == result.unseparated() }
+
   var text = "", runs = List<Span>(), origins = List<Span>()
-  for part in parts {
+  for done, part in parts {
+    invariant origins == origins_of(parts[..done]) and ascend_to(runs, text.size)
+    invariant are_copies(text.bytes, runs, source.bytes, origins)
+      and are_separated(text.bytes, runs)
+    invariant if done > 0 and parts[done - 1] is :copied(_) { runs.last()?.end == text.size }
+    invariant if not parts[..done].has(:separator) { text.bytes == joined(source.bytes, origins) }
+
     match part {
       :separator => text.add(tokens.separator)
       :copied(origin) => {
@@ -31,6 +91,7 @@ pub fn assemble(source: Str, parts: [Part]) -> Version {
     }
   }
 
+  proof copies_join_alike(text.bytes, runs, source.bytes, origins)
   Version { text, runs, origins, source_size: source.size }
 }
 

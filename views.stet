@@ -5,10 +5,11 @@ part proofs/views
 import ./finder { are_marks_of }
 import ./marks { Decision, Mark, are_nested }
 import ./pieces { Piece, are_ordered, are_ordered_by_cover, cover, is_spelled, some_piece_has }
-import ./selection { ascend_to, have, select }
+import ./selection { ascend_to, have, joined_is_selected, select, selected }
 import ./review { Review, Status }
 import ./span { Span }
-import ./writer { Part, origins_of }
+import ./tokens { has_no_token }
+import ./writer { Part, are_split_singly, origins_of }
 
 pub type View =
   | source    // The text that was parsed.
@@ -18,14 +19,20 @@ pub type View =
   | revised   // With every suggestion that wasn't rejected.
 
 pub fn parts(source: Str, pieces: [Piece], review: Review, view: View) -> List<Part> {
+  spec shown = shown_bytes(source.size, pieces, review, view)
+
   proved require are_parsed_from(source.bytes, pieces, review.marks)
-  claim select(origins_of(result), shown_bytes(source.size, pieces, review, view))
+  claim select(origins_of(result), shown) and are_split_singly(result)
+  claim if view != :marked or has_no_token(selected(source.bytes, shown)) {
+    not result.has(:separator)
+  }
 
   if view == :source { return [:copied(Span { start: 0, end: source.size })] }
   outcomes = review.statuses.map(status => outcome(view, status))
   proof parsed_pieces_are_aligned(source.bytes, pieces, review.marks)
   kept = remaining(pieces, review.marks, outcomes)
   proof kept_pieces_select_the_view(source.size, pieces, review, view, outcomes, kept)
+  proof joined_is_selected(source.bytes, kept.map(piece => piece.span), shown)
   if view == :marked {
     writer.write(source, kept)
   } else {

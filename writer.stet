@@ -8,12 +8,17 @@
 import ./pieces { Piece, active_token_at }
 import ./selection { ascend_to, have }
 import ./span { Span }
-import ./tokens { Kind, Token }
+import ./tokens { Kind, Token, has_no_token, rest_has_no_token }
 
 pub type Part = copied(Span) | separator
 
 pub spec fn origins_of(parts: [Part]) -> [Span] {
   parts.filter_map(part => if part is :copied(origin) { some(origin) } else { none })
+}
+
+// Whether each separator follows some copied text.
+pub spec fn are_split_singly(parts: [Part]) -> Bool {
+  every i, part in parts { part is :copied(_) or (i > 0 and parts[i - 1] is :copied(_)) }
 }
 
 // Returns the parts of the marked text, given the pieces that remain. Tokens that were already
@@ -24,9 +29,15 @@ pub fn write(source: Str, pieces: [Piece]) -> List<Part> {
   proved require ascend_to(spans, source.size)
   claim ascend_to(origins_of(result), source.size)
   claim every at in 0..source.size { have(origins_of(result), at) == have(spans, at) }
+  claim are_split_singly(result)
+  claim if has_no_token(selection.joined(source.bytes, spans)) { not result.has(:separator) }
 
   var joined = ""
-  for piece in pieces { joined.add(piece.span.text_in(source)) }
+  for done, piece in pieces {
+    invariant joined.bytes == selection.joined(source.bytes, spans[..done])
+
+    joined.add(piece.span.text_in(source))
+  }
 
   // `open` has the marks that a reader would have open, and `at` is a position in `joined`.
   var parts = List<Part>(), open = List<Kind>(), at: Size = 0
@@ -36,6 +47,10 @@ pub fn write(source: Str, pieces: [Piece]) -> List<Part> {
       have(origins_of(parts), byte) == have(spans[..done], byte)
     }
 
+    invariant are_split_singly(parts)
+    invariant if has_no_token(joined.bytes) { not parts.has(:separator) }
+
+    proof if at <= joined.size { rest_has_no_token(joined.bytes, at) }
     match piece.role {
       :text => add_text(edit parts, piece.span, joined.bytes[at..], open.last())
       :faulty(:closer(kind), _) if open.last() == kind => {
@@ -67,7 +82,9 @@ fn track(edit open: List<Kind>, token: Token) {
 fn add_text(edit parts: List<Part>, span: Span, ahead: [u8], innermost: Kind?) {
   spec earlier = origins_of(old parts)
 
-  proved require ascend_to(earlier, span.start)
+  proved require ascend_to(earlier, span.start) and are_split_singly(parts)
+  claim are_split_singly(parts)
+  claim if has_no_token(ahead) { parts.has(:separator) == (old parts).has(:separator) }
   claim ascend_to(origins_of(parts), span.end)
   claim every at: Int {
     have(origins_of(parts), at) == (have(earlier, at) or span.has(at))
@@ -75,6 +92,8 @@ fn add_text(edit parts: List<Part>, span: Span, ahead: [u8], innermost: Kind?) {
 
   var start = span.start
   for offset in 0..span.size() {
+    invariant are_split_singly(parts)
+    invariant if has_no_token(ahead) { parts == old parts }
     invariant span.start <= start <= span.start + offset and ascend_to(origins_of(parts), start)
     invariant every at: Int {
       have(origins_of(parts), at) == (have(earlier, at) or span.start <= at < start)
