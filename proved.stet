@@ -1,7 +1,10 @@
 // Laws about several calls. This file is only here for its proofs, and users can't import it.
 
-import ./reviewmarks { Decision, Dependency, Document, Kind, Mark, Problem, View, parse_lenient }
-import ./tokens { Token }
+import ./reviewmarks {
+  Decision, Dependency, Document, Kind, Mark, Problem, Version, View, parse_lenient,
+}
+import ./selection { selected }
+import ./tokens { Token, has_no_token }
 
 // Outside comments, an opener either begins a whole mark or is reported.
 pub proof fn no_opener_is_overlooked(document: Document, kind: Kind, at: Size) {
@@ -39,13 +42,111 @@ spec fn reports_opener(problem: Problem, kind: Kind, at: Int) -> Bool {
   }
 }
 
-pub fn rejecting_everything_gives_the_original(source: Str) -> Bool {
-  claim result
+// The text as it was before the review: the source without its comments, and with only the old text
+// of each mark. This is worked out from the marks alone, and shares nothing with the views' code.
+spec fn original_of(document: Document) -> [u8] {
+  selected(document.source.bytes, original_bytes(document))
+}
+
+spec fn original_bytes(document: Document) -> [Bool] {
+  range_list(0, document.source.size).map(
+    at => not document.is_in_comment(at) and every mark in document.marks() {
+      not mark.span.has(at) or match mark.body {
+        :deletion(text) | :highlight(text) | :replacement(text, _) => text.has(at)
+        :insertion(_) | :comment(_, _) => false
+      }
+    }
+  )
+}
+
+// Whether a version has just a text. The marked one may have separators too, but only if the text
+// has something that could be read as a token.
+spec fn has_text(version: Version, view: View, text: [u8]) -> Bool {
+  version.text.bytes == text
+    or (view == :marked and not has_no_token(text) and version.unseparated() == text)
+}
+
+pub fn the_original_has_just_the_old_text(document: Document) -> Text {
+  claim result.bytes == original_of(document)
+
+  prove document.shown_bytes(:original) == original_bytes(document)
+  document.text(:original)
+}
+
+pub fn rejecting_everything_gives_the_original(source: Str, view: View) -> Version {
+  require view != :source
+  claim has_text(result, view, original_of(parse_lenient(source)))
 
   var document = parse_lenient(source)
-  original = document.text(:original)
+  spec before = document
   document.settle_all(:reject)
-  document.text(:revised) == original and document.text(:current) == original
+  prove document.shown_bytes(view) == original_bytes(before)
+  document.version(view)
+}
+
+// The ids may be in any order. One that's repeated, unknown or already dropped is refused.
+pub fn rejecting_one_at_a_time_gives_the_original(source: Str, ids: [Int], view: View) -> Version {
+  require view != :source
+  claim if every id, _ in parse_lenient(source).marks() { ids.has(id) } {
+    has_text(result, view, original_of(parse_lenient(source)))
+  }
+
+  var document = parse_lenient(source)
+  spec before = document
+  for done, id in ids {
+    invariant document.is_same_parse(before)
+    invariant every other, _ in document.marks() {
+      document.status(other) != :settled(:accept)
+        and not (document.status(other) == :pending and ids[..done].has(other))
+    }
+
+    document.settle(id, :reject) catch _ {}
+  }
+
+  prove if every id, _ in before.marks() { ids.has(id) } {
+    document.shown_bytes(view) == original_bytes(before)
+  }
+
+  document.version(view)
+}
+
+pub fn accepting_everything_gives_the_revised_text(source: Str, view: View) -> (Text, Version) {
+  require view is :marked | :current | :revised
+  claim has_text(result.1, view, result.0.bytes)
+
+  var document = parse_lenient(source)
+  revised = document.text(:revised)
+  spec before = document
+  document.settle_all(:accept)
+  proof dropped_marks_are_not_missed(before, document, view)
+  (revised, document.version(view))
+}
+
+proof fn dropped_marks_are_not_missed(before: Document, after: Document, view: View) {
+  spec marks = before.marks()
+
+  require view is :marked | :current | :revised, after.is_same_parse(before)
+  require every id, _ in marks { before.status(id) == :pending }
+  require every id, mark in marks {
+    after.status(id) == :settled(:accept)
+      or (after.status(id) == :dropped and any other, outer in marks {
+        after.status(other) == :settled(:accept) and outer.drops(:accept, mark)
+      })
+  }
+
+  claim after.shown_bytes(view) == before.shown_bytes(:revised)
+
+  prove every outer in marks {
+    every mark in marks {
+      if outer.drops(:accept, mark) and mark.kind() != :comment {
+        every at in mark.span.start..mark.span.end { outer.removes(:accept, at) }
+      }
+    }
+  }
+
+  prove every at in 0..before.source.size {
+    after.shown_bytes(view)[at] == before.shown_bytes(:revised)[at]
+  }
 }
 
 pub fn settling_keeps_the_original(edit document: Document, id: Int, decision: Decision) -> Bool {

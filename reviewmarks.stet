@@ -42,11 +42,7 @@ pub type Document {
   claim are_parsed_from(@source.bytes, @pieces, @review.marks)
   claim are_problems_of(@problems, @pieces)
   claim every mark in @review.marks { mark.is_linked_in(@review.marks) }
-  claim every method {
-    @source == old @source
-      and @problems == old @problems
-      and identical(@marks(), (old self).marks())
-  }
+  claim every method { @is_same_parse(old self) }
 
 // The text has a mark that isn't whole. The list is never empty.
 pub data BrokenMarks { problems: List<Problem> }
@@ -191,6 +187,14 @@ pub fn Document.version(self, view: View) -> Version {
   parts = views.parts(@source, @pieces, @review, view)
   proof joined_is_selected(@source.bytes, origins_of(parts), @shown_bytes(view))
   version.assemble(@source, parts)
+}
+
+// Whether two documents differ only in what has been decided.
+internal spec fn Document.is_same_parse(self, other: Document) -> Bool {
+  @source == other.source
+    and @problems == other.problems
+    and identical(@pieces, other.pieces)
+    and identical(@review.marks, other.review.marks)
 }
 
 // The bytes of the source that a view has, in order.
