@@ -238,3 +238,43 @@ pub fn reject_insertion(edit document: Document, id: Int) {
 
   document.settle(id, :reject)
 }
+
+// Here and in the next law, the two documents are one, before and after any settling.
+pub proof fn versions_share_what_both_views_show(
+  earlier: Document,
+  from_view: View,
+  later: Document,
+  to_view: View,
+  origin: Size,
+) {
+  require later.is_same_parse(earlier), origin < earlier.source.size
+  require earlier.shown_bytes(from_view)[origin], later.shown_bytes(to_view)[origin]
+  claim if earlier.version(from_view) returns from and later.version(to_view) returns target {
+    any here in 0..from.text.size {
+      any there in 0..target.text.size {
+        from.copies(here, origin) and from.shares(here, target, there)
+      }
+    }
+  }
+}
+
+// A position on either side of a shared byte maps to that side of it, unless it's inside a
+// character.
+pub proof fn a_shared_byte_maps_to_itself(
+  earlier: Document,
+  from_view: View,
+  here: Size,
+  later: Document,
+  to_view: View,
+  there: Size,
+) {
+  require later.is_same_parse(earlier)
+  claim if earlier.version(from_view) returns from
+      and later.version(to_view) returns target
+      and from.shares(here, target, there) {
+    from.text.bytes[here] == target.text.bytes[there]
+      and (not from.text.is_boundary(here) or from.map_position(here, target, :right) == there)
+      and (not from.text.is_boundary(here + 1)
+        or from.map_position(here + 1, target, :left) == there + 1)
+  }
+}

@@ -182,11 +182,18 @@ pub fn Document.version(self, view: View) -> Version {
     result.text.bytes == @shown_text(view)
   }
 
+  claim every origin, is_shown in @shown_bytes(view) {
+    is_shown == any position in 0..result.text.size { result.copies(position, origin) }
+  }
+
+  claim result.is_copied_from(@source.bytes)
   claim terminates
 
   parts = views.parts(@source, @pieces, @review, view)
   proof joined_is_selected(@source.bytes, origins_of(parts), @shown_bytes(view))
-  version.assemble(@source, parts)
+  made = version.assemble(@source, parts)
+  proof made.copies_just(@source.bytes, origins_of(parts))
+  made
 }
 
 // Whether two documents differ only in what has been decided.

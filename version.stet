@@ -39,11 +39,37 @@ pub spec fn Version.copies(self, position: Int, origin: Int) -> Bool {
   }
 }
 
+// Whether a byte of this version and one of another are copies of the same byte of the source.
+pub spec fn Version.shares(self, position: Int, other: Version, there: Int) -> Bool {
+  any origin in 0..@source_size { @copies(position, origin) and other.copies(there, origin) }
+}
+
 // Whether this was made from just these spans of a source.
 pub spec fn Version.is_made_of(self, source: [u8], spans: [Span]) -> Bool {
   @origins == spans
     and @source_size == source.size
     and are_copies(@text.bytes, @runs, source, spans)
+}
+
+// Whether each byte that's said to be a copy is the same as the one in a source.
+pub spec fn Version.is_copied_from(self, source: [u8]) -> Bool {
+  @source_size == source.size and every position in 0..@text.size {
+    every origin in 0..source.size {
+      if @copies(position, origin) { @text.bytes[position] == source[origin] }
+    }
+  }
+}
+
+pub proof fn Version.copies_just(self, source: [u8], spans: [Span]) {
+  require @is_made_of(source, spans)
+  claim @is_copied_from(source)
+  claim every origin in 0..source.size {
+    have(spans, origin) == any position in 0..@text.size { @copies(position, origin) }
+  }
+
+  prove every i, span in @origins {
+    every origin in span.start..span.end { @copies(@runs[i].start + origin - span.start, origin) }
+  }
 }
 
 spec fn are_copies(text: [u8], runs: [Span], source: [u8], origins: [Span]) -> Bool {
@@ -100,6 +126,17 @@ pub fn assemble(source: Str, parts: [Part]) -> Version {
 // that text would be. Both versions have to come from one document, but marks may have been settled
 // in between.
 pub fn Version.map_position(self, position: Int, target: Version, lean: Lean = :right) -> Size? {
+  // The byte that the position stays with is this far before it.
+  spec back = if lean == :left { 1 } else { 0 }
+
+  claim (result is not none) == (0 <= position <= @text.size and @text.is_boundary(position))
+  claim if result is some(mapped) { mapped <= target.text.size }
+  claim if result is some(mapped) {
+    every there in 0..target.text.size {
+      if @shares(position - back, target, there) { mapped == there + back }
+    }
+  }
+
   if not 0 <= position <= @text.size or not @text.is_boundary(position) { return none }
   in_source = carry(position, @runs, @origins, @source_size, lean)
   carry(in_source, target.origins, target.runs, target.text.size, lean)
@@ -109,6 +146,17 @@ pub fn Version.map_position(self, position: Int, target: Version, lean: Lean = :
 // position here. It includes what the target has added inside the span, but not at its ends, and is
 // empty if nothing is left.
 pub fn Version.map_span(self, span: Span, target: Version) -> Span? {
+  claim (result is not none) == span.fits(@text)
+  claim if result is some(mapped) {
+    every first in 0..target.text.size {
+      every last in first..target.text.size {
+        if @shares(span.start, target, first) and @shares(span.end - 1, target, last) {
+          mapped.start == first and mapped.end == last + 1
+        }
+      }
+    }
+  }
+
   start = try @map_position(span.start, target, :right)
   end = try @map_position(span.end, target, :left)
   Span { start: min(start, end), end }
@@ -116,6 +164,15 @@ pub fn Version.map_span(self, span: Span, target: Version) -> Span? {
 
 // Takes a position from one text to another, given the spans that they have in common.
 fn carry(position: Size, from: [Span], to: [Span], to_size: Size, lean: Lean) -> Size {
+  spec byte = if lean == :left { position - 1 } else { position }
+
+  proved require from.size == to.size and every i, span in from { span.size() == to[i].size() }
+  proved require ascend_to(from, Int.max_value()) and ascend_to(to, to_size)
+  claim result <= to_size
+  claim every i, span in from {
+    if span.has(byte) { result - to[i].start == position - span.start }
+  }
+
   match lean {
     :left => {
       before = from.partition_point(span => span.start < position)
