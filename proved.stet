@@ -3,7 +3,7 @@
 import ./reviewmarks {
   Decision, Dependency, Document, Kind, Mark, Problem, Version, View, parse_lenient,
 }
-import ./selection { selected }
+import ./selection { chosen_run_is_added, selected }
 import ./tokens { Token, has_no_token }
 
 // Outside comments, an opener either begins a whole mark or is reported.
@@ -32,6 +32,55 @@ pub proof fn an_opener_with_no_closer_is_reported(document: Document, kind: Kind
 pub proof fn no_two_marks_share_a_closer(document: Document, a: Size, b: Size) {
   require a < b < document.marks().size
   claim document.marks()[a].span.end != document.marks()[b].span.end
+}
+
+// Whatever has been decided, every view has each byte that's outside the closed comments and the
+// whole marks.
+pub proof fn only_whole_marks_lose_text(document: Document, view: View, at: Size) {
+  require at < document.source.size, not document.is_in_comment(at)
+  require every mark in document.marks() {
+    not (mark.is_whole_in(document.source.bytes) and mark.span.has(at))
+  }
+
+  claim if document.version(view) returns version {
+    any position in 0..version.text.size {
+      version.copies(position, at) and version.text.bytes[position] == document.source.bytes[at]
+    }
+  }
+
+  prove document.shown_bytes(view)[at]
+}
+
+// So an unclosed opener is in every view, and so is all the text after it, but for the comments and
+// the whole marks that begin there.
+pub proof fn an_unclosed_opener_is_in_no_mark(document: Document, problem: Problem) {
+  require document.problems.has(problem), problem.fault is :unclosed(_)
+  claim every mark in document.marks() { not mark.span.overlaps(problem.span) }
+  claim every at in problem.span.start..problem.span.end { not document.is_in_comment(at) }
+
+  document.has_ordered_pieces()
+}
+
+// The same from the writer's side. Whatever is left open, all that follows the last closer is the
+// end of every view.
+pub proof fn no_text_is_lost_after_the_last_closer(document: Document, view: View, start: Size) {
+  spec source = document.source.bytes
+
+  require start <= source.size,
+    every at in start - 2..source.size {
+      every kind: Kind { not Token.closer(kind).is_at(source, at) }
+    }
+
+  claim if document.version(view) returns version {
+    text = if view == :marked { version.unseparated() } else { version.text.bytes }
+    text.size >= source.size - start
+      and text[text.size - (source.size - start)..] == source[start..]
+  }
+
+  prove every mark in document.marks() { mark.span.end <= start }
+  prove every at in start..source.size { not document.is_in_comment(at) }
+  prove every at in start..source.size { document.shown_bytes(view)[at] }
+  chosen_run_is_added(source, document.shown_bytes(view), start)
 }
 
 spec fn reports_opener(problem: Problem, kind: Kind, at: Int) -> Bool {

@@ -225,3 +225,9 @@ internal proof fn Document.has_piece_at(self, at: Int) {
 
   pieces.some_piece_has(@pieces, @source.size, at)
 }
+
+internal proof fn Document.has_ordered_pieces(self) {
+  claim pieces.are_ordered(@pieces)
+
+  pieces.are_ordered_by_cover(@pieces, @source.size)
+}

@@ -50,7 +50,7 @@ pub proof fn joined_is_selected(source: [u8], spans: [Span], is_chosen: [Bool]) 
   }
 }
 
-proof fn chosen_run_is_added(source: [u8], is_chosen: [Bool], start: Int) {
+pub proof fn chosen_run_is_added(source: [u8], is_chosen: [Bool], start: Int) {
   require 0 <= start <= is_chosen.size <= source.size
   require every at in start..is_chosen.size { is_chosen[at] }
   claim selected(source, is_chosen)
