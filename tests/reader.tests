@@ -1,0 +1,298 @@
+// Compares the parser with a slow reader that's written from README.md and NOTES.md, on texts that
+// may be broken. It works by recursion and by looking back, and calls nothing of the package's.
+
+import reviewmarks { Document, Fault, Kind, Lean, Span, View, parse_lenient }
+
+// A whole change or highlight. `tokens` are its opener, any arrow, and its closer.
+type Found { kind: Kind, tokens: List<Span> }
+
+type Reader {
+  source: Str,
+  at: Size = 0,
+  found: List<Found> = [],
+  comments: List<Span> = [],
+  faults: List<(Size, Fault)> = [],
+}
+
+fn read(source: Str) -> Reader {
+  var reader = Reader { source }
+  _ = reader.read_inside(none)
+  reader.found.sort_by(mark => mark.tokens[0].start)
+  reader.faults.sort_by(fault => fault.0)
+  reader
+}
+
+fn Reader.has(self, token: Str, at: Size) -> Bool { @source.bytes[at..].starts_with(token) }
+
+fn Reader.advance(edit self, size: Size) -> Span {
+  @at += size
+  Span { start: @at - size, end: @at }
+}
+
+// Reads on to a mark's closer, and returns its arrows and then that closer, or none if it has none.
+fn Reader.read_inside(edit self, outer: Kind?) -> List<Span>? {
+  var tokens = List<Span>()
+  while @at < @source.size {
+    if Kind.all.find_where(kind => @has(kind.opener, @at)) is some(i) {
+      @read_mark(Kind.all[i])
+    } else if Kind.all.find_where(kind => @has(kind.closer, @at)) is some(i) {
+      closer = @advance(3)
+      if outer == Kind.all[i] { return tokens + [closer] }
+      @faults.push((closer.start, :stray_closer(Kind.all[i])))
+    } else if outer == :replacement and @has("~>", @at) {
+      tokens.push(@advance(2))
+    } else {
+      @at += 1
+    }
+  }
+
+  none
+}
+
+fn Reader.read_mark(edit self, kind: Kind) {
+  if kind == :comment and @comment_end() is some(end) {
+    @comments.push(@advance(end - @at))
+    return
+  }
+
+  opener = @advance(3)
+  match @read_inside(kind) {
+    none => @faults.push((opener.start, :unclosed(kind)))
+    some(rest) if kind == :replacement and rest.size == 1 =>
+      @faults.push((opener.start, :missing_arrow))
+    some(rest) if rest.size > 2 => @faults.push((opener.start, :several_arrows))
+    some(rest) => @found.push(Found { kind, tokens: [opener] + rest })
+  }
+}
+
+fn Reader.comment_end(self) -> Size? {
+  var depth = 0
+  for at in @at..@source.size {
+    if @has(`{>>`, at) { depth += 1 }
+    if @has(`<<}`, at) { depth -= 1 }
+    if depth == 0 { return at + 3 }
+  }
+
+  none
+}
+
+fn is_within(span: Span, at: Int) -> Bool { span.start <= at < span.end }
+
+fn Reader.is_in_comment(self, at: Int) -> Bool { @comments.any(comment => is_within(comment, at)) }
+
+// Returns the positions of the bytes that the original or the revised text has.
+fn Reader.kept(self, view: View) -> List<Int> {
+  var is_kept = List.filled_by(@source.size, at => not @is_in_comment(at))
+  for mark in @found {
+    tokens = mark.tokens
+    side = if mark.kind == :replacement and view == :revised { 1 } else { 0 }
+    is_lost = mark.kind == if view == :revised { Kind.deletion } else { Kind.insertion }
+    for at in tokens[0].start..tokens[tokens.size - 1].end {
+      if is_lost or not tokens[side].end <= at < tokens[side + 1].start { is_kept[at] = false }
+    }
+  }
+
+  List.filled_by(@source.size, at => Int(at)).filter(at => is_kept[at])
+}
+
+// Returns the start of the mark whose token a comment follows.
+fn Reader.subject(self, comment: Span) -> Size? {
+  var at = comment.start
+  while at > 0 and (@source[at - 1] is ' ' | '\t' or @is_in_comment(at - 1)) { at -= 1 }
+  @found.first_where(mark => mark.tokens.any(token => token.end == at))?.tokens[0].start
+}
+
+fn Reader.passage(self, comment: Span) -> Str {
+  var end = comment.start
+  while end > 0 and @is_blank(end - 1) { end -= 1 }
+
+  var start = end
+  while start > 0
+      and @source[start - 1] != '\n'
+      and not @comments.any(earlier => earlier.end == start and earlier.size() > 6) {
+    start -= 1
+  }
+
+  while start < end and @is_blank(start) { start += 1 }
+  @source[start..end]
+}
+
+fn Reader.is_blank(self, at: Size) -> Bool { @source[at].is_space() or @is_in_comment(at) }
+
+// Returns a comment's author and words.
+fn Reader.said(self, comment: Span) -> (Text?, Text) {
+  inside = @source[comment.start + 3..comment.end - 3].trim()
+  (first, rest) = inside.cut(':')
+  is_name =
+    first.bytes.all(byte => byte.is_letter() or byte.is_digit() or byte > 127 or "_-.+@".has(byte))
+  if first.size < 2 or first[0] != '@' or not is_name { return (none, inside) }
+  (first[1..], (rest else "").trim())
+}
+
+// Describes each mark, along with where it starts.
+fn Reader.marks(self) -> List<(Size, Text)> {
+  var lines = List<(Size, Text)>(), signers = Map<Size, Text>()
+  for comment in @comments.filter(comment => comment.size() > 6) {
+    (author, words) = @said(comment)
+    subject = @subject(comment)
+    if subject is some(start) and author is some(name) and words == "" and not signers.has(start) {
+      signers[start] = name
+      continue
+    }
+
+    about = if subject is some(start) { "{start}" } else { "'{@passage(comment)}'" }
+    lines.push((comment.start, "to {comment.end}: '{words}' on {about} by {author else "nobody"}"))
+  }
+
+  for mark in @found {
+    start = mark.tokens[0].start
+    end = mark.tokens[mark.tokens.size - 1].end
+    texts = List.filled_by(
+      mark.tokens.size - 1,
+      i => "{@source[mark.tokens[i].end..mark.tokens[i + 1].start]}",
+    )
+    lines.push(
+      (start, "to {end}: {mark.kind.name} {texts.join("|")} by {signers.get(start) else "nobody"}")
+    )
+  }
+
+  lines.sorted_by(line => line.0)
+}
+
+fn marks_of(document: Document) -> List<(Size, Text)> {
+  document.marks().map(mark => {
+    what = match mark.body {
+      :insertion(added) => "insertion {document.quote(added)}"
+      :deletion(removed) => "deletion {document.quote(removed)}"
+      :replacement(removed, added) =>
+        "replacement {document.quote(removed)}|{document.quote(added)}"
+      :highlight(passage) => "highlight {document.quote(passage)}"
+      :comment(words, :mark(id)) => "'{document.quote(words)}' on {document.marks()[id].span.start}"
+      :comment(words, :passage(passage)) =>
+        "'{document.quote(words)}' on '{document.quote(passage)}'"
+    }
+
+    (mark.span.start, "to {mark.span.end}: {what} by {mark.author else "nobody"}")
+  })
+}
+
+fn expect_same_reading(source: Str) {
+  reader = read(source)
+  document = parse_lenient(source)
+  expect marks_of(document) == reader.marks()
+  expect document.problems.map(problem => (problem.span.start, problem.fault)) == reader.faults
+  for problem in document.problems {
+    before = source[..problem.span.start]
+    expect problem.line == 1 + before.count("\n")
+    expect problem.column == 1 + (before.cut_last('\n').1 else before).char_count()
+  }
+
+  for view in [View.original, :revised] {
+    expect document.text(view).bytes == reader.kept(view).map(at => source[at])
+  }
+}
+
+const scraps: List<Text> = [
+  `{`,
+  `}`,
+  "+",
+  "-",
+  "~",
+  "<",
+  "~>",
+  " ",
+  "\t",
+  "\n",
+  "\r\n",
+  "é",
+  "a",
+  "@",
+  ":",
+  "?",
+  `{>><<}`,
+  `{>> <<}`,
+  `{>>@a<<}`,
+  `{>>@é_1.B-+@: <<}`,
+  `{>>@b: c<<}`,
+  `{>>d<<}`,
+  `{>>@`,
+]
+
+type Scrap = Int where 0 <= it < scraps.size
+type Step = scrap(Scrap) | open(Kind) | close | lone_opener(Kind) | lone_closer(Kind)
+
+// The slow reader takes quadratic time.
+type Steps = List<Step> where it.size <= 60
+
+// A lone opener usually breaks all the marks around it, so those are left out of some texts.
+fn compose(steps: [Step], has_lone_tokens: Bool) -> Text {
+  var text = "", owed = List<Text>()
+  for step in steps {
+    match step {
+      :scrap(index) => text.add(scraps[index])
+      :open(kind) => {
+        text.add(kind.opener)
+        owed.push(kind.closer)
+        if kind == :replacement { owed.push("~>") }
+      }
+      :close => if owed.pop() is some(token) { text.add(token) }
+      :lone_opener(kind) => if has_lone_tokens { text.add(kind.opener) }
+      :lone_closer(kind) => if has_lone_tokens { text.add(kind.closer) }
+    }
+  }
+
+  text + owed.reversed().join("")
+}
+
+test "any text is read as the slow reader reads it" (steps: Steps, has_lone_tokens: Bool) {
+  expect_same_reading(compose(steps, has_lone_tokens))
+}
+
+test "so is every short run of tokens" {
+  set_time_limit(120s)
+  tokens = ["", `{--`, `--}`, `{~~`, "~>", `~~}`, `{>>`, `<<}`, `{`]
+  first = each(tokens)
+  for second in tokens {
+    for third in tokens {
+      for fourth in tokens {
+        for fifth in tokens { expect_same_reading("{first}{second}{third}{fourth}{fifth}") }
+      }
+    }
+  }
+}
+
+test "so is a comment after any two scraps, and one that's made of them" {
+  opening = each("", "x", `{++x++}`, `{++x++}{>>@z<<}`)
+  for first in scraps {
+    for second in scraps {
+      expect_same_reading("{opening}{first}{second}\{>>@y<<}")
+      expect_same_reading("{opening}\{>>@{first}{second}<<}")
+    }
+  }
+}
+
+test "a position goes to where its neighbor is, or would be" (steps: Steps, lean: Lean) {
+  source = compose(steps, false)
+  reader = read(source)
+  document = parse_lenient(source)
+  versions = [View.source, :original, :revised].map(
+    view => (
+      document.version(view),
+      if view == :source { List.filled_by(source.size, at => Int(at)) } else { reader.kept(view) },
+    )
+  )
+
+  for (from, origins) in versions {
+    for (target, kept) in versions {
+      for position in 0..=from.text.size {
+        if not from.text.is_boundary(position) { continue }
+        in_source = match lean {
+          :left => if position == 0 { 0 } else { origins[position - 1] + 1 }
+          :right => origins.get(position) else source.size
+        }
+
+        expect from.map_position(position, target, lean) == kept.count(at => at < in_source)
+      }
+    }
+  }
+}
