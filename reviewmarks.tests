@@ -81,6 +81,23 @@ test "only a pending mark can be settled" {
   expect document.status(1) == :dropped and document.status(2) is none
 }
 
+test "a refusal says what became of the mark" {
+  var document = parse(`{++a++}{++{--b--}++}`)
+  document.settle(0, :accept)
+  document.settle(1, :reject)
+  var messages = List<Text>()
+  for id in 0..4 {
+    document.settle(id, :accept) catch e { messages.push("{e}") }
+  }
+
+  expect messages == [
+    "mark 0 was already accepted",
+    "mark 1 was already rejected",
+    "mark 2 was dropped along with what it belonged to",
+    "there's no mark 3",
+  ]
+}
+
 test "settling all the marks leaves earlier decisions alone" {
   var document = parse(`{++a++}{++{--b--}++}{==c==}`)
   document.settle(0, :accept)

@@ -53,6 +53,13 @@ test "a span takes in what was added inside it, and not at its ends" {
   expect moved_span(document.version(:source), `{~~fox~>hen~~}`, original) == "fox"
 }
 
+test "a span with nothing left comes before what the target has in its place" {
+  document = parse(`a{~~b~>cd~~}e`)
+  moved =
+    document.version(:original).map_span(Span { start: 1, end: 2 }, document.version(:revised))
+  expect moved == Span { start: 1, end: 1 }
+}
+
 test "an offset outside the text or inside a character isn't a position" {
   version = parse("é").version(each(View.all))
   position = each(Int.min_value(), -1, 1, 3, Int.max_value())

@@ -271,6 +271,14 @@ test "so is a comment after any two scraps, and one that's made of them" {
   }
 }
 
+test "so is each ASCII character, in a name and between a mark and a comment" {
+  for code in 0..128 {
+    c = Char(u8(code))
+    expect_same_reading("\{>>@a{c}b: c<<}")
+    expect_same_reading("\{++x++}{c}\{>>y<<}")
+  }
+}
+
 test "a position goes to where its neighbor is, or would be" (steps: Steps, lean: Lean) {
   source = compose(steps, false)
   reader = read(source)
