@@ -27,6 +27,8 @@ pub fn find_marks(source: Str, edit pieces: [Piece]) -> List<Mark> {
   var finder = Finder { source }
   for at, edit piece in pieces {
     invariant here.at == at and here.pieces == old pieces and here.is_valid() and finder.is_at(here)
+
+    // Each piece so far belongs to the mark whose token or comment it is.
     invariant here.has_owners(pieces)
 
     spec before = pieces

@@ -46,6 +46,7 @@ pub fn cut(text: [u8]) -> List<Piece> {
   comment_ends = find_comment_ends(text)
   var pieces = List<Piece>(), open = List<OpenMark>(), at: Size = 0
   while at < text.size {
+    // The pieces so far are right for the text so far, with the open marks counted as unclosed.
     invariant at <= text.size and cover(pieces, at)
     invariant every piece in pieces { is_spelled(text, piece.span, piece.role) }
     invariant are_paired(pieces) and are_waiting(pieces, open)
@@ -191,8 +192,6 @@ fn find_comment_ends(text: [u8]) -> Map<Size, Size> {
     invariant every start in starts {
       every later in start + 1..at + 1 { comment_depth(text, later) > comment_depth(text, start) }
     }
-
-    invariant every start, end in ends { start < end <= text.size and is_comment(text, start, end) }
 
     match token_at(text, at) {
       some(:opener(:comment)) => starts.push(at)

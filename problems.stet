@@ -25,9 +25,7 @@ pub fn find(source: Str, pieces: [Piece]) -> List<Problem> {
   claim are_problems_of(result, pieces)
 
   var problems = List<Problem>(), line = 1, column = 1, counted_to: Size = 0
-  for at, piece in pieces {
-    invariant are_problems_of(problems, pieces[..at])
-
+  for piece in pieces {
     :faulty(_, fault) = piece.role else continue
     for c in source[counted_to..piece.span.start].chars {
       if c == '\n' {

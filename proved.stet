@@ -143,7 +143,6 @@ pub fn rejecting_one_at_a_time_gives_the_original(source: Str, ids: [Int], view:
   var document = parse_lenient(source)
   spec before = document
   for done, id in ids {
-    invariant document.is_same_parse(before)
     invariant every other, _ in document.marks() {
       document.status(other) != :settled(:accept)
         and not (document.status(other) == :pending and ids[..done].has(other))

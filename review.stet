@@ -45,6 +45,7 @@ pub fn Review.settle_all(edit self, decision: Decision) {
   claim @follows_all(old self, @marks.size, decision)
 
   for id in 0..@marks.size {
+    // The marks before this one have had their turn.
     invariant @follows_all(old self, id, decision)
 
     if @statuses[id] is :pending { @settle_pending(id, decision) }

@@ -222,12 +222,6 @@ internal spec fn Document.is_in_comment(self, at: Int) -> Bool {
 internal proof fn Document.has_piece_at(self, at: Int) {
   require 0 <= at < @source.size
   claim any piece in @pieces { piece.span.has(at) }
-
-  pieces.some_piece_has(@pieces, @source.size, at)
 }
 
-internal proof fn Document.has_ordered_pieces(self) {
-  claim pieces.are_ordered(@pieces)
-
-  pieces.are_ordered_by_cover(@pieces, @source.size)
-}
+internal proof fn Document.has_ordered_pieces(self) { claim pieces.are_ordered(@pieces) }

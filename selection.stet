@@ -39,14 +39,9 @@ pub proof fn joined_is_selected(source: [u8], spans: [Span], is_chosen: [Bool]) 
 
   if spans.last() is some(last) {
     earlier = spans[..spans.size - 1]
-    prove every at in 0..last.start { have(earlier, at) == have(spans, at) }
     joined_is_selected(source, earlier, is_chosen[..last.start])
-    prove every at in last.start..last.end { is_chosen[at] }
     chosen_run_is_added(source, is_chosen[..last.end], last.start)
-    prove is_chosen[..last.end][..last.start] == is_chosen[..last.start]
     other_run_is_skipped(source, is_chosen, last.end)
-  } else {
-    other_run_is_skipped(source, is_chosen, 0)
   }
 }
 

@@ -33,17 +33,6 @@ pub spec fn has_no_token(text: [u8]) -> Bool {
   }
 }
 
-pub proof fn rest_has_no_token(text: [u8], start: Size) {
-  require start <= text.size
-  claim if has_no_token(text) { has_no_token(text[start..]) }
-
-  prove every at in 0..text.size - start {
-    every token: Token {
-      token.is_at(text[start..], at) == token.is_at(text, start + at)
-    }
-  }
-}
-
 // Returns the token that begins at a position. Tokens can overlap, as in {--}, and whoever reads
 // from left to right then finds the opener. That's the safe reading, since an opener that's left
 // unclosed deletes nothing.

@@ -88,7 +88,6 @@ proof fn copies_join_alike(text: [u8], runs: [Span], source: [u8], origins: [Spa
   if runs.size > 0 {
     last = runs.size - 1
     copies_join_alike(text, runs[..last], source, origins[..last])
-    prove text[runs[last].start..runs[last].end] == source[origins[last].start..origins[last].end]
   }
 }
 
@@ -100,9 +99,10 @@ pub fn assemble(source: Str, parts: [Part]) -> Version {
 
   var text = "", runs = List<Span>(), origins = List<Span>()
   for done, part in parts {
-    invariant origins == origins_of(parts[..done]) and ascend_to(runs, text.size)
+    // Adding to the text leaves the runs so far as they were.
     invariant are_copies(text.bytes, runs, source.bytes, origins)
       and are_separated(text.bytes, runs)
+    invariant origins == origins_of(parts[..done]) and ascend_to(runs, text.size)
     invariant if done > 0 and parts[done - 1] is :copied(_) { runs.last()?.end == text.size }
     invariant if not parts[..done].has(:separator) { text.bytes == joined(source.bytes, origins) }
 

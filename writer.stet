@@ -8,7 +8,7 @@
 import ./pieces { Piece, active_token_at }
 import ./selection { ascend_to, have }
 import ./span { Span }
-import ./tokens { Kind, Token, has_no_token, rest_has_no_token }
+import ./tokens { Kind, Token, has_no_token }
 
 pub type Part = copied(Span) | separator
 
@@ -47,10 +47,8 @@ pub fn write(source: Str, pieces: [Piece]) -> List<Part> {
       have(origins_of(parts), byte) == have(spans[..done], byte)
     }
 
-    invariant are_split_singly(parts)
     invariant if has_no_token(joined.bytes) { not parts.has(:separator) }
 
-    proof if at <= joined.size { rest_has_no_token(joined.bytes, at) }
     match piece.role {
       :text => add_text(edit parts, piece.span, joined.bytes[at..], open.last())
       :faulty(:closer(kind), _) if open.last() == kind => {
