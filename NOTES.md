@@ -40,4 +40,5 @@
   the current text after everything is.
 - A stray closer is given a separator if settling would let it close a mark. It's no longer reported
   when that text is parsed.
-- A span that has nothing left in another version maps to the place before any text that replaced it.
+- A span that's empty, or has nothing left in another version, maps to the place before any text
+  that the other version has there.

@@ -60,6 +60,12 @@ test "a span with nothing left comes before what the target has in its place" {
   expect moved == Span { start: 1, end: 1 }
 }
 
+test "an empty span comes before what the target has added there" {
+  document = parse(`a{++b++}c`)
+  moved = document.version(:original).map_span(Span.empty_at(1), document.version(:revised))
+  expect moved == Span.empty_at(1)
+}
+
 test "an offset outside the text or inside a character isn't a position" {
   version = parse("é").version(each(View.all))
   position = each(Int.min_value(), -1, 1, 3, Int.max_value())
