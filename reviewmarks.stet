@@ -172,7 +172,11 @@ pub fn Document.settle_all(edit self, decision: Decision) {
 }
 
 // Returns the text as a view shows it.
-pub fn Document.text(self, view: View) -> Text { @version(view).text }
+pub fn Document.text(self, view: View) -> Text {
+  claim result == @version(view).text
+
+  @version(view).text
+}
 
 // Returns the same text, along with what it takes to map positions to the document's other
 // versions.
