@@ -23,6 +23,7 @@ pub fn find_marks(source: Str, edit pieces: [Piece]) -> List<Mark> {
   claim every mark in result { mark.is_whole_in(source.bytes) and mark.is_linked_in(result) }
   claim are_marks_of(result, pieces)
 
+  // The finder's methods take this only for their claims, and a build leaves it out.
   spec var here = Place { pieces, at: 0, wholes: [] }
   var finder = Finder { source }
   for at, edit piece in pieces {

@@ -1,4 +1,6 @@
-// Laws about several calls. This file is only here for its proofs, and users can't import it.
+// The rules in NOTES.md, as laws about the package's calls. They cover unclosed marks, the
+// original, dependencies and positions, in that order. This file is only here for its proofs, and
+// users can't import it.
 
 import ./reviewmarks {
   Decision, Dependency, Document, Kind, Mark, Problem, Version, View, parse_lenient,
@@ -28,7 +30,7 @@ pub proof fn an_opener_with_no_closer_is_reported(document: Document, kind: Kind
   no_opener_is_overlooked(document, kind, at)
 }
 
-// So an unclosed mark can't take the closer of one that begins after it.
+// An unclosed mark can't pass for a whole one by using another mark's closer.
 pub proof fn no_two_marks_share_a_closer(document: Document, a: Size, b: Size) {
   require a < b < document.marks().size
   claim document.marks()[a].span.end != document.marks()[b].span.end

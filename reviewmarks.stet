@@ -64,8 +64,7 @@ pub fn parse(source: Str) -> Document fails BrokenMarks {
   document
 }
 
-// Reads any text. A broken mark stays in every version as it was typed, and is listed in the
-// document's `problems`.
+// Reads any text. A broken mark is kept as plain text, and is listed in the document's `problems`.
 pub fn parse_lenient(source: Str) -> Document {
   claim result.source == source
   claim every id, _ in result.marks() { result.status(id) == :pending }
@@ -222,7 +221,7 @@ internal spec fn Document.is_in_comment(self, at: Int) -> Bool {
   any piece in @pieces { piece.role is :comment | :separator and piece.span.has(at) }
 }
 
-// Returns the piece that has a byte of the source.
+// These two let the laws in proved.stet use the pieces, which are private.
 internal proof fn Document.has_piece_at(self, at: Int) {
   require 0 <= at < @source.size
   claim any piece in @pieces { piece.span.has(at) }

@@ -1,5 +1,7 @@
 // One text of a document, and where each part of it came from in the source.
 
+part proofs/version
+
 import ./selection { ascend_to, have, joined }
 import ./span { Span }
 import ./tokens
@@ -60,34 +62,13 @@ pub spec fn Version.is_copied_from(self, source: [u8]) -> Bool {
   }
 }
 
-pub proof fn Version.copies_just(self, source: [u8], spans: [Span]) {
-  require @is_made_of(source, spans)
-  claim @is_copied_from(source)
-  claim every origin in 0..source.size {
-    have(spans, origin) == any position in 0..@text.size { @copies(position, origin) }
-  }
-
-  prove every i, span in @origins {
-    every origin in span.start..span.end { @copies(@runs[i].start + origin - span.start, origin) }
-  }
-}
-
+// Whether each run of a text has the same bytes as its origin in the source.
 spec fn are_copies(text: [u8], runs: [Span], source: [u8], origins: [Span]) -> Bool {
   runs.size == origins.size and every i, run in runs {
     run.end <= text.size
       and origins[i].end <= source.size
       and run.size() == origins[i].size()
       and every at in run.start..run.end { text[at] == source[origins[i].start + at - run.start] }
-  }
-}
-
-proof fn copies_join_alike(text: [u8], runs: [Span], source: [u8], origins: [Span]) {
-  require are_copies(text, runs, source, origins)
-  claim joined(text, runs) == joined(source, origins)
-
-  if runs.size > 0 {
-    last = runs.size - 1
-    copies_join_alike(text, runs[..last], source, origins[..last])
   }
 }
 

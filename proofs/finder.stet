@@ -7,6 +7,7 @@ part of finder
 // even those that are still to come. A comment is its own opener and closer.
 spec data Place { pieces: List<Piece>, at: Size, wholes: List<Whole> }
 
+// Whether `wholes` has marks that begin before this place, in order, and misses no opener.
 spec fn Place.is_valid(self) -> Bool {
   @at <= @pieces.size
     and @pieces.size <= 1 << 48
@@ -38,6 +39,7 @@ spec fn Place.is_before(self, span: Span, role: Role) -> Bool {
 // Whether a mark has begun, and is one that can have others inside it.
 spec fn Place.is_branch(self, id: Id) -> Bool { id < @wholes.size and @wholes[id].kind != :comment }
 
+// The place after the next piece, given the mark that has been made its owner.
 spec fn Place.next(self, owner: Id?) -> Place {
   require @at < @pieces.size <= 1 << 48
 
@@ -75,6 +77,7 @@ spec fn Place.has_owners(self, owned: [Piece]) -> Bool {
   }
 }
 
+// Whether the finder has read just the pieces before a place.
 spec fn Finder.is_at(self, here: Place) -> Bool {
   here.are_read(@marks)
     and here.are_open(@open)

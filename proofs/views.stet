@@ -105,6 +105,7 @@ spec fn is_hidden_until(end: Int, at: Int, marks: [Mark], outcomes: [Decision?])
     })
 }
 
+// One pass of the loop in `remaining`.
 proof fn hiding_goes_on(pieces: [Piece], marks: [Mark], outcomes: [Decision?], at: Size, end: Int) {
   require outcomes.size == marks.size, are_aligned(pieces, marks), at < pieces.size
 
