@@ -1,12 +1,18 @@
 // Runs large texts through every call. Each has a shape that would take quadratic time, or overflow
 // the stack, in a careless parser.
 
-import reviewmarks { Decision, View, parse_lenient }
+import reviewmarks { Decision, Document, View, parse_lenient }
 
 const copies = 200_000
 
 data WrongAnswer { shape: Text, what: Text }
 data TooSlow { shape: Text, took: Duration, limit: Duration }
+
+fn settle_in_turn(edit document: Document, decision: Decision) {
+  for id in 0..document.marks().size {
+    if document.status(id) == :pending { document.settle(id, decision) }
+  }
+}
 
 // Returns how long it took, and fails if that's over the limit.
 fn check(
@@ -35,14 +41,12 @@ fn check(
   }
 
   for (decision, expected) in [(Decision.reject, original), (Decision.accept, revised)] {
-    var at_once = copy document, in_turn = copy document
-    at_once.settle_all(decision)
-    for id in 0..in_turn.marks().size {
-      if in_turn.status(id) == :pending { in_turn.settle(id, decision) }
-    }
-
-    if at_once.text(:marked) != expected or in_turn.text(:marked) != expected {
-      fail WrongAnswer { shape, what: "the text after each {decision.name}" }
+    for is_at_once in [true, false] {
+      var settled = copy document
+      if is_at_once { settled.settle_all(decision) } else { settle_in_turn(edit settled, decision) }
+      if settled.text(:marked) != expected {
+        fail WrongAnswer { shape, what: "the text after each {decision.name}" }
+      }
     }
   }
 
