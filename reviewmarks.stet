@@ -173,6 +173,7 @@ pub fn Document.settle_all(edit self, decision: Decision) {
 // Returns the text as a view shows it.
 pub fn Document.text(self, view: View) -> Text {
   claim result == @version(view).text
+  claim if view != :marked or has_no_token(@shown_text(view)) { result.bytes == @shown_text(view) }
 
   @version(view).text
 }
