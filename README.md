@@ -49,8 +49,9 @@ has these separators wherever they're needed, so it's safe to save it and parse 
 ## Broken marks
 `parse` fails with `BrokenMarks` if a mark is unclosed, a closer has no opener, or a replacement
 doesn't have exactly one `~>`. It gives the line and column of each. `parse_lenient` reads any text.
-It lists the same things in `document.problems`, and keeps each broken mark in every version as
-plain text. A mark that has an unclosed one inside it counts as unclosed too.
+It lists the same things in `document.problems`, and treats each broken mark as plain text, which
+only goes if a whole mark around it throws it away. A mark that has an unclosed one inside it counts
+as unclosed too.
 
 ## Calls
 | Call | What it does |
@@ -85,22 +86,65 @@ Settling a mark takes time in proportion to its comments and the marks in the te
 away, plus at most one binary search. `settle_all` takes O(n log n) time for n marks at worst.
 
 ## What's proved
-These hold for every text, whenever the calls return. reviewmarks.stet and proved.stet state them.
-- After you reject everything in a newly parsed text, its current and revised texts equal its
-  original. Settling a mark never changes the original.
-- Two independent pending marks can be settled in either order, and leave identical documents.
-- Rejecting an insertion drops every mark that begins inside its text.
-- Settling succeeds exactly when the mark is pending, and changes the status of no other mark but
-  those that it drops. A refusal changes nothing.
-- Parsing, making a version and listing a mark's dependencies never loop forever.
+These hold for every text, whenever the calls return. proved.stet and reviewmarks.stet state them,
+and version.stet those about mapping. Each is about the marks and comments that the parser found.
+
+**Unclosed marks**
+- Every mark that's found is whole: the source has its opener, its closer and any arrow just where
+  its spans say. Marks nest properly, and no two share a closer.
+- Every opener outside a comment either begins such a mark or is reported. One that has no closer
+  after it is always reported.
+- Every view has each byte that's outside the whole marks and the closed comments, whatever has been
+  settled. An opener that's reported as unclosed is never inside one of those. All the text after
+  the last closer is kept.
+- `parse` fails exactly when `parse_lenient` lists a problem, and gives the same problems, or else
+  the same document.
+
+**Texts**
+- The original is the source without its comments, and with only the old text of each mark. Settling
+  never changes it.
+- If you reject everything in a newly parsed text, at once or one mark at a time in any order, the
+  current, revised and marked texts are that original. If you accept everything at once, they're
+  what the revised text was.
+- At any stage, each view has just the bytes that the table of views gives it, once each and in
+  order.
+- In those two rules, the marked text may also have separators. It has none if the rest of it has no
+  opener, closer or `~>`.
+
+**Settling**
+- `dependencies` lists just the changes that a mark is inside, innermost first, with the decision
+  that keeps it. It begins with `depends_on`.
+- A decision on a mark drops just its comments and the marks that need the other decision on it. So
+  rejecting an insertion drops every mark inside it.
+- Two marks are independent exactly when neither is a comment on the other or among its
+  dependencies. Two such marks that are pending can be settled in either order, and leave identical
+  documents.
+- `settle` succeeds exactly when the mark is pending, and changes the status of no other mark but
+  those that it drops. A refusal changes nothing. `settle_all` settles each pending mark that it
+  doesn't drop, and drops only what those decisions drop.
+
+**Positions**
+- If two versions of a document both have a byte of the source, a position that leans toward it maps
+  to the same side of the same byte, even if marks were settled in between. A span maps likewise if
+  both versions have its first and last bytes.
+- Mapping gives none exactly when an offset is outside the text or inside a character.
+
+Parsing, making a version and listing a mark's dependencies never loop forever.
 
 ## What's only tested
-- That the parser finds the right marks, authors, subjects and dependencies, and that each view,
-  including the original, has the right text. These are checked by examples, and all but authors and
-  passages against a model that rewrites a tree.
-- That a forgotten closer or arrow is reported, and loses no text.
-- That the marked text means the same when it's parsed again, even if it's made of scraps of marks.
-- The mapping of positions.
-- That no text makes the package panic, including one of 15 MB and one that nests 200,000 deep.
+- That a well-formed mark is found, and isn't reported as broken. A parser that reported every token
+  would meet the claims above. Stray closers, replacements with several arrows, and the line and
+  column of a problem are only tested too.
+- A comment's words, author and subject, and which comments are signatures. These and the point
+  above are compared with a slow reader in tests/reader.tests, on whole and broken texts.
+- That the marked text has separators wherever it needs them, and so means the same when it's parsed
+  again, even if it's made of scraps of marks.
+- Where a position goes if the target lacks its text, and that mapped positions keep their order and
+  never fall inside a character.
+- That no text makes the package panic or take quadratic time to parse, show, or settle from first
+  mark to last. test/large.stet tries one of 15 MB, and several that nest 200,000 deep.
 
-Indexes are checked at run time, and `quote` panics if it's given a span that doesn't fit the source.
+tests/model.tests also compares settling, the views and mapping with a model that rewrites a tree.
+
+Indexes, and that a span cuts no character in two, are checked at run time. `quote` panics if it's
+given a span that doesn't fit the source. Nothing checks that two versions come from one document.
