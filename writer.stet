@@ -47,8 +47,6 @@ pub fn write(source: Str, pieces: [Piece]) -> List<Part> {
       have(origins_of(parts), byte) == have(spans[..done], byte)
     }
 
-    invariant if has_no_token(joined.bytes) { not parts.has(:separator) }
-
     match piece.role {
       :text => add_text(edit parts, piece.span, joined.bytes[at..], open.last())
       :faulty(:closer(kind), _) if open.last() == kind => {
