@@ -145,6 +145,8 @@ Parsing, making a version and listing a mark's dependencies never loop forever.
   mark to last. test/large.stet tries one of 15 MB, and several that nest 200,000 deep.
 
 tests/model.tests also compares settling, the views and mapping with a model that rewrites a tree.
+test/importer.sh runs the example above from another project, and checks that `stet prove` passes
+there.
 
 Indexes, and that a span cuts no character in two, are checked at run time. `quote` panics if it's
 given a span that doesn't fit the source. Nothing checks that two versions come from one document.

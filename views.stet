@@ -50,11 +50,12 @@ pub spec fn are_parsed_from(source: [u8], pieces: [Piece], marks: [Mark]) -> Boo
 }
 
 // Says of each byte of the source whether a view has it.
-pub spec fn shown_bytes(size: Int, pieces: [Piece], review: Review, view: View) -> [Bool] {
-  claim result.size == max(size, 0)
+pub spec fn shown_bytes(size: Size, pieces: [Piece], review: Review, view: View) -> [Bool] {
+  claim result.size == size
   claim every at, shown in result { shown == is_shown(pieces, review, view, at) }
 
-  range_list(0, size).map(at => is_shown(pieces, review, view, at))
+  // The bounds always hold, but an importer's prover needs them to see that `at` fits in an Int.
+  range_list(0, size).map(at => 0 <= at < size and is_shown(pieces, review, view, at))
 }
 
 // A view has every byte but those that its decisions remove. A signature goes with its mark, and

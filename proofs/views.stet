@@ -129,7 +129,7 @@ proof fn hiding_goes_on(pieces: [Piece], marks: [Mark], outcomes: [Decision?], a
 }
 
 proof fn kept_pieces_select_the_view(
-  size: Int,
+  size: Size,
   pieces: [Piece],
   review: Review,
   view: View,

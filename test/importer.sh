@@ -1,0 +1,29 @@
+#!/bin/sh
+# Adds the package to a new project, and runs and proves programs there. An importer has to prove
+# the package's `proved require` lines again, and the prover assumes less for it, so a proof that
+# passes here can still stop a user's release.
+set -eu
+
+package=$PWD
+project=$(mktemp -d)
+trap 'rm -rf "$project"' EXIT
+
+stet new "$project" tool empty
+cd "$project"
+rm -f src/*.tests
+stet add "$package" review/reviewmarks
+
+# The README's example.
+awk '/^```$/ { is_code = 0 } is_code; /^```stet/ { is_code = 1 }' "$package/README.md" >src/main.stet
+stet run src/main.stet >printed.txt
+diff printed.txt - <<'END'
+The sly fox home{--!--}
+The quick fox home!
+The sly fox home
+8
+END
+stet prove
+
+# The large script, which makes the calls that the example doesn't.
+sed 's|^import reviewmarks|import review/reviewmarks|' "$package/test/large.stet" >src/main.stet
+stet prove
