@@ -180,6 +180,11 @@ test "a name by itself signs a mark, and a reply doesn't" {
     == ["ann: add a", "bob: 'no' on 0", "cy: '' on 0"]
 }
 
+test "a reply in another script is a comment, and doesn't sign the mark" {
+  reply = each("@李明：这里不对，请删除。", "@田中\u{3000}確認して", "@bob\u{a0}look", "@bob—why…")
+  expect parse("\{++a++}\{>>{reply}<<}\{>>@ann<<}").summary() == ["ann: add a", "'{reply}' on 0"]
+}
+
 test "a mark's comments go when it's settled, and a passage's stay" {
   var document = parse(`{++a{>>b<<}++}{>>c<<}{>>d<<} e{>>f<<}`)
   document.settle(0, :accept)
