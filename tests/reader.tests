@@ -2,6 +2,7 @@
 // may be broken. It works by recursion and by looking back, and calls nothing of the package's.
 
 import reviewmarks { Document, Fault, Kind, Lean, Span, View, parse_lenient }
+import unicode
 
 // A whole change or highlight. `tokens` are its opener, any arrow, and its closer.
 type Found { kind: Kind, tokens: List<Span> }
@@ -95,10 +96,19 @@ fn Reader.kept(self, view: View) -> List<Int> {
   List.filled_by(@source.size, at => Int(at)).filter(at => is_kept[at])
 }
 
+// Returns the character that a byte is part of.
+fn Reader.char_at(self, at: Size) -> Char {
+  if @source.bytes.decode_char(at) is some((c, _)) { c } else { @char_at(at - 1) }
+}
+
+fn is_gap(c: Char) -> Bool {
+  c.is_space() and c is not '\n'..='\r' | '\u{85}' | '\u{2028}' | '\u{2029}'
+}
+
 // Returns the start of the mark whose token a comment follows.
 fn Reader.subject(self, comment: Span) -> Size? {
   var at = comment.start
-  while at > 0 and (@source[at - 1] is ' ' | '\t' or @is_in_comment(at - 1)) { at -= 1 }
+  while at > 0 and (is_gap(@char_at(at - 1)) or @is_in_comment(at - 1)) { at -= 1 }
   @found.first_where(mark => mark.tokens.any(token => token.end == at))?.tokens[0].start
 }
 
@@ -117,16 +127,18 @@ fn Reader.passage(self, comment: Span) -> Str {
   @source[start..end]
 }
 
-fn Reader.is_blank(self, at: Size) -> Bool { @source[at].is_space() or @is_in_comment(at) }
+fn Reader.is_blank(self, at: Size) -> Bool { @char_at(at).is_space() or @is_in_comment(at) }
 
 // Returns a comment's author and words.
 fn Reader.said(self, comment: Span) -> (Text?, Text) {
-  inside = @source[comment.start + 3..comment.end - 3].trim()
+  inside = unicode.trim(@source[comment.start + 3..comment.end - 3])
   (first, rest) = inside.cut(':')
-  is_name =
-    first.bytes.all(byte => byte.is_letter() or byte.is_digit() or byte > 127 or "_-.+@".has(byte))
+  is_name = first.char_list().all(
+    c => "LMN".has(unicode.category(c).label[0]) or "_-.+@’·・\u{200c}\u{200d}".contains("{c}")
+  )
+
   if first.size < 2 or first[0] != '@' or not is_name { return (none, inside) }
-  (first[1..], (rest else "").trim())
+  (first[1..], unicode.trim(rest else ""))
 }
 
 // Describes each mark, along with where it starts.
@@ -205,6 +217,9 @@ const scraps: List<Text> = [
   "\n",
   "\r\n",
   "é",
+  "\u{a0}",
+  "\u{3000}",
+  "，",
   "a",
   "@",
   ":",
@@ -271,11 +286,13 @@ test "so is a comment after any two scraps, and one that's made of them" {
   }
 }
 
-test "so is each ASCII character, in a name and between a mark and a comment" {
-  for code in 0..128 {
-    c = Char(u8(code))
+// This goes past the last of Unicode's spaces, and takes in letters and accents of many scripts.
+test "so is each character, in a name, between a mark and a comment, and around words" {
+  for code in 0..0x3100 {
+    c = Char.of(u32(code)) else panic("surrogates come later")
     expect_same_reading("\{>>@a{c}b: c<<}")
     expect_same_reading("\{++x++}{c}\{>>y<<}")
+    expect_same_reading("{c}x{c}\{>>{c}@a:{c}y{c}<<}")
   }
 }
 

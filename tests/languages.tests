@@ -1,0 +1,37 @@
+// Tries reviewers who write in any script, without repeating the rule for names.
+
+import reviewmarks { parse }
+import unicode
+
+// Names such as O’Brien, 阿沛·阿旺晋美 and ジョン・スミス have punctuation in them.
+const name_punctuation = "_-.+@’·・"
+
+test "no space, punctuation or symbol makes a reply vanish into a name" {
+  for code in 128..0x20000 {
+    c = Char.of(u32(code)) else continue
+    if not c.is_space() and not unicode.is_punctuation_or_symbol(c) { continue }
+    if name_punctuation.contains("{c}") { continue }
+
+    document = parse("\{++a++}\{>>@bob{c}no<<}")
+    expect document.marks()[0].author is none
+    expect document.marks()[1].body is :comment(words, _) and document.quote(words).ends_with("no")
+  }
+}
+
+test "a name in any script signs a mark, with any space around it" {
+  name = each(
+    "zoë",
+    "zoe\u{308}",
+    "O’Brien",
+    "李明",
+    "阿沛·阿旺晋美",
+    "ジョン・スミス",
+    "प्रिया",
+    "علی\u{200c}رضا",
+    "Иван٢",
+  )
+
+  space = each("", " ", "\u{a0}", "\u{202f}", "\u{3000}")
+  document = parse("\{++a++}{space}\{>>{space}@{name}{space}<<}")
+  expect document.marks().size == 1 and document.marks()[0].author == name
+}
