@@ -24,8 +24,10 @@
   them. A comment at the very start of a mark's text is attached to that mark.
 - Any other comment's passage is the last line before it that has text, back to the start of that
   line or to an earlier comment, without the whitespace around it. At the top of a text it's empty.
-- A name is one word, of letters, digits, `_ - . + @` and anything outside ASCII. `{>>@bob look<<}`
-  has no colon, so it's a comment with no author.
+- A name is one word, of letters, accents and digits in any script, `_ - . + @ ’ · ・` and the
+  zero-width joiner and non-joiner. `{>>@bob look<<}` has no colon, so it's a comment with no author,
+  and so is `{>>@李明：不对<<}`, whose colon isn't ASCII's.
+- Spaces and whitespace are Unicode's, so they include the no-break and the ideographic space.
 - A reply such as `{>>@bob: no<<}` doesn't make Bob a change's author, and a mark doesn't inherit the
   author of the one around it. Only the first name by itself signs a mark, and later ones are
   comments with no words. A signature has no id.

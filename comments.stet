@@ -1,10 +1,29 @@
 // Reads a comment's author and words, and finds the passage that a comment follows.
 
+import unicode
 import ./span { Span }
 
-// Every byte outside ASCII counts, so that a name can be in any script.
-fn is_name_byte(byte: u8) -> Bool {
-  byte is 'a'..='z' | 'A'..='Z' | '0'..='9' | '_' | '-' | '.' | '+' | '@' | 0x80..=0xff
+// A name can be in any script. Other punctuation and spaces are left out, or a reply that used them
+// would be taken for one long name, and its words lost.
+fn is_name_char(c: Char) -> Bool {
+  match unicode.category(c) {
+    :uppercase_letter | :lowercase_letter | :titlecase_letter | :modifier_letter | :other_letter =>
+      true
+    :nonspacing_mark | :spacing_mark | :enclosing_mark => true
+    :decimal_number | :letter_number | :other_number => true
+    // Persian and Indic names are spelled with these joiners.
+    :format => c is '\u{200c}' | '\u{200d}'
+    else => c is '_' | '-' | '.' | '+' | '@' | '’' | '·' | '・'
+  }
+}
+
+// Whether a text has nothing but spaces and tabs, which don't part a comment from a mark.
+pub fn is_gap(text: Str) -> Bool {
+  for c in text.chars {
+    if c != '\t' and unicode.category(c) != :space_separator { return false }
+  }
+
+  true
 }
 
 pub data Comment { author: Text?, words: Span }
@@ -16,7 +35,7 @@ pub fn read_comment(source: Str, span: Span) -> Comment {
   (first, rest) = inside.text_in(source).cut(':')
   if first.strip_prefix("@") is some(name)
       and not name.is_empty()
-      and name.bytes.all(is_name_byte) {
+      and name.char_list().all(is_name_char) {
     words = Span { start: inside.end - (rest?.size else 0), end: inside.end }
     return Comment { author: name, words: words.trimmed(source) }
   }

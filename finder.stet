@@ -2,7 +2,7 @@
 
 part proofs/finder
 
-import ./comments { Passage, read_comment }
+import ./comments { Passage, is_gap, read_comment }
 import ./marks { Body, Decision, Dependency, Id, Mark, Subject, are_in_order, are_nested }
 import ./pieces {
   Piece, Role, Whole, are_ordered, are_ordered_by_cover, are_paired, cover, is_spelled,
@@ -120,8 +120,7 @@ fn Finder.move_past(edit self, piece: Piece, here: ProofOnly<Place>) {
     :comment => @passage.end()
     :markup(_) | :text | :faulty(_, _) | :unused(_) => {
       @passage.extend(@source, piece.span)
-      is_gap = piece.span.text_in(@source).bytes.all(byte => byte is ' ' | '\t')
-      if not is_gap { @followed = piece.owner }
+      if not is_gap(piece.span.text_in(@source)) { @followed = piece.owner }
     }
   }
 }

@@ -1,3 +1,5 @@
+import unicode
+
 // A stretch of a text, as byte offsets from its start. The byte at `end` isn't part of it.
 pub data Span { start: Size, end: Size } where start <= end
 
@@ -23,11 +25,11 @@ pub fn Span.empty_at(position: Size) -> Span { Span { start: position, end: posi
 // Returns the span with the same start and another end.
 pub fn Span.up_to(self, end: Size) -> Span { Span { start: @start, end } }
 
-// Returns the span without the ASCII whitespace at either end.
+// Returns the span without the whitespace at either end.
 pub fn Span.trimmed(self, text: Str) -> Span {
-  rest = @text_in(text).trim_start()
+  (_, rest) = unicode.split_prefix_where(@text_in(text), c => c.is_space())
   start = @end - rest.size
-  Span { start, end: start + rest.trim_end().size }
+  Span { start, end: start + unicode.trim(rest).size }
 }
 
 pub spec fn Span.encloses(self, inner: Span) -> Bool { @start <= inner.start and inner.end <= @end }
