@@ -166,6 +166,11 @@ test "any other comment is attached to the passage before it" {
   expect parse(`{>>a<<}b`).summary() == ["'a' on ''"]
 }
 
+test "a line with nothing but a mark's token isn't a passage" {
+  expect parse("\{--\nOld.\n--}\n\{>>a<<}").summary()[1] == "'a' on 'Old.'"
+  expect parse("Intro.\n\{++\n\{>>a<<}\nNew.\n++}").summary()[1] == "'a' on 'Intro.'"
+}
+
 test "a comment can begin with its author's name" {
   expect parse(`{>>@ann: see: this<<}{>> @zoë.b@x.org:ok <<}{>>@ann<<}`).summary()
     == ["ann: 'see: this' on ''", "zoë.b@x.org: 'ok' on ''", "ann: '' on ''"]
