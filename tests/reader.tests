@@ -113,18 +113,24 @@ fn Reader.subject(self, comment: Span) -> Size? {
 }
 
 fn Reader.passage(self, comment: Span) -> Str {
-  var end = comment.start
-  while end > 0 and @is_blank(end - 1) { end -= 1 }
+  var last = comment.start
+  while last > 0 and (@is_blank(last - 1) or @is_in_token(last - 1)) { last -= 1 }
+  if last == 0 { return "" }
 
-  var start = end
-  while start > 0
-      and @source[start - 1] != '\n'
-      and not @comments.any(earlier => earlier.end == start and earlier.size() > 6) {
-    start -= 1
-  }
-
-  while start < end and @is_blank(start) { start += 1 }
+  var start = last, end = last
+  while start > 0 and not @ends_passage(start - 1) { start -= 1 }
+  while not @ends_passage(end) { end += 1 }
+  while @is_blank(start) { start += 1 }
+  while @is_blank(end - 1) { end -= 1 }
   @source[start..end]
+}
+
+fn Reader.ends_passage(self, at: Size) -> Bool {
+  @source[at] == '\n' or @comments.any(comment => comment.size() > 6 and is_within(comment, at))
+}
+
+fn Reader.is_in_token(self, at: Size) -> Bool {
+  @found.any(mark => mark.tokens.any(token => is_within(token, at)))
 }
 
 fn Reader.is_blank(self, at: Size) -> Bool { @char_at(at).is_space() or @is_in_comment(at) }
@@ -293,6 +299,20 @@ test "so is each character, in a name, between a mark and a comment, and around 
     expect_same_reading("\{>>@a{c}b: c<<}")
     expect_same_reading("\{++x++}{c}\{>>y<<}")
     expect_same_reading("{c}x{c}\{>>{c}@a:{c}y{c}<<}")
+  }
+}
+
+// This doesn't use the rule for passages. A comment that has lost its text can't be shown anywhere.
+test "a comment's passage has the last text before it" (steps: Steps, has_lone_tokens: Bool) {
+  source = compose(steps, has_lone_tokens)
+  reader = read(source)
+  document = parse_lenient(source)
+  for mark in document.marks() {
+    :comment(_, :passage(passage)) = mark.body else continue
+    last = List
+      .filled_by(mark.span.start, at => at)
+      .find_last_where(at => not reader.is_blank(at) and not reader.is_in_token(at))
+    if last is some(at) { expect passage.has(at) } else { expect passage.is_empty() }
   }
 }
 
