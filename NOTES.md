@@ -23,7 +23,8 @@
 - A comment is attached to a mark only if nothing but spaces, tabs and other comments lies between
   them. A comment at the very start of a mark's text is attached to that mark.
 - Any other comment's passage is the last line before it that has text, back to the start of that
-  line or to an earlier comment, without the whitespace around it. At the top of a text it's empty.
+  line or to an earlier comment, without the whitespace around it. It includes the tokens of any
+  marks there, but those alone don't count as text. At the top of a text it's empty.
 - A name is one word, of letters, accents and digits in any script, `_ - . + @ ’ · ・` and the
   zero-width joiner and non-joiner. `{>>@bob look<<}` has no colon, so it's a comment with no author,
   and so is `{>>@李明：不对<<}`, whose colon isn't ASCII's.

@@ -44,22 +44,39 @@ pub fn read_comment(source: Str, span: Span) -> Comment {
 }
 
 // The latest passage as a text is read. A passage ends at a line break or a comment, and has no
-// whitespace around it.
-pub type Passage { pub readonly span: Span, has_ended: Bool }
+// whitespace around it. It may have marks in it, but their tokens alone don't make one.
+pub type Passage { pub readonly span: Span, progress: Progress }
 
-pub fn Passage.new() -> Passage { Passage { span: Span.empty_at(0), has_ended: true } }
+// What has been read since the last line break or comment.
+type Progress = blank | tokens_from(Size) | text
 
-pub fn Passage.end(edit self) { @has_ended = true }
+pub fn Passage.new() -> Passage { Passage { span: Span.empty_at(0), progress: :blank } }
 
-// Takes in the next part of the source.
-pub fn Passage.extend(edit self, source: Str, part: Span) {
+pub fn Passage.end(edit self) { @progress = :blank }
+
+// Takes in a token of a whole mark.
+pub fn Passage.add_token(edit self, token: Span) {
+  match @progress {
+    :blank => @progress = :tokens_from(token.start)
+    :tokens_from(_) => {}
+    :text => @span = @span.up_to(token.end)
+  }
+}
+
+// Takes in a part of the source that's read as text.
+pub fn Passage.add_text(edit self, source: Str, part: Span) {
   var start = part.start
   for line in part.text_in(source).split('\n') {
     if start > part.start { @end() }
     words = Span { start, end: start + line.size }.trimmed(source)
     if not words.is_empty() {
-      @span = if @has_ended { words } else { @span.up_to(words.end) }
-      @has_ended = false
+      @span = match @progress {
+        :blank => words
+        :tokens_from(first) => Span { start: first, end: words.end }
+        :text => @span.up_to(words.end)
+      }
+
+      @progress = :text
     }
 
     start += line.size + 1

@@ -118,9 +118,13 @@ fn Finder.move_past(edit self, piece: Piece, here: ProofOnly<Place>) {
   match piece.role {
     :separator => {}
     :comment => @passage.end()
-    :markup(_) | :text | :faulty(_, _) | :unused(_) => {
-      @passage.extend(@source, piece.span)
-      if not is_gap(piece.span.text_in(@source)) { @followed = piece.owner }
+    :markup(_) => {
+      @passage.add_token(piece.span)
+      @followed = piece.owner
+    }
+    :text | :faulty(_, _) | :unused(_) => {
+      @passage.add_text(@source, piece.span)
+      if not is_gap(piece.span.text_in(@source)) { @followed = none }
     }
   }
 }
