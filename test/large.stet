@@ -8,8 +8,17 @@ const copies = 200_000
 data WrongAnswer { shape: Text, what: Text }
 data TooSlow { shape: Text, took: Duration, limit: Duration }
 
-fn settle_in_turn(edit document: Document, decision: Decision) {
-  for id in 0..document.marks().size {
+type Order = at_once | forward | backward
+
+fn settle_everything(edit document: Document, decision: Decision, order: Order) {
+  count = document.marks().size
+  for turn in 0..count {
+    id = match order {
+      :at_once => return document.settle_all(decision)
+      :forward => turn
+      :backward => count - 1 - turn
+    }
+
     if document.status(id) == :pending { document.settle(id, decision) }
   }
 }
@@ -41,11 +50,11 @@ fn check(
   }
 
   for (decision, expected) in [(Decision.reject, original), (Decision.accept, revised)] {
-    for is_at_once in [true, false] {
+    for order in Order.all {
       var settled = copy document
-      if is_at_once { settled.settle_all(decision) } else { settle_in_turn(edit settled, decision) }
+      settle_everything(edit settled, decision, order)
       if settled.text(:marked) != expected {
-        fail WrongAnswer { shape, what: "the text after each {decision.name}" }
+        fail WrongAnswer { shape, what: "the text after each {decision.name}, {order.name}" }
       }
     }
   }
