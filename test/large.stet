@@ -8,17 +8,21 @@ const copies = 200_000
 data WrongAnswer { shape: Text, what: Text }
 data TooSlow { shape: Text, took: Duration, limit: Duration }
 
-type Order = at_once | forward | backward
+// However the marks are settled, none may be visited again for each one around it.
+type Order = at_once | forward | backward | backward_with_gaps | from_the_middle
 
 fn settle_everything(edit document: Document, decision: Decision, order: Order) {
-  count = document.marks().size
-  for turn in 0..count {
-    id = match order {
-      :at_once => return document.settle_all(decision)
-      :forward => turn
-      :backward => count - 1 - turn
-    }
+  forward = document.marks().map(mark => mark.id)
+  backward = forward.reversed()
+  ids = match order {
+    :at_once => return document.settle_all(decision)
+    :forward => forward
+    :backward => backward
+    :backward_with_gaps => backward.filter(id => id % 2 == 0) + backward
+    :from_the_middle => backward[backward.size / 2..] + forward
+  }
 
+  for id in ids {
     if document.status(id) == :pending { document.settle(id, decision) }
   }
 }
@@ -86,11 +90,15 @@ fn main() {
     ("replacements nested in old text", `{~~a`, `~>b~~}`, letters[..], "b"),
     ("replacements nested in new text", `{~~b~>a`, `~~}`, "b", letters[..]),
     ("nested, with marks in new text", `{~~a`, `~>{++b++}~~}`, letters[..], "b"),
+    ("nested, after a mark in old text", `{~~{--b--}~>a`, `~~}`, "b", letters[..]),
+    ("changes nested in highlights", `{++a{==`, `==}++}`, "", letters[..]),
     ("nested comments", `{>>a`, `<<}`, "", ""),
   ] {
     _ = check(shape, limit, opening.repeat(copies) + closing.repeat(copies), original, revised)
   }
 
+  crowd = `{--`.repeat(copies) + `{==a==}`.repeat(copies) + `--}`.repeat(copies)
+  _ = check("many marks, deep inside", limit, crowd, letters, "")
   _ = check("one long thread", limit, `{++a++}` + `{>>b<<}`.repeat(copies), "", "a")
   _ = check("comments on one line", limit, `a{>>b<<}`.repeat(copies), letters, letters)
 
