@@ -82,8 +82,7 @@ snapshot, so you can map from one that you took before settling to one that you 
 change as you settle, but parsing the marked text numbers its marks afresh.
 
 Parsing and making a version take linear time, and mapping a position takes logarithmic time.
-Settling a mark takes time in proportion to its comments and the marks in the text that it throws
-away, plus at most one binary search. `settle_all` takes O(n log n) time for n marks at worst.
+Settling all of n marks takes O(n log n) time at worst, at once or one at a time in any order.
 
 ## What's proved
 These hold for every text, whenever the calls return. proved.stet and reviewmarks.stet state them,
@@ -141,8 +140,8 @@ Parsing, making a version and listing a mark's dependencies never loop forever.
   again, even if it's made of scraps of marks.
 - Where a position goes if the target lacks its text, and that mapped positions keep their order and
   never fall inside a character.
-- That no text makes the package panic or take quadratic time to parse, show, or settle from first
-  mark to last. test/large.stet tries one of 15 MB, and several that nest 200,000 deep.
+- That no text makes the package panic or take quadratic time to parse, show or settle.
+  test/large.stet tries one of 15 MB, and several that nest 200,000 deep, in five orders.
 
 tests/model.tests also compares settling, the views and mapping with a model that rewrites a tree.
 test/importer.sh runs the example above from another project, and checks that `stet prove` passes

@@ -117,6 +117,21 @@ pub spec fn are_nested(marks: [Mark]) -> Bool {
   }
 }
 
+// Whether each decision that drops a mark also drops those that begin inside it.
+pub spec fn are_dropped_whole(marks: [Mark]) -> Bool {
+  every outer in marks {
+    every mark in marks {
+      every inner in marks {
+        every decision: Decision {
+          if outer.drops(decision, mark) and mark.span.has(inner.span.start) {
+            outer.drops(decision, inner)
+          }
+        }
+      }
+    }
+  }
+}
+
 // Whether a byte of the source is in a text that this change only keeps if it gets a decision.
 pub spec fn Mark.keeps_only_if(self, decision: Decision, at: Int) -> Bool {
   match @body {

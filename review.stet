@@ -1,6 +1,7 @@
 // Keeps track of which marks have been settled, and how.
 
-import ./marks { Decision, Id, Mark, are_in_order }
+import ./marks { Decision, Id, Mark, are_dropped_whole, are_in_order }
+import ./span { Span }
 
 // A mark is dropped when what it belongs to is gone, even if it had been settled before that.
 pub type Status = pending | settled(Decision) | dropped
@@ -19,10 +20,11 @@ Refusal is Shown {
 }
 
 pub type Review { pub readonly marks: List<Mark>, pub readonly statuses: List<Status> }
-  claim @statuses.size == @marks.size and are_in_order(@marks)
+  claim @statuses.size == @marks.size and are_in_order(@marks) and are_dropped_whole(@marks)
+  claim has_nothing_left_in_dropped(@marks, @statuses)
 
 pub fn Review.new(take marks: List<Mark>) -> Review {
-  proved require are_in_order(marks)
+  proved require are_in_order(marks) and are_dropped_whole(marks)
   claim result.statuses.all(status => status is :pending)
 
   Review { statuses: List.filled(marks.size, Status.pending), marks }
@@ -39,8 +41,7 @@ pub fn Review.settle(edit self, id: Int, decision: Decision) fails Refusal {
   }
 }
 
-// A mark comes before those that it can drop, so however deeply they nest, each costs a visit and
-// at most one binary search.
+// A mark comes before those that it can drop, so none is settled and then dropped.
 pub fn Review.settle_all(edit self, decision: Decision) {
   claim @follows_all(old self, @marks.size, decision)
 
@@ -53,7 +54,12 @@ pub fn Review.settle_all(edit self, decision: Decision) {
 }
 
 fn Review.settle_pending(edit self, id: Id, decision: Decision) {
+  proved require @statuses.get(id) == :pending
   claim @follows(old self, id, decision)
+
+  if @marks[id].discarded_by(decision) is some(text) {
+    drop_within(text, @marks, edit @statuses, first_from(@marks, id + 1, text.start))
+  }
 
   @statuses[id] = :settled(decision)
   spec settled = @statuses
@@ -64,20 +70,53 @@ fn Review.settle_pending(edit self, id: Id, decision: Decision) {
 
     @statuses[comment] = :dropped
   }
+}
 
-  discarded = @marks[id].discarded_by(decision) else return
-  for inner in first_from(@marks, id + 1, discarded.start)..@marks.size {
-    if @marks[inner].span.start >= discarded.end { break }
-    @statuses[inner] = :dropped
+// Drops the marks from `first` on that begin before the end of a text.
+fn drop_within(text: Span, marks: [Mark], edit statuses: [Status], first: Id) {
+  proved require statuses.size == marks.size and are_in_order(marks) and first <= marks.size
+  proved require has_nothing_left_in_dropped(marks, statuses)
+  claim every id, status in statuses {
+    status
+      == if first <= id and marks[id].span.start < text.end { :dropped } else { (old statuses)[id] }
+  }
+
+  var next = first
+  while next < marks.size and marks[next].span.start < text.end {
+    invariant first <= next <= marks.size and every id, status in statuses {
+      status
+        == if first <= id < next and marks[id].span.start < text.end {
+          :dropped
+        } else {
+          (old statuses)[id]
+        }
+    }
+
+    if statuses[next] is :dropped {
+      // So is all that's inside it, which would otherwise be visited once for each mark around it.
+      next = first_from(marks, next + 1, marks[next].span.end)
+    } else {
+      statuses[next] = :dropped
+      next += 1
+    }
   }
 }
 
 // Returns the first id from `id` on whose mark begins at a position or later. That's usually `id`
-// itself. But a replacement's new text comes after all the marks in its old text, and stepping over
-// those would take quadratic time when replacements nest there.
+// itself. But there may be many marks to pass, as in a replacement's old text, and stepping over
+// those would take quadratic time when they nest.
 fn first_from(marks: [Mark], id: Id, position: Size) -> Id {
   if id == marks.size or marks[id].span.start >= position { return id }
   id + marks[id..].partition_point(mark => mark.span.start < position)
+}
+
+// Whether every mark that begins inside a dropped one is dropped too.
+spec fn has_nothing_left_in_dropped(marks: [Mark], statuses: [Status]) -> Bool {
+  every id, mark in marks {
+    every inner, status in statuses {
+      if statuses[id] == :dropped and mark.span.has(marks[inner].span.start) { status == :dropped }
+    }
+  }
 }
 
 // Whether this is an earlier review with one more mark settled, and nothing else changed but the
