@@ -43,5 +43,7 @@
   the current text after everything is.
 - A stray closer is given a separator if settling would let it close a mark. It's no longer reported
   when that text is parsed.
-- A span that's empty, or has nothing left in another version, maps to the place before any text
-  that the other version has there.
+- A span maps to what the other version has between the span's first and last characters, going by
+  their places in the source. If that's nothing, it keeps its place, so a replacement's old text maps
+  to just before the new, and the new to just after the old.
+- An empty span stays with the character to its left, and so comes before any text added there.

@@ -53,11 +53,30 @@ test "a span takes in what was added inside it, and not at its ends" {
   expect moved_span(document.version(:source), `{~~fox~>hen~~}`, original) == "fox"
 }
 
-test "a span with nothing left comes before what the target has in its place" {
+test "a span of old text that's gone comes before the new text" {
   document = parse(`a{~~b~>cd~~}e`)
   moved =
     document.version(:original).map_span(Span { start: 1, end: 2 }, document.version(:revised))
   expect moved == Span { start: 1, end: 1 }
+}
+
+test "a span with nothing left stays after what was marked before it" {
+  for (source, from, target) in [
+    (`a{~~b~>c~~}d`, View.revised, View.original),
+    (`a{++b++}{--c--}d`, View.original, View.revised),
+  ] {
+    document = parse(source)
+    moved = document.version(from).map_span(Span { start: 1, end: 2 }, document.version(target))
+    expect moved == Span.empty_at(2)
+  }
+}
+
+test "a span takes in a replacement's other side only if that's typed inside it" {
+  document = parse(`{~~quick~>sly~~} {~~fox~>hen~~}`)
+  original = document.version(:original)
+  revised = document.version(:revised)
+  expect moved_span(original, "quick fox", revised) == "sly "
+  expect moved_span(revised, "sly hen", original) == " fox"
 }
 
 test "an empty span comes before what the target has added there" {
