@@ -3,11 +3,24 @@
 ## Open questions about the spec
 - **How is an author written?** The spec doesn't say, and CriticMarkup, whose marks these are, has no
   standard way. Here it's inside a comment, where other tools pass over it: `{>>@ann<<}` signs a
-  mark, and `{>>@ann: why?<<}` is Ann's comment.
+  mark, and `{>>@ann: why?<<}` is Ann's comment. So a comment that's one unbroken word after the `@`,
+  such as `{>>@bob...<<}` or `{>>@李明请看<<}`, is read as a name. Should `：` count as the colon?
 - **Does "the original" include what has been accepted?** Here it doesn't, and never changes. The
   text with only the accepted changes is a further version, called `current`.
 - **What happens to a comment when its change is settled?** Here it's dropped, as the question that
   it discusses is closed.
+- **Is a comment on the line after a change about that change?** Here it's about the passage, so it
+  outlives the change. If that passage is deleted and the text is saved and parsed again, the comment
+  is attached to the line before. It could instead be dropped with its passage.
+- **Should code be safe from marks?** Here nothing is special about backticks. If `{--` is left
+  unclosed and `{i--}` comes later, they make a whole deletion and nothing is reported. The same goes
+  for `{>>` and `<<}`. Ending every mark at a blank line would limit the loss, but would forbid marks
+  of several paragraphs.
+- **Should a span over replaced text map to its replacement?** Here it doesn't. In
+  `{~~quick~>sly~~} {~~fox~>hen~~}`, "fox" maps to an empty span, and "quick fox" to "sly ".
+- **Should mapping between two documents be refused?** Here it isn't checked, and gives a wrong
+  position. That includes a document that was parsed from another's marked text. To refuse it, each
+  version would carry a hash of its source.
 
 ## Rules that must always hold
 1. If I reject everything, I get the original text back, byte for byte.

@@ -51,7 +51,8 @@ has these separators wherever they're needed, so it's safe to save it and parse 
 doesn't have exactly one `~>`. It gives the line and column of each. `parse_lenient` reads any text.
 It lists the same things in `document.problems`, and treats each broken mark as plain text, which
 only goes if a whole mark around it throws it away. A mark that has an unclosed one inside it counts
-as unclosed too.
+as unclosed too. But if a mark is left open and text that looks like its closer comes later, as in
+the code `{i--}`, the two make a whole mark, and nothing is reported.
 
 ## Calls
 | Call | What it does |
@@ -67,7 +68,7 @@ as unclosed too.
 | `document.text(view)` | Returns one of the texts below. |
 | `document.version(view)` | Returns that text in a form that can map positions. |
 | `version.map_position(at, target, lean)` | Finds a position in another version. It stays with the character to its `:right`, unless you pass `:left`. |
-| `version.map_span(span, target)` | Finds a span in another version. It's empty if nothing is left. |
+| `version.map_span(span, target)` | Finds a span in another version, with any text that was added inside it. It may be empty. |
 
 | View | Accepted changes | Pending changes |
 |-|-|-|
@@ -79,7 +80,12 @@ as unclosed too.
 
 Positions are byte offsets in UTF-8, and a mark's spans are in the `:source` view. A version is a
 snapshot, so you can map from one that you took before settling to one that you took after. Ids don't
-change as you settle, but parsing the marked text numbers its marks afresh.
+change as you settle.
+
+Parsing the marked text gives a new document, which numbers its marks and finds its comments'
+passages afresh. Don't map between the versions of two documents, since nothing checks for that and
+the answer is wrong. Map to the old one's `:marked`, which is the new one's `:source`, and go on from
+there.
 
 Parsing and making a version take linear time, and mapping a position takes logarithmic time.
 Settling all of n marks takes O(n log n) time at worst, at once or one at a time in any order.
@@ -131,11 +137,12 @@ and version.stet those about mapping. Each is about the marks and comments that 
 Parsing, making a version and listing a mark's dependencies never loop forever.
 
 ## What's only tested
-- That a well-formed mark is found, and isn't reported as broken. A parser that reported every token
-  would meet the claims above. Stray closers, replacements with several arrows, and the line and
-  column of a problem are only tested too.
+- That a well-formed mark is found, ends at the first closer that's its own, and isn't reported as
+  broken. A parser that reported every token would meet the claims above. Stray closers,
+  replacements with several arrows, and the line and column of a problem are only tested too.
 - A comment's words, author and subject, and which comments are signatures. These and the point
   above are compared with a slow reader in tests/reader.tests, on whole and broken texts.
+  tests/languages.tests tries names and replies in other scripts.
 - That the marked text has separators wherever it needs them, and so means the same when it's parsed
   again, even if it's made of scraps of marks.
 - Where a position goes if the target lacks its text, and that mapped positions keep their order and
@@ -148,4 +155,4 @@ test/importer.sh runs the example above from another project, and checks that `s
 there.
 
 Indexes, and that a span cuts no character in two, are checked at run time. `quote` panics if it's
-given a span that doesn't fit the source. Nothing checks that two versions come from one document.
+given a span that doesn't fit the source.
