@@ -42,6 +42,16 @@ test "a position follows its text as marks are settled" {
   expect moved(after, `{{>>|<<}++ {++new++}`, before, :left) == `{|{--x--}++ {++new++}`
 }
 
+test "a position crosses a save by way of the marked text" {
+  var document = parse(`{--long text--}a fox{++!++}`)
+  before = document.version(:revised)
+  document.settle(0, :accept)
+  marked = document.version(:marked)
+  saved = parse(marked.text)
+  caret = moved(before, "a f|ox!", marked, :right)
+  expect moved(saved.version(:source), caret, saved.version(:revised), :right) == "a f|ox!"
+}
+
 test "a span takes in what was added inside it, and not at its ends" {
   document = parse(`{++A ++}red{++der++} {~~fox~>hen~~}{--!--}`)
   original = document.version(:original)
