@@ -81,12 +81,51 @@ test "a span with nothing left stays after what was marked before it" {
   }
 }
 
-test "a span takes in a replacement's other side only if that's typed inside it" {
+fn mapped(from: Version, start: Size, end: Size, target: Version) -> (Size, Size) {
+  span = from.map_span(Span { start, end }, target) else panic("a span")
+  (span.start, span.end)
+}
+
+test "a span with the whole of some replaced words takes in their replacement" {
   document = parse(`{~~quick~>sly~~} {~~fox~>hen~~}`)
   original = document.version(:original)
   revised = document.version(:revised)
-  expect moved_span(original, "quick fox", revised) == "sly "
-  expect moved_span(revised, "sly hen", original) == " fox"
+  expect mapped(original, 0, 9, revised) == (0, 7)
+  expect mapped(original, 6, 9, revised) == (4, 7)
+  expect mapped(revised, 0, 7, original) == (0, 9)
+  expect mapped(revised, 4, 7, original) == (6, 9)
+}
+
+test "a span with only a part of them gains nothing" {
+  document = parse(`{~~quick~>sly~~} {~~fox~>hen~~}`)
+  original = document.version(:original)
+  revised = document.version(:revised)
+  expect mapped(original, 1, 3, revised) == (0, 0)
+  expect mapped(original, 0, 8, revised) == (0, 4)
+}
+
+test "a span only goes to the other side in the marked text once that's all that's left" {
+  var document = parse(`{~~quick~>sly~~} {~~fox~>hen~~}`)
+  original = document.version(:original)
+  expect mapped(original, 6, 9, document.version(:marked)) == (20, 23)
+  document.settle(1, :accept)
+  expect mapped(original, 6, 9, document.version(:marked)) == (17, 20)
+}
+
+test "a side with marks in it is just what each version has of it" {
+  document = parse(`{~~a{~~b~>c~~}~>d{++e++}~~}{++f++}`)
+  original = document.version(:original)
+  revised = document.version(:revised)
+  expect original.text == "ab" and revised.text == "def"
+  expect mapped(original, 0, 2, revised) == (0, 2)
+  expect mapped(original, 1, 2, revised) == (0, 0)
+  expect mapped(revised, 0, 2, original) == (0, 2)
+  expect mapped(revised, 0, 1, original) == (2, 2)
+}
+
+test "a deletion beside an insertion isn't a replacement" {
+  document = parse(`{--fox--}{++hen++}`)
+  expect mapped(document.version(:original), 0, 3, document.version(:revised)) == (0, 0)
 }
 
 test "an empty span comes before what the target has added there" {
