@@ -142,11 +142,44 @@ fn pending_ids(document: Document) -> List<Int> {
   document.marks().map(mark => Int(mark.id)).filter(id => document.status(id) == :pending)
 }
 
-fn expect_word_maps(word: Str, from: Version, target: Version) {
+// What a version has made of each mark, by its id. It's none if the mark is still shown.
+type Decisions = List<Decision?>
+
+// Returns the text that a version has of some nodes.
+fn shown(nodes: [Node], decisions: Decisions) -> Text {
+  var left = copy nodes
+  for id in ids(nodes) {
+    if decisions[id] is some(decision) { left = settled(left, id, decision) }
+  }
+
+  typed(left)
+}
+
+// Pairs one version's text of each replacement with another's, if they have opposite sides.
+fn swaps(nodes: [Node], from: Decisions, target: Decisions) -> List<(Text, Text)> {
+  var found = List<(Text, Text)>()
+  for node in nodes {
+    :mark(branch) = node else continue
+    decision = target[branch.id] else {
+      found += swaps(branch.old_text + branch.new_text, from, target)
+      continue
+    }
+
+    if branch.style == :replacement and from[branch.id] is some(other) and other != decision {
+      found.push((shown(branch.kept(other), from), shown(branch.kept(decision), target)))
+    } else {
+      found += swaps(branch.kept(decision), from, target)
+    }
+  }
+
+  found
+}
+
+fn expect_word_maps(word: Str, from: Version, target: Version, replaced: Map<Text, Text>) {
   start = from.text.find_bytes(word) else return
   moved = from.map_span(Span { start, end: start + word.size }, target) else panic("a span")
   there = target.text.find_bytes(word) else {
-    expect moved.is_empty()
+    expect moved.text_in(target.text) == (replaced.get(word) else "")
     return
   }
 
@@ -201,21 +234,36 @@ test "a mark's dependencies are the decisions that would lose it" (steps: List<S
   }
 }
 
-test "a word maps to itself in every version that has it" (
+test "a word maps to itself, or else to its replacement if it's the whole of a side" (
   steps: List<Step>,
   pick: u8,
   decision: Decision,
 ) {
   tree = build(steps)
-  var document = parse(typed(tree)), versions = [document.version(:marked)] + List<Version>()
-  if not document.marks().is_empty() {
-    document.settle(Int(pick) % document.marks().size, decision)
+  count = ids(tree).size
+  undecided: Decisions = List.filled(count, none)
+  var document = parse(typed(tree)), decided = copy undecided
+  before = document.version(:marked)
+  if count > 0 {
+    id = Int(pick) % count
+    document.settle(id, decision)
+    decided[id] = decision
   }
 
-  versions += View.all.map(view => document.version(view))
-  for word in words(tree, :accept) + words(tree, :reject) {
-    for from in versions {
-      for target in versions { expect_word_maps(word, from, target) }
+  versions: List<(Version, Decisions)> = [
+    (before, undecided),
+    (document.version(:source), undecided),
+    (document.version(:marked), decided),
+    (document.version(:original), decided.map(_ => some(Decision.reject))),
+    (document.version(:current), decided.map(made => some(made else Decision.reject))),
+    (document.version(:revised), decided.map(made => some(made else Decision.accept))),
+  ]
+
+  all_words = words(tree, :accept) + words(tree, :reject)
+  for (from, for_from) in versions {
+    for (target, for_target) in versions {
+      replaced = Map.of_pairs(swaps(tree, for_from, for_target))
+      for word in all_words { expect_word_maps(word, from, target, replaced) }
     }
   }
 }

@@ -1,0 +1,120 @@
+// Compares every span of a version with a slow rule that's written from README.md. It builds on the
+// marks and on single positions, which other tests check.
+
+import reviewmarks { Decision, Document, Span, Version, View, parse_lenient }
+
+// Some of these need a separator once a mark between them is settled.
+const scraps: List<Text> = ["a", "é", `{`, "++", `{>><<}`, `{>>b<<}`, `{>>@c<<}`]
+
+// The tokens of each mark, with replacements as the commonest.
+const shapes: List<List<Text>> = [
+  [`{~~`, "~>", `~~}`],
+  [`{~~`, `~>d~~}`],
+  [`{~~e~>`, `~~}`],
+  [`{~~f~>g~~}`],
+  [`{++`, `++}`],
+  [`{--`, `--}`],
+  [`{==`, `==}`],
+]
+
+type Scrap = Int where 0 <= it < scraps.size
+type Shape = Int where 0 <= it < shapes.size
+type Step = scrap(Scrap) | open(Shape) | close
+
+// Trying every span against every mark takes cubic time.
+type Steps = List<Step> where it.size <= 16
+type Picks = List<(u8, Decision)> where it.size <= 6
+
+fn compose(steps: [Step]) -> Text {
+  var text = "", owed = List<Text>()
+  for step in steps {
+    match step {
+      :scrap(index) => text.add(scraps[index])
+      :open(index) => {
+        text.add(shapes[index][0])
+        owed += shapes[index][1..].reversed()
+      }
+      :close => if owed.pop() is some(token) { text.add(token) }
+    }
+  }
+
+  text + owed.reversed().join("")
+}
+
+fn reviewed(source: Str, picks: Picks) -> Document {
+  var document = parse_lenient(source)
+  if document.marks().is_empty() { return document }
+  for (pick, decision) in picks {
+    id = Int(pick) % document.marks().size
+    if document.status(id) == :pending { document.settle(id, decision) }
+  }
+
+  document
+}
+
+// A replacement of which a version has only one side, and where it has any text of that side.
+type Side { is_new: Bool, text: Span? }
+
+fn only_side(document: Document, view: View, id: Int) -> Side? {
+  :replacement(removed, added) = document.marks()[id].body else return none
+  is_pending = document.status(id) == :pending
+  if view == :source or (view == :marked and is_pending) { return none }
+
+  is_new = (view != :original and document.status(id) == :settled(:accept))
+    or (view == :revised and is_pending)
+  typed = if is_new { added } else { removed }
+  text = by_ends(document.version(:source), typed, document.version(view))
+  Side { is_new, text: if text.is_empty() { none } else { text } }
+}
+
+// Returns what the target has between a span's first and last characters.
+fn by_ends(from: Version, span: Span, target: Version) -> Span {
+  start = from.map_position(span.start, target, :right) else panic("a position")
+  end = from.map_position(span.end, target, :left) else panic("a position")
+  Span { start: min(start, end), end }
+}
+
+fn expect_spans_map(first: Document, from_view: View, second: Document, to_view: View) {
+  var swaps = List<(Span, Span)>()
+  for id, _ in first.marks() {
+    own = only_side(first, from_view, id) else continue
+    other = only_side(second, to_view, id) else continue
+    if own.is_new != other.is_new {
+      swaps.push((own.text else continue, other.text else continue))
+    }
+  }
+
+  from = first.version(from_view)
+  target = second.version(to_view)
+  for start in 0..=from.text.size {
+    for end in start..=from.text.size {
+      span = Span { start, end }
+      if not span.fits(from.text) { continue }
+
+      var expected = by_ends(from, span, target)
+      for (own, other) in swaps {
+        if own.start < start or own.end > end { continue }
+        expected = if expected.is_empty() {
+          other
+        } else {
+          Span { start: min(expected.start, other.start), end: max(expected.end, other.end) }
+        }
+      }
+
+      expect from.map_span(span, target) == expected
+    }
+  }
+}
+
+test "a span takes in the other side of just the replacements that it has a whole side of" (
+  steps: Steps,
+  first_picks: Picks,
+  second_picks: Picks,
+) {
+  source = compose(steps)
+  first = reviewed(source, first_picks)
+  second = reviewed(source, second_picks)
+  for from_view in View.all {
+    for to_view in View.all { expect_spans_map(first, from_view, second, to_view) }
+  }
+}
