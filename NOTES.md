@@ -16,8 +16,6 @@
   unclosed and `{i--}` comes later, they make a whole deletion and nothing is reported. The same goes
   for `{>>` and `<<}`. Ending every mark at a blank line would limit the loss, but would forbid marks
   of several paragraphs.
-- **Should a span over replaced text map to its replacement?** Here it doesn't. In
-  `{~~quick~>sly~~} {~~fox~>hen~~}`, "fox" maps to an empty span, and "quick fox" to "sly ".
 - **Should mapping between two documents be refused?** Here it isn't checked, and gives a wrong
   position. That includes a document that was parsed from another's marked text. To refuse it, each
   version would carry a hash of its source.
@@ -31,6 +29,7 @@
 5. If I save the remaining marked text and read it again, I find the same suggestions, authors and
    comments. Settling never creates a mark that nobody typed.
 6. A position in text that two versions share maps to the same character in both.
+7. If I select the whole of some replaced words, I get the whole of their replacement.
 
 ## Other rules that a user would notice
 - A comment is attached to a mark only if nothing but spaces, tabs and other comments lies between
@@ -57,6 +56,10 @@
 - A stray closer is given a separator if settling would let it close a mark. It's no longer reported
   when that text is parsed.
 - A span maps to what the other version has between the span's first and last characters, going by
-  their places in the source. If that's nothing, it keeps its place, so a replacement's old text maps
-  to just before the new, and the new to just after the old.
+  their places in the source, and to any replacement that it gains. If that's nothing, it keeps its
+  place, so a part of a replacement's old text maps to just before the new, and a part of the new to
+  just after the old.
+- A version that shows a replacement's tokens has both of its sides, even if one is empty.
+- What the marked text has of a side includes the pending marks and comments in it, but not a
+  separator just before or after it.
 - An empty span stays with the character to its left, and so comes before any text added there.

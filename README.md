@@ -68,7 +68,7 @@ the code `{i--}`, the two make a whole mark, and nothing is reported.
 | `document.text(view)` | Returns one of the texts below. |
 | `document.version(view)` | Returns that text in a form that can map positions. |
 | `version.map_position(at, target, lean)` | Finds a position in another version. It stays with the character to its `:right`, unless you pass `:left`. |
-| `version.map_span(span, target)` | Finds a span in another version, with any text that was added inside it. It may be empty. |
+| `version.map_span(span, target)` | Finds a span in another version, with any text that was added inside it, and the replacement of any words that it has the whole of. It may be empty. |
 
 | View | Accepted changes | Pending changes |
 |-|-|-|
@@ -82,13 +82,19 @@ Positions are byte offsets in UTF-8, and a mark's spans are in the `:source` vie
 snapshot, so you can map from one that you took before settling to one that you took after. Ids don't
 change as you settle.
 
+Say that a version has only one side of a replacement, and the target only the other. If a span has
+all that its version has of that side, and that's at least one character, it takes in all that the
+target has of the other. This goes both ways, and at any depth. So in
+`{~~quick~>sly~~} {~~fox~>hen~~}`, "quick fox" maps to "sly hen" and back, but "quick fo" maps to
+"sly ". A deletion beside an insertion isn't a replacement.
+
 Parsing the marked text gives a new document, which numbers its marks and finds its comments'
 passages afresh. Don't map between the versions of two documents, since nothing checks for that and
 the answer is wrong. Map to the old one's `:marked`, which is the new one's `:source`, and go on from
 there.
 
-Parsing and making a version take linear time, and mapping a position takes logarithmic time.
-Settling all of n marks takes O(n log n) time at worst, at once or one at a time in any order.
+Parsing and making a version take linear time, and mapping a position or a span takes logarithmic
+time. Settling all of n marks takes O(n log n) time at worst, at once or one at a time in any order.
 
 ## What's proved
 These hold for every text, whenever the calls return. proved.stet and reviewmarks.stet state them,
@@ -147,6 +153,7 @@ Parsing, making a version and listing a mark's dependencies never loop forever.
   again, even if it's made of scraps of marks.
 - Where a position goes if the target lacks its text, and that mapped positions keep their order and
   never fall inside a character.
+- Which replacements a span takes in. tests/mapping.tests tries every span of small texts.
 - That no text makes the package panic or take quadratic time to parse, show or settle.
   test/large.stet tries one of 15 MB, and several that nest 200,000 deep, in five orders.
 

@@ -12,7 +12,7 @@ import ./selection { joined_is_selected, selected }
 import ./span
 import ./tokens { has_no_token }
 import ./version
-import ./views { are_parsed_from }
+import ./views { Contents, are_parsed_from }
 import ./writer { origins_of }
 
 pub type Body = marks.Body
@@ -193,9 +193,9 @@ pub fn Document.version(self, view: View) -> Version {
   claim result.is_copied_from(@source.bytes)
   claim terminates
 
-  parts = views.parts(@source, @pieces, @review, view)
+  Contents { parts, choices } = views.contents(@source, @pieces, @review, view)
   proof joined_is_selected(@source.bytes, origins_of(parts), @shown_bytes(view))
-  made = version.assemble(@source, parts)
+  made = version.assemble(@source, parts, choices)
   proof made.copies_just(@source.bytes, origins_of(parts))
   made
 }

@@ -11,6 +11,9 @@ import ./writer { Part, are_split_singly, origins_of }
 // This says which of them it stays with.
 pub type Lean = left | right
 
+// A replacement of which a version has only one side. Both spans are in the source.
+pub data Choice { replacement: Span, discarded: Span }
+
 // Each span in `runs` is a place in `text`, and was copied from the place in the source that has
 // the same index in `origins`. Both lists are in order, and only separators lie between runs.
 pub type Version {
@@ -18,10 +21,19 @@ pub type Version {
   runs: List<Span>,
   origins: List<Span>,
   source_size: Size,
+  choices: List<Choice>,  // In the order of their discarded sides, which don't overlap.
 }
   claim ascend_to(@runs, @text.size) and ascend_to(@origins, @source_size)
   claim @runs.size == @origins.size and every i, run in @runs { run.size() == @origins[i].size() }
   claim are_separated(@text.bytes, @runs)
+  claim are_left_out(@choices, @origins)
+
+// Whether spans of the source have nothing of the sides that were discarded.
+pub spec fn are_left_out(choices: [Choice], spans: [Span]) -> Bool {
+  every choice in choices {
+    every at in choice.discarded.start..choice.discarded.end { not have(spans, at) }
+  }
+}
 
 // Whether a text is just its runs, with at most one separator after each.
 spec fn are_separated(text: [u8], runs: [Span]) -> Bool {
@@ -72,8 +84,9 @@ spec fn are_copies(text: [u8], runs: [Span], source: [u8], origins: [Span]) -> B
   }
 }
 
-pub fn assemble(source: Str, parts: [Part]) -> Version {
+pub fn assemble(source: Str, parts: [Part], take choices: List<Choice>) -> Version {
   proved require ascend_to(origins_of(parts), source.size) and are_split_singly(parts)
+  proved require are_left_out(choices, origins_of(parts))
   claim result.is_made_of(source.bytes, origins_of(parts))
   claim result.unseparated() == joined(source.bytes, origins_of(parts))
   claim if not parts.has(:separator) { result.text.bytes == result.unseparated() }
@@ -99,7 +112,7 @@ pub fn assemble(source: Str, parts: [Part]) -> Version {
   }
 
   proof copies_join_alike(text.bytes, runs, source.bytes, origins)
-  Version { text, runs, origins, source_size: source.size }
+  Version { text, runs, origins, source_size: source.size, choices }
 }
 
 // Returns the place in `target` that matches a byte offset in this version, or none if the offset
@@ -125,7 +138,8 @@ pub fn Version.map_position(self, position: Int, target: Version, lean: Lean = :
 
 // Returns the span of `target` that matches one of this version, or none if either end isn't a
 // position here. It includes what the target has added inside the span, but not at its ends, and is
-// empty if nothing is left.
+// empty if nothing is left. If the span has the whole of one side of a replacement, and each
+// version has just its own side, it also includes the whole of the target's.
 pub fn Version.map_span(self, span: Span, target: Version) -> Span? {
   claim (result is not none) == span.fits(@text)
   claim if result is some(mapped) {
@@ -138,9 +152,38 @@ pub fn Version.map_span(self, span: Span, target: Version) -> Span? {
     }
   }
 
-  start = try @map_position(span.start, target, :right)
-  end = try @map_position(span.end, target, :left)
-  Span { start: min(start, end), end }
+  if not span.fits(@text) { return none }
+  var start = carry(span.start, @runs, @origins, @source_size, :right)
+  var end = carry(span.end, @runs, @origins, @source_size, :left)
+
+  // A replacement that has neither of the span's first and last bytes is already inside it or out.
+  for origin in [start, end - 1] {
+    if target.replacement_discarding(origin) is some(replacement) and @has_all(span, replacement) {
+      start = min(start, replacement.start)
+      end = max(end, replacement.end)
+    }
+  }
+
+  target.text_between(start, end)
+}
+
+// Returns the outermost replacement that left a byte of the source out of this version.
+fn Version.replacement_discarding(self, origin: Int) -> Span? {
+  choice = try @choices.get(@choices.partition_point(choice => choice.discarded.end <= origin))
+  if choice.discarded.has(origin) { choice.replacement } else { none }
+}
+
+// Whether this version has something of a replacement, and all of that is in a span. If it has both
+// sides, that takes in the tokens too, so one side isn't enough.
+fn Version.has_all(self, span: Span, replacement: Span) -> Bool {
+  own = @text_between(replacement.start, replacement.end)
+  not own.is_empty() and span.start <= own.start and own.end <= span.end
+}
+
+// Returns the span of this version that came from between two positions in the source.
+fn Version.text_between(self, start: Size, end: Size) -> Span {
+  last = carry(end, @origins, @runs, @text.size, :left)
+  Span { start: min(carry(start, @origins, @runs, @text.size, :right), last), end: last }
 }
 
 // Takes a position from one text to another, given the spans that they have in common.

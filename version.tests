@@ -58,13 +58,13 @@ test "a span takes in what was added inside it, and not at its ends" {
   revised = document.version(:revised)
   expect moved_span(original, "red", revised) == "red"
   expect moved_span(original, "ed ", revised) == "edder "
-  expect moved_span(original, "fox", revised) == ""
+  expect moved_span(original, "fox", revised) == "hen"
   expect moved_span(document.version(:source), `{~~fox~>hen~~}`, revised) == "hen"
   expect moved_span(document.version(:source), `{~~fox~>hen~~}`, original) == "fox"
 }
 
 test "a span of old text that's gone comes before the new text" {
-  document = parse(`a{~~b~>cd~~}e`)
+  document = parse(`a{~~bb~>cd~~}e`)
   moved =
     document.version(:original).map_span(Span { start: 1, end: 2 }, document.version(:revised))
   expect moved == Span { start: 1, end: 1 }
@@ -72,7 +72,7 @@ test "a span of old text that's gone comes before the new text" {
 
 test "a span with nothing left stays after what was marked before it" {
   for (source, from, target) in [
-    (`a{~~b~>c~~}d`, View.revised, View.original),
+    (`a{~~b~>cc~~}d`, View.revised, View.original),
     (`a{++b++}{--c--}d`, View.original, View.revised),
   ] {
     document = parse(source)
@@ -121,6 +121,25 @@ test "a side with marks in it is just what each version has of it" {
   expect mapped(original, 1, 2, revised) == (0, 0)
   expect mapped(revised, 0, 2, original) == (0, 2)
   expect mapped(revised, 0, 1, original) == (2, 2)
+}
+
+test "a replacement that's still marked has both sides, even if one is empty" {
+  var document = parse(`{~~{--a--}~>b~~}`)
+  document.settle(1, :accept)
+  marked = document.version(:marked)
+  expect marked.text == `{~~~>b~~}`
+  expect mapped(document.version(:original), 0, 1, marked) == (3, 3)
+  expect mapped(marked, 5, 6, document.version(:original)) == (1, 1)
+}
+
+test "a separator beside a replacement isn't part of it" {
+  var document = parse(`{{~~a~>++~~}`)
+  document.settle(0, :accept)
+  original = document.version(:original)
+  marked = document.version(:marked)
+  expect marked.text == `{{>><<}++`
+  expect moved_span(original, "a", marked) == "++"
+  expect moved_span(marked, "++", original) == "a"
 }
 
 test "a deletion beside an insertion isn't a replacement" {

@@ -9,6 +9,7 @@ import ./selection { ascend_to, have, joined_is_selected, select, selected }
 import ./review { Review, Status }
 import ./span { Span }
 import ./tokens { has_no_token }
+import ./version { Choice, are_left_out }
 import ./writer { Part, are_split_singly, origins_of }
 
 pub type View =
@@ -18,26 +19,34 @@ pub type View =
   | current   // With the suggestions that were accepted.
   | revised   // With every suggestion that wasn't rejected.
 
-pub fn parts(source: Str, pieces: [Piece], review: Review, view: View) -> List<Part> {
+pub data Contents { parts: List<Part>, choices: List<Choice> }
+
+pub fn contents(source: Str, pieces: [Piece], review: Review, view: View) -> Contents {
   spec shown = shown_bytes(source.size, pieces, review, view)
 
   proved require are_parsed_from(source.bytes, pieces, review.marks)
-  claim select(origins_of(result), shown) and are_split_singly(result)
+  claim select(origins_of(result.parts), shown) and are_split_singly(result.parts)
+  claim are_left_out(result.choices, origins_of(result.parts))
   claim if view != :marked or has_no_token(selected(source.bytes, shown)) {
-    not result.has(:separator)
+    not result.parts.has(:separator)
   }
 
-  if view == :source { return [:copied(Span { start: 0, end: source.size })] }
+  if view == :source {
+    return Contents { parts: [:copied(Span { start: 0, end: source.size })], choices: [] }
+  }
+
   outcomes = review.statuses.map(status => outcome(view, status))
   proof parsed_pieces_are_aligned(source.bytes, pieces, review.marks)
-  kept = remaining(pieces, review.marks, outcomes)
+  (kept, choices) = remaining(pieces, review.marks, outcomes)
   proof kept_pieces_select_the_view(source.size, pieces, review, view, outcomes, kept)
   proof joined_is_selected(source.bytes, kept.map(piece => piece.span), shown)
-  if view == :marked {
+  parts = if view == :marked {
     writer.write(source, kept)
   } else {
     kept.map(piece => Part.copied(piece.span))
   }
+
+  Contents { parts, choices }
 }
 
 // Whether the pieces cover a source, and the marks are the whole ones that they spell.
@@ -99,15 +108,18 @@ table outcome(view: View, status: Status) -> Decision? {
   _         | _                 => :reject
 }
 
-// Returns the pieces that are left once each mark has had its outcome. Separators are left out,
-// since the writer puts in just those that are still needed.
-fn remaining(pieces: [Piece], marks: [Mark], outcomes: [Decision?]) -> List<Piece> {
+// Returns the pieces that are left once each mark has had its outcome, and the replacements that
+// are left with one side. Separators are left out, since the writer puts in just those that are
+// still needed.
+fn remaining(pieces: [Piece], marks: [Mark], outcomes: [Decision?]) -> (List<Piece>, List<Choice>) {
   proved require outcomes.size == marks.size and are_aligned(pieces, marks)
-  claim result == pieces.filter(piece => is_kept(piece, marks, outcomes))
+  claim result.0 == pieces.filter(piece => is_kept(piece, marks, outcomes))
+  claim are_made_by(result.1, marks, outcomes)
 
-  var kept = List<Piece>(), hidden_until: Size = 0
+  var kept = List<Piece>(), choices = List<Choice>(), hidden_until: Size = 0
   for at, piece in pieces {
     invariant kept == pieces[..at].filter(earlier => is_kept(earlier, marks, outcomes))
+    invariant are_made_by(choices, marks, outcomes)
     invariant at == pieces.size
       or is_hidden_until(hidden_until, pieces[at].span.start, marks, outcomes)
 
@@ -116,11 +128,14 @@ fn remaining(pieces: [Piece], marks: [Mark], outcomes: [Decision?]) -> List<Piec
     if piece.owner is some(id) and outcomes[id] is some(decision) {
       if marks[id].discarded_by(decision) is some(text) and text.start == piece.span.end {
         hidden_until = text.end
+        if marks[id].body is :replacement(_, _) {
+          choices.push(Choice { replacement: marks[id].span, discarded: text })
+        }
       }
     } else {
       kept.push(piece)
     }
   }
 
-  kept
+  (kept, choices)
 }

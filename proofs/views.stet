@@ -88,6 +88,15 @@ spec fn is_kept(piece: Piece, marks: [Mark], outcomes: [Decision?]) -> Bool {
     }
 }
 
+// Whether each choice is what became of one of the marks.
+spec fn are_made_by(choices: [Choice], marks: [Mark], outcomes: [Decision?]) -> Bool {
+  every choice in choices {
+    any id, mark in marks {
+      outcomes.get(id) is some(some(decision)) and mark.discarded_by(decision) == choice.discarded
+    }
+  }
+}
+
 // Whether the discarded text around a position ends at `end`, or there's none and `end` is past.
 spec fn is_hidden_until(end: Int, at: Int, marks: [Mark], outcomes: [Decision?]) -> Bool {
   (every id, mark in marks {

@@ -1,7 +1,7 @@
 // Runs large texts through every call. Each has a shape that would take quadratic time, or overflow
 // the stack, in a careless parser.
 
-import reviewmarks { Decision, Document, View, parse_lenient }
+import reviewmarks { Decision, Document, Span, Version, View, parse_lenient }
 
 const copies = 200_000
 
@@ -25,6 +25,22 @@ fn settle_everything(edit document: Document, decision: Decision, order: Order) 
   for id in ids {
     if document.status(id) == :pending { document.settle(id, decision) }
   }
+}
+
+// Whether ever longer spans from either end of a text reach ever further in the target. In a nest,
+// they end inside a great many replacements.
+fn spans_grow(from: Version, target: Version) -> Bool {
+  var head = Span.empty_at(0), tail = Span.empty_at(target.text.size)
+  for size in 1..=min(from.text.size, copies) {
+    whole = Span { start: 0, end: from.text.size }
+    next_head = from.map_span(whole.up_to(size), target) else return false
+    next_tail = from.map_span(Span { ..whole, start: whole.end - size }, target) else return false
+    if next_head.end < head.end or next_tail.start > tail.start { return false }
+    head = next_head
+    tail = next_tail
+  }
+
+  true
 }
 
 // Returns how long it took, and fails if that's over the limit.
@@ -51,6 +67,11 @@ fn check(
   target = document.version(:marked)
   for mark in document.marks() {
     if from.map_span(mark.span, target) != mark.span { fail WrongAnswer { shape, what: "a span" } }
+  }
+
+  if not spans_grow(document.version(:original), document.version(:revised))
+      or not spans_grow(document.version(:revised), document.version(:original)) {
+    fail WrongAnswer { shape, what: "a longer span" }
   }
 
   for (decision, expected) in [(Decision.reject, original), (Decision.accept, revised)] {
