@@ -52,6 +52,30 @@ test "a position crosses a save by way of the marked text" {
   expect moved(saved.version(:source), caret, saved.version(:revised), :right) == "a f|ox!"
 }
 
+test "nothing maps straight across a save" {
+  var document = parse(`The {~~quick~>sly~~} fox`)
+  original = document.version(:original)
+  document.settle(0, :accept)
+  saved = parse(document.text(:marked))
+  revised = saved.version(:revised)
+  expect original.map_position(10, revised) is none
+  expect original.map_span(Span { start: 10, end: 13 }, revised) is none
+  expect original.map_position(10, document.version(:marked)) == 8
+  expect saved.version(:source).map_position(8, revised) == 8
+}
+
+test "nothing maps between texts that differ, even if they have the same size and original" {
+  expect parse(`a{++b++}`).version(:original).map_position(0, parse(`a{++c++}`).version(:revised))
+    is none
+}
+
+test "documents that were parsed from the same text map to each other" {
+  first = parse(`a{++b++}c`)
+  var second = parse(`a{++b++}c`)
+  second.settle(0, :accept)
+  expect first.version(:original).map_position(1, second.version(:current)) == 2
+}
+
 test "a span takes in what was added inside it, and not at its ends" {
   document = parse(`{++A ++}red{++der++} {~~fox~>hen~~}{--!--}`)
   original = document.version(:original)
