@@ -65,8 +65,8 @@ test "nothing maps straight across a save" {
 }
 
 test "nothing maps between texts that differ, even if they have the same size and original" {
-  expect parse(`a{++b++}`).version(:original).map_position(0, parse(`a{++c++}`).version(:revised))
-    is none
+  original = parse(`a{++b++}`).version(:original)
+  expect original.map_position(0, parse(`a{++c++}`).version(:revised)) is none
 }
 
 test "documents that were parsed from the same text map to each other" {

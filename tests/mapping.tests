@@ -1,7 +1,7 @@
-// Compares every span of a version with a slow rule that's written from README.md. It builds on the
-// marks and on single positions, which other tests check.
+// Compares every span of a version with a slow rule that's written from README.md, and maps between
+// documents. The rule builds on the marks and on single positions, which other tests check.
 
-import reviewmarks { Decision, Document, Span, Version, View, parse_lenient }
+import reviewmarks { Decision, Document, Lean, Span, Version, View, parse_lenient }
 
 // Some of these need a separator once a mark between them is settled.
 const scraps: List<Text> = ["a", "é", `{`, "++", `{>><<}`, `{>>b<<}`, `{>>@c<<}`]
@@ -116,5 +116,51 @@ test "a span takes in the other side of just the replacements that it has a whol
   second = reviewed(source, second_picks)
   for from_view in View.all {
     for to_view in View.all { expect_spans_map(first, from_view, second, to_view) }
+  }
+}
+
+// How a text may have changed before it's parsed again.
+type Edit = unchanged | saved | overwritten(u8, Scrap) | swapped(u8, u8) | extended(Scrap)
+
+fn edited(document: Document, change: Edit) -> Text {
+  var chars = document.source.char_list().map(c => "{c}")
+  if chars.is_empty() { chars.push("") }
+  match change {
+    :unchanged => {}
+    :saved => return document.text(:marked)
+    :overwritten(at, index) => chars[Int(at) % chars.size] = scraps[index]
+    :swapped(a, b) => chars.swap(Int(a) % chars.size, Int(b) % chars.size)
+    :extended(index) => chars.push(scraps[index])
+  }
+
+  chars.join("")
+}
+
+test "two documents map to each other just if they were parsed from the same text" (
+  steps: Steps,
+  first_picks: Picks,
+  change: Edit,
+  second_picks: Picks,
+  lean: Lean,
+) {
+  first = reviewed(compose(steps), first_picks)
+  second = reviewed(edited(first, change), second_picks)
+  for from in View.all.map(view => first.version(view)) {
+    for target in View.all.map(view => second.version(view)) {
+      for at in 0..=from.text.size {
+        has_answer = first.source == second.source and from.text.is_boundary(at)
+        expect (from.map_position(at, target, lean) is not none) == has_answer
+        expect (from.map_span(Span { start: 0, end: at }, target) is not none) == has_answer
+      }
+    }
+  }
+}
+
+test "a long text doesn't map to one that differs in any single byte" {
+  source = "a".repeat(1000)
+  from = parse_lenient(source).version(:source)
+  for at in 0..source.size {
+    other = parse_lenient("{source[..at]}b{source[at + 1..]}")
+    expect from.map_position(0, other.version(:source)) is none
   }
 }
