@@ -16,9 +16,6 @@
   unclosed and `{i--}` comes later, they make a whole deletion and nothing is reported. The same goes
   for `{>>` and `<<}`. Ending every mark at a blank line would limit the loss, but would forbid marks
   of several paragraphs.
-- **Should mapping between two documents be refused?** Here it isn't checked, and gives a wrong
-  position. That includes a document that was parsed from another's marked text. To refuse it, each
-  version would carry a hash of its source.
 
 ## Rules that must always hold
 1. If I reject everything, I get the original text back, byte for byte.
@@ -30,6 +27,7 @@
    comments. Settling never creates a mark that nobody typed.
 6. A position in text that two versions share maps to the same character in both.
 7. If I select the whole of some replaced words, I get the whole of their replacement.
+8. I never get a position by mapping between documents that were parsed from different texts.
 
 ## Other rules that a user would notice
 - A comment is attached to a mark only if nothing but spaces, tabs and other comments lies between

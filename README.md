@@ -89,9 +89,10 @@ target has of the other. This goes both ways, and at any depth. So in
 "sly ". A deletion beside an insertion isn't a replacement.
 
 Parsing the marked text gives a new document, which numbers its marks and finds its comments'
-passages afresh. Don't map between the versions of two documents, since nothing checks for that and
-the answer is wrong. Map to the old one's `:marked`, which is the new one's `:source`, and go on from
-there.
+passages afresh. Mapping gives none between documents that were parsed from different texts. So to
+cross a save, map to the old one's `:marked`, which is the new one's `:source`, and go on from there.
+Documents that were parsed from the same text, byte for byte, map to each other whatever has been
+settled in each. Texts are told apart by their SHA-256.
 
 Parsing and making a version take linear time, and mapping a position or a span takes logarithmic
 time. Settling all of n marks takes O(n log n) time at worst, at once or one at a time in any order.
@@ -135,10 +136,11 @@ and version.stet those about mapping. Each is about the marks and comments that 
   doesn't drop, and drops only what those decisions drop.
 
 **Positions**
-- If two versions of a document both have a byte of the source, a position that leans toward it maps
-  to the same side of the same byte, even if marks were settled in between. A span maps likewise if
-  both versions have its first and last bytes.
-- Mapping gives none exactly when an offset is outside the text or inside a character.
+- If two versions of one source both have a byte of it, a position that leans toward it maps to the
+  same side of the same byte, whatever has been settled in each. A span maps likewise if both
+  versions have its first and last bytes.
+- Mapping gives none exactly when an offset is outside the text or inside a character, or the two
+  sources have different SHA-256 hashes. That different texts have different hashes is assumed.
 
 Parsing, making a version and listing a mark's dependencies never loop forever.
 

@@ -2,8 +2,9 @@
 // original, dependencies and positions, in that order. This file is only here for its proofs, and
 // users can't import it.
 
+import sha256 { sha256 }
 import ./reviewmarks {
-  Decision, Dependency, Document, Kind, Mark, Problem, Version, View, parse_lenient,
+  Decision, Dependency, Document, Kind, Lean, Mark, Problem, Span, Version, View, parse_lenient,
 }
 import ./selection { chosen_run_is_added, selected }
 import ./tokens { Token, has_no_token }
@@ -289,7 +290,8 @@ pub fn reject_insertion(edit document: Document, id: Int) {
   document.settle(id, :reject)
 }
 
-// Here and in the next law, the two documents are one, before and after any settling.
+// Here and in the next law, the two documents were parsed from one text, and may have been settled
+// in any way.
 pub proof fn versions_share_what_both_views_show(
   earlier: Document,
   from_view: View,
@@ -297,7 +299,7 @@ pub proof fn versions_share_what_both_views_show(
   to_view: View,
   origin: Size,
 ) {
-  require later.is_same_parse(earlier), origin < earlier.source.size
+  require later.source == earlier.source, origin < earlier.source.size
   require earlier.shown_bytes(from_view)[origin], later.shown_bytes(to_view)[origin]
   claim if earlier.version(from_view) returns from and later.version(to_view) returns target {
     any here in 0..from.text.size {
@@ -318,7 +320,7 @@ pub proof fn a_shared_byte_maps_to_itself(
   to_view: View,
   there: Size,
 ) {
-  require later.is_same_parse(earlier)
+  require later.source == earlier.source
   claim if earlier.version(from_view) returns from
       and later.version(to_view) returns target
       and from.shares(here, target, there) {
@@ -326,5 +328,24 @@ pub proof fn a_shared_byte_maps_to_itself(
       and (not from.text.is_boundary(here) or from.map_position(here, target, :right) == there)
       and (not from.text.is_boundary(here + 1)
         or from.map_position(here + 1, target, :left) == there + 1)
+  }
+}
+
+// Nobody knows of two texts that have the same SHA-256, but that can't be proved.
+pub proof fn only_the_same_text_maps(
+  first: Document,
+  from_view: View,
+  span: Span,
+  lean: Lean,
+  second: Document,
+  to_view: View,
+) {
+  spec is_same = sha256(first.source) == sha256(second.source)
+
+  claim if first.source == second.source { is_same }
+  claim if first.version(from_view) returns from and second.version(to_view) returns target {
+    (from.map_span(span, target) is not none) == (is_same and span.fits(from.text))
+      and (from.map_position(span.start, target, lean) is not none)
+        == (is_same and Span.empty_at(span.start).fits(from.text))
   }
 }

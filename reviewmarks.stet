@@ -3,6 +3,7 @@
 
 pub module
 
+import ./digest { Digest, digest_of }
 import ./finder { find_marks }
 import ./marks
 import ./pieces { Piece }
@@ -36,10 +37,12 @@ pub type View = views.View
 pub type Document {
   pub readonly source: Text,
   pub readonly problems: List<Problem>,
+  digest: Digest,
   pieces: List<Piece>,
   review: Review,
 }
   claim are_parsed_from(@source.bytes, @pieces, @review.marks)
+  claim @digest == digest_of(@source)
   claim are_problems_of(@problems, @pieces)
   claim every mark in @review.marks { mark.is_linked_in(@review.marks) }
   claim every method { @is_same_parse(old self) }
@@ -72,7 +75,13 @@ pub fn parse_lenient(source: Str) -> Document {
 
   var cut = pieces.cut(source)
   found = find_marks(source, edit cut)
-  Document { source, problems: problems.find(source, cut), pieces: cut, review: Review(found) }
+  Document {
+    source,
+    problems: problems.find(source, cut),
+    digest: digest_of(source),
+    pieces: cut,
+    review: Review(found),
+  }
 }
 
 // Returns a part of the source, such as the text that a mark adds.
@@ -178,8 +187,8 @@ pub fn Document.text(self, view: View) -> Text {
   @version(view).text
 }
 
-// Returns the same text, along with what it takes to map positions to the document's other
-// versions.
+// Returns the same text, along with what it takes to map positions to any other version of the
+// same source.
 pub fn Document.version(self, view: View) -> Version {
   claim result.unseparated() == @shown_text(view)
   claim if view != :marked or has_no_token(@shown_text(view)) {
@@ -190,12 +199,12 @@ pub fn Document.version(self, view: View) -> Version {
     is_shown == any position in 0..result.text.size { result.copies(position, origin) }
   }
 
-  claim result.is_copied_from(@source.bytes)
+  claim result.is_copied_from(@source.bytes) and result.has_digest(digest_of(@source))
   claim terminates
 
   Contents { parts, choices } = views.contents(@source, @pieces, @review, view)
   proof joined_is_selected(@source.bytes, origins_of(parts), @shown_bytes(view))
-  made = version.assemble(@source, parts, choices)
+  made = version.assemble(@source, @digest, parts, choices)
   proof made.copies_just(@source.bytes, origins_of(parts))
   made
 }

@@ -2,6 +2,7 @@
 
 part proofs/version
 
+import ./digest { Digest }
 import ./selection { ascend_to, have, joined }
 import ./span { Span }
 import ./tokens
@@ -21,6 +22,7 @@ pub type Version {
   runs: List<Span>,
   origins: List<Span>,
   source_size: Size,
+  source_digest: Digest,
   choices: List<Choice>,  // In the order of their discarded sides, which don't overlap.
 }
   claim ascend_to(@runs, @text.size) and ascend_to(@origins, @source_size)
@@ -58,6 +60,8 @@ pub spec fn Version.shares(self, position: Int, other: Version, there: Int) -> B
   any origin in 0..@source_size { @copies(position, origin) and other.copies(there, origin) }
 }
 
+pub spec fn Version.has_digest(self, digest: Digest) -> Bool { @source_digest == digest }
+
 // Whether this was made from just these spans of a source.
 pub spec fn Version.is_made_of(self, source: [u8], spans: [Span]) -> Bool {
   @origins == spans
@@ -84,10 +88,10 @@ spec fn are_copies(text: [u8], runs: [Span], source: [u8], origins: [Span]) -> B
   }
 }
 
-pub fn assemble(source: Str, parts: [Part], take choices: List<Choice>) -> Version {
+pub fn assemble(source: Str, digest: Digest, parts: [Part], take choices: List<Choice>) -> Version {
   proved require ascend_to(origins_of(parts), source.size) and are_split_singly(parts)
   proved require are_left_out(choices, origins_of(parts))
-  claim result.is_made_of(source.bytes, origins_of(parts))
+  claim result.is_made_of(source.bytes, origins_of(parts)) and result.has_digest(digest)
   claim result.unseparated() == joined(source.bytes, origins_of(parts))
   claim if not parts.has(:separator) { result.text.bytes == result.unseparated() }
 
@@ -112,18 +116,21 @@ pub fn assemble(source: Str, parts: [Part], take choices: List<Choice>) -> Versi
   }
 
   proof copies_join_alike(text.bytes, runs, source.bytes, origins)
-  Version { text, runs, origins, source_size: source.size, choices }
+  Version { text, runs, origins, source_size: source.size, source_digest: digest, choices }
 }
 
 // Returns the place in `target` that matches a byte offset in this version, or none if the offset
-// is outside the text or inside a character. A position in text that the target lacks goes to where
-// that text would be. Both versions have to come from one document, but marks may have been settled
-// in between.
+// is outside the text or inside a character, or the versions were parsed from different texts.
+// Marks may have been settled in between. A position in text that the target lacks goes to where
+// that text would be.
 pub fn Version.map_position(self, position: Int, target: Version, lean: Lean = :right) -> Size? {
   // The byte that the position stays with is this far before it.
   spec back = if lean == :left { 1 } else { 0 }
 
-  claim (result is not none) == (0 <= position <= @text.size and @text.is_boundary(position))
+  claim (result is not none)
+    == (@source_digest == target.source_digest
+      and 0 <= position <= @text.size
+      and @text.is_boundary(position))
   claim if result is some(mapped) { mapped <= target.text.size }
   claim if result is some(mapped) {
     every there in 0..target.text.size {
@@ -131,17 +138,18 @@ pub fn Version.map_position(self, position: Int, target: Version, lean: Lean = :
     }
   }
 
+  if @source_digest != target.source_digest { return none }
   if not 0 <= position <= @text.size or not @text.is_boundary(position) { return none }
   in_source = carry(position, @runs, @origins, @source_size, lean)
   carry(in_source, target.origins, target.runs, target.text.size, lean)
 }
 
-// Returns the span of `target` that matches one of this version, or none if either end isn't a
-// position here. It includes what the target has added inside the span, but not at its ends, and is
-// empty if nothing is left. If the span has the whole of one side of a replacement, and each
-// version has just its own side, it also includes the whole of the target's.
+// Returns the span of `target` that matches one of this version, or none if either end can't be
+// mapped. It includes what the target has added inside the span, but not at its ends, and is empty
+// if nothing is left. If the span has the whole of one side of a replacement, and each version has
+// just its own side, it also includes the whole of the target's.
 pub fn Version.map_span(self, span: Span, target: Version) -> Span? {
-  claim (result is not none) == span.fits(@text)
+  claim (result is not none) == (@source_digest == target.source_digest and span.fits(@text))
   claim if result is some(mapped) {
     every first in 0..target.text.size {
       every last in first..target.text.size {
@@ -152,7 +160,7 @@ pub fn Version.map_span(self, span: Span, target: Version) -> Span? {
     }
   }
 
-  if not span.fits(@text) { return none }
+  if @source_digest != target.source_digest or not span.fits(@text) { return none }
   var start = carry(span.start, @runs, @origins, @source_size, :right)
   var end = carry(span.end, @runs, @origins, @source_size, :left)
 
