@@ -139,6 +139,8 @@ and version.stet those about mapping. Each is about the marks and comments that 
 - If two versions of one source both have a byte of it, a position that leans toward it maps to the
   same side of the same byte, whatever has been settled in each. A span maps likewise if both
   versions have its first and last bytes.
+- If a span has the whole of its version's only side of a replacement, and the target has only the
+  other, the mapped span has all that the target has of it.
 - Mapping gives none exactly when an offset is outside the text or inside a character, or the two
   sources have different SHA-256 hashes. That different texts have different hashes is assumed.
 
@@ -155,7 +157,8 @@ Parsing, making a version and listing a mark's dependencies never loop forever.
   again, even if it's made of scraps of marks.
 - Where a position goes if the target lacks its text, and that mapped positions keep their order and
   never fall inside a character.
-- Which replacements a span takes in. tests/mapping.tests tries every span of small texts.
+- That a span which begins or ends in text that the target lacks takes in no more than it should.
+  tests/mapping.tests tries every span of small texts.
 - That no text makes the package panic or take quadratic time to parse, show or settle.
   test/large.stet tries one of 15 MB, and several that nest 200,000 deep, in five orders.
 

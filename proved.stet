@@ -331,6 +331,47 @@ pub proof fn a_shared_byte_maps_to_itself(
   }
 }
 
+// A span with all of one side of a replacement maps to one with all of the other. `own` is either
+// the old side or the new.
+pub proof fn replaced_words_map_to_their_replacement(
+  first: Document,
+  from_view: View,
+  span: Span,
+  second: Document,
+  to_view: View,
+  id: Size,
+  own: Span,
+  other: Span,
+) {
+  require second.is_same_parse(first), id < first.marks().size
+
+  spec body = first.marks()[id].body
+  spec for_from = first.decision_in(from_view, id)
+  spec for_target = second.decision_in(to_view, id)
+
+  require (body == :replacement(own, other) and for_from == :reject and for_target == :accept)
+    or (body == :replacement(other, own) and for_from == :accept and for_target == :reject)
+  require any origin in own.start..own.end { first.shown_bytes(from_view)[origin] }
+
+  claim if first.version(from_view) returns from
+      and second.version(to_view) returns target
+      and span.fits(from.text)
+      and from.selects(span, own) {
+    from.map_span(span, target) is some(mapped) and target.selects(mapped, other)
+  }
+
+  spec whole = first.marks()[id].span
+  prove every at in whole.start..whole.end { own.has(at) or not first.shown_bytes(from_view)[at] }
+  prove if first.version(from_view) returns from {
+    from.has_just(own, whole) and (from.selects(span, whole) or not from.selects(span, own))
+  }
+
+  prove if second.version(to_view) returns target {
+    (every origin in other.start..other.end { not target.has_byte(origin) })
+      or any choice in target.chosen() { choice.replacement == whole and choice.discarded == own }
+  }
+}
+
 // Nobody knows of two texts that have the same SHA-256, but that can't be proved.
 pub proof fn only_the_same_text_maps(
   first: Document,

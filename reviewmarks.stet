@@ -199,6 +199,7 @@ pub fn Document.version(self, view: View) -> Version {
     is_shown == any position in 0..result.text.size { result.copies(position, origin) }
   }
 
+  claim views.are_all_chosen(result.chosen(), @pieces, @review, view)
   claim result.is_copied_from(@source.bytes) and result.has_digest(digest_of(@source))
   claim terminates
 
@@ -224,6 +225,11 @@ internal spec fn Document.shown_text(self, view: View) -> [u8] {
 
 internal spec fn Document.shown_bytes(self, view: View) -> [Bool] {
   views.shown_bytes(@source.size, @pieces, @review, view)
+}
+
+// What a view makes of a mark, or none if it shows the mark or there's no such mark.
+internal spec fn Document.decision_in(self, view: View, id: Int) -> Decision? {
+  views.decision_in(view, try @status(id))
 }
 
 // Whether a byte of the source is in a closed comment, which may be a signature or a separator.

@@ -21,6 +21,10 @@ pub spec fn have(spans: [Span], at: Int) -> Bool {
   any span in spans { span.has(at) }
 }
 
+pub spec fn none_is_empty(spans: [Span]) -> Bool {
+  every span in spans { span.start < span.end }
+}
+
 // Whether spans are in order, with no overlaps, and none goes past an end.
 pub spec fn ascend_to(spans: [Span], end: Int) -> Bool {
   every i, span in spans {

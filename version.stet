@@ -3,7 +3,7 @@
 part proofs/version
 
 import ./digest { Digest }
-import ./selection { ascend_to, have, joined }
+import ./selection { ascend_to, have, joined, none_is_empty }
 import ./span { Span }
 import ./tokens
 import ./writer { Part, are_split_singly, origins_of }
@@ -28,12 +28,19 @@ pub type Version {
   claim ascend_to(@runs, @text.size) and ascend_to(@origins, @source_size)
   claim @runs.size == @origins.size and every i, run in @runs { run.size() == @origins[i].size() }
   claim are_separated(@text.bytes, @runs)
-  claim are_left_out(@choices, @origins)
+  claim @source_size == 0 or none_is_empty(@origins)
+  claim are_left_out(@choices, @origins) and are_in_source_order(@choices)
 
 // Whether spans of the source have nothing of the sides that were discarded.
 pub spec fn are_left_out(choices: [Choice], spans: [Span]) -> Bool {
   every choice in choices {
     every at in choice.discarded.start..choice.discarded.end { not have(spans, at) }
+  }
+}
+
+pub spec fn are_in_source_order(choices: [Choice]) -> Bool {
+  every i, choice in choices {
+    every earlier in 0..i { choices[earlier].discarded.end <= choice.discarded.start }
   }
 }
 
@@ -60,7 +67,31 @@ pub spec fn Version.shares(self, position: Int, other: Version, there: Int) -> B
   any origin in 0..@source_size { @copies(position, origin) and other.copies(there, origin) }
 }
 
-pub spec fn Version.has_digest(self, digest: Digest) -> Bool { @source_digest == digest }
+// Whether a span of this version has every byte that came from a part of the source.
+internal spec fn Version.selects(self, span: Span, part: Span) -> Bool {
+  every position in 0..@text.size {
+    every origin in part.start..part.end {
+      if @copies(position, origin) { span.has(position) }
+    }
+  }
+}
+
+// Whether this version has something of one side of a replacement, and nothing else of it.
+internal spec fn Version.has_just(self, side: Span, replacement: Span) -> Bool {
+  replacement.encloses(side)
+    and (any origin in side.start..side.end { @has_byte(origin) })
+    and every origin in replacement.start..replacement.end {
+      side.has(origin) or not @has_byte(origin)
+    }
+}
+
+internal spec fn Version.has_byte(self, origin: Int) -> Bool {
+  any position in 0..@text.size { @copies(position, origin) }
+}
+
+internal spec fn Version.chosen(self) -> [Choice] { @choices }
+
+internal spec fn Version.has_digest(self, digest: Digest) -> Bool { @source_digest == digest }
 
 // Whether this was made from just these spans of a source.
 pub spec fn Version.is_made_of(self, source: [u8], spans: [Span]) -> Bool {
@@ -90,7 +121,9 @@ spec fn are_copies(text: [u8], runs: [Span], source: [u8], origins: [Span]) -> B
 
 pub fn assemble(source: Str, digest: Digest, parts: [Part], take choices: List<Choice>) -> Version {
   proved require ascend_to(origins_of(parts), source.size) and are_split_singly(parts)
-  proved require are_left_out(choices, origins_of(parts))
+  proved require source.is_empty() or none_is_empty(origins_of(parts))
+  proved require are_left_out(choices, origins_of(parts)) and are_in_source_order(choices)
+  claim result.chosen() == choices
   claim result.is_made_of(source.bytes, origins_of(parts)) and result.has_digest(digest)
   claim result.unseparated() == joined(source.bytes, origins_of(parts))
   claim if not parts.has(:separator) { result.text.bytes == result.unseparated() }
@@ -160,11 +193,22 @@ pub fn Version.map_span(self, span: Span, target: Version) -> Span? {
     }
   }
 
+  // proved.stet has this in terms of a document's marks.
+  claim if result is some(mapped) {
+    every choice in target.choices {
+      if @has_just(choice.discarded, choice.replacement) and @selects(span, choice.replacement) {
+        target.selects(mapped, choice.replacement)
+      }
+    }
+  }
+
   if @source_digest != target.source_digest or not span.fits(@text) { return none }
   var start = carry(span.start, @runs, @origins, @source_size, :right)
   var end = carry(span.end, @runs, @origins, @source_size, :left)
 
-  // A replacement that has neither of the span's first and last bytes is already inside it or out.
+  proof @whole_sides_are_found(span, target.choices)
+
+  // A replacement that has neither the span's first byte nor its last is all inside it, or outside.
   for origin in [start, end - 1] {
     if target.replacement_discarding(origin) is some(replacement) and @has_all(span, replacement) {
       start = min(start, replacement.start)
@@ -172,11 +216,18 @@ pub fn Version.map_span(self, span: Span, target: Version) -> Span? {
     }
   }
 
+  proof target.text_between_has_just_its_bytes(start, end)
   target.text_between(start, end)
 }
 
 // Returns the outermost replacement that left a byte of the source out of this version.
 fn Version.replacement_discarding(self, origin: Int) -> Span? {
+  claim every choice in @choices {
+    if choice.discarded.has(origin) { result == choice.replacement }
+  }
+
+  claim result is none or not have(@origins, origin)
+
   choice = try @choices.get(@choices.partition_point(choice => choice.discarded.end <= origin))
   if choice.discarded.has(origin) { choice.replacement } else { none }
 }
@@ -201,6 +252,17 @@ fn carry(position: Size, from: [Span], to: [Span], to_size: Size, lean: Lean) ->
   proved require from.size == to.size and every i, span in from { span.size() == to[i].size() }
   proved require ascend_to(from, Int.max_value()) and ascend_to(to, to_size)
   claim result <= to_size
+  claim keeps_sides(from, position, to, result)
+
+  // The result leans on a byte that the texts have in common, if there's one on that side.
+  claim if none_is_empty(to) {
+    if lean == :left {
+      result == 0 or have(to, result - 1)
+    } else {
+      result == to_size or have(to, result)
+    }
+  }
+
   claim every i, span in from {
     if span.has(byte) { result - to[i].start == position - span.start }
   }

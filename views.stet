@@ -5,11 +5,11 @@ part proofs/views
 import ./finder { are_marks_of }
 import ./marks { Decision, Mark, are_nested }
 import ./pieces { Piece, are_ordered, are_ordered_by_cover, cover, is_spelled, some_piece_has }
-import ./selection { ascend_to, have, joined_is_selected, select, selected }
+import ./selection { ascend_to, have, joined_is_selected, none_is_empty, select, selected }
 import ./review { Review, Status }
 import ./span { Span }
 import ./tokens { has_no_token }
-import ./version { Choice, are_left_out }
+import ./version { Choice, are_left_out, are_in_source_order }
 import ./writer { Part, are_split_singly, origins_of }
 
 pub type View =
@@ -26,7 +26,10 @@ pub fn contents(source: Str, pieces: [Piece], review: Review, view: View) -> Con
 
   proved require are_parsed_from(source.bytes, pieces, review.marks)
   claim select(origins_of(result.parts), shown) and are_split_singly(result.parts)
+  claim source.is_empty() or none_is_empty(origins_of(result.parts))
   claim are_left_out(result.choices, origins_of(result.parts))
+    and are_in_source_order(result.choices)
+  claim are_all_chosen(result.choices, pieces, review, view)
   claim if view != :marked or has_no_token(selected(source.bytes, shown)) {
     not result.parts.has(:separator)
   }
@@ -39,6 +42,7 @@ pub fn contents(source: Str, pieces: [Piece], review: Review, view: View) -> Con
   proof parsed_pieces_are_aligned(source.bytes, pieces, review.marks)
   (kept, choices) = remaining(pieces, review.marks, outcomes)
   proof kept_pieces_select_the_view(source.size, pieces, review, view, outcomes, kept)
+  proof shown_replacements_are_chosen(source.bytes, pieces, review, view, outcomes, choices)
   proof joined_is_selected(source.bytes, kept.map(piece => piece.span), shown)
   parts = if view == :marked {
     writer.write(source, kept)
@@ -114,12 +118,15 @@ table outcome(view: View, status: Status) -> Decision? {
 fn remaining(pieces: [Piece], marks: [Mark], outcomes: [Decision?]) -> (List<Piece>, List<Choice>) {
   proved require outcomes.size == marks.size and are_aligned(pieces, marks)
   claim result.0 == pieces.filter(piece => is_kept(piece, marks, outcomes))
-  claim are_made_by(result.1, marks, outcomes)
+  claim are_made_by(result.1, marks, outcomes) and are_in_source_order(result.1)
+  claim every piece in pieces { is_recorded(piece, result.1, marks, outcomes) }
 
   var kept = List<Piece>(), choices = List<Choice>(), hidden_until: Size = 0
   for at, piece in pieces {
     invariant kept == pieces[..at].filter(earlier => is_kept(earlier, marks, outcomes))
-    invariant are_made_by(choices, marks, outcomes)
+    invariant are_made_by(choices, marks, outcomes) and are_in_source_order(choices)
+    invariant every choice in choices { choice.discarded.end <= hidden_until }
+    invariant every earlier in 0..at { is_recorded(pieces[earlier], choices, marks, outcomes) }
     invariant at == pieces.size
       or is_hidden_until(hidden_until, pieces[at].span.start, marks, outcomes)
 

@@ -6,7 +6,7 @@
 // token.
 
 import ./pieces { Piece, active_token_at }
-import ./selection { ascend_to, have }
+import ./selection { ascend_to, have, none_is_empty }
 import ./span { Span }
 import ./tokens { Kind, Token, has_no_token }
 
@@ -26,8 +26,8 @@ pub spec fn are_split_singly(parts: [Part]) -> Bool {
 pub fn write(source: Str, pieces: [Piece]) -> List<Part> {
   spec spans = pieces.map(piece => piece.span)
 
-  proved require ascend_to(spans, source.size)
-  claim ascend_to(origins_of(result), source.size)
+  proved require ascend_to(spans, source.size) and none_is_empty(spans)
+  claim ascend_to(origins_of(result), source.size) and none_is_empty(origins_of(result))
   claim every at in 0..source.size { have(origins_of(result), at) == have(spans, at) }
   claim are_split_singly(result)
   claim if has_no_token(selection.joined(source.bytes, spans)) { not result.has(:separator) }
@@ -43,6 +43,7 @@ pub fn write(source: Str, pieces: [Piece]) -> List<Part> {
   var parts = List<Part>(), open = List<Kind>(), at: Size = 0
   for done, piece in pieces {
     invariant ascend_to(origins_of(parts), if done == 0 { 0 } else { spans[done - 1].end })
+    invariant none_is_empty(origins_of(parts))
     invariant every byte in 0..source.size {
       have(origins_of(parts), byte) == have(spans[..done], byte)
     }
@@ -79,7 +80,8 @@ fn add_text(edit parts: List<Part>, span: Span, ahead: [u8], innermost: Kind?) {
   spec earlier = origins_of(old parts)
 
   proved require ascend_to(earlier, span.start) and are_split_singly(parts)
-  claim are_split_singly(parts)
+  proved require none_is_empty(earlier)
+  claim are_split_singly(parts) and none_is_empty(origins_of(parts))
   claim if has_no_token(ahead) { parts.has(:separator) == (old parts).has(:separator) }
   claim ascend_to(origins_of(parts), span.end)
   claim every at: Int {
@@ -88,7 +90,7 @@ fn add_text(edit parts: List<Part>, span: Span, ahead: [u8], innermost: Kind?) {
 
   var start = span.start
   for offset in 0..span.size() {
-    invariant are_split_singly(parts)
+    invariant are_split_singly(parts) and none_is_empty(origins_of(parts))
     invariant if has_no_token(ahead) { parts == old parts }
     invariant span.start <= start <= span.start + offset and ascend_to(origins_of(parts), start)
     invariant every at: Int {

@@ -1,4 +1,5 @@
-// What follows from a version's runs being copies of its origins.
+// What follows from a version's runs being copies of its origins, and why a span that has the whole
+// of a replacement's side finds that replacement.
 
 part of version
 
@@ -9,9 +10,7 @@ pub proof fn Version.copies_just(self, source: [u8], spans: [Span]) {
     have(spans, origin) == any position in 0..@text.size { @copies(position, origin) }
   }
 
-  prove every i, span in @origins {
-    every origin in span.start..span.end { @copies(@runs[i].start + origin - span.start, origin) }
-  }
+  @copies_every_origin()
 }
 
 proof fn copies_join_alike(text: [u8], runs: [Span], source: [u8], origins: [Span]) {
@@ -21,5 +20,102 @@ proof fn copies_join_alike(text: [u8], runs: [Span], source: [u8], origins: [Spa
   if runs.size > 0 {
     last = runs.size - 1
     copies_join_alike(text, runs[..last], source, origins[..last])
+  }
+}
+
+// Whether the bytes that two texts have in common are on the same sides of a position in each.
+spec fn keeps_sides(from: [Span], here: Int, to: [Span], there: Int) -> Bool {
+  from.size == to.size and every i, span in from {
+    clamped(here - span.start, span) == clamped(there - to[i].start, span)
+  }
+}
+
+spec fn clamped(offset: Int, span: Span) -> Int { min(max(offset, 0), span.size()) }
+
+proof fn Version.text_between_has_just_its_bytes(self, start: Size, end: Size) {
+  claim every position in 0..@text.size {
+    every origin in 0..@source_size {
+      if @copies(position, origin) {
+        @text_between(start, end).has(position) == (start <= origin < end)
+      }
+    }
+  }
+}
+
+// Whether `map_span` would take in a replacement. Each of the span's ends has to be in the
+// discarded side, or else past the replacement already.
+spec fn Version.leads_to(self, span: Span, choice: Choice) -> Bool {
+  start = carry(span.start, @runs, @origins, @source_size, :right)
+  end = carry(span.end, @runs, @origins, @source_size, :left)
+  @has_all(span, choice.replacement)
+    and (start <= choice.replacement.start or choice.discarded.has(start))
+    and (end >= choice.replacement.end or choice.discarded.has(end - 1))
+}
+
+proof fn Version.whole_side_is_found(self, span: Span, choice: Choice) {
+  spec whole = choice.replacement
+
+  require @has_just(choice.discarded, whole), @selects(span, whole)
+
+  claim @leads_to(span, choice)
+
+  spec own = @text_between(whole.start, whole.end)
+  prove any position in own.start..own.end {
+    any origin in choice.discarded.start..choice.discarded.end {
+      @copies(position, origin) and span.has(position)
+    }
+  } by {
+    @text_between_has_just_its_bytes(whole.start, whole.end)
+  }
+
+  @copies_every_origin()
+  @text_between_ends_in_copies(whole.start, whole.end)
+  prove @has_all(span, whole)
+  @span_keeps_its_bytes(span)
+}
+
+proof fn Version.copies_every_origin(self) {
+  claim every origin in 0..@source_size {
+    if have(@origins, origin) { @has_byte(origin) }
+  }
+
+  prove every i, span in @origins {
+    every origin in span.start..span.end { @copies(@runs[i].start + origin - span.start, origin) }
+  }
+}
+
+proof fn Version.text_between_ends_in_copies(self, start: Size, end: Size) {
+  spec own = @text_between(start, end)
+
+  require not own.is_empty(), @source_size > 0
+
+  claim any origin in start..end { @copies(own.start, origin) }
+  claim any origin in start..end { @copies(own.end - 1, origin) }
+
+  prove none_is_empty(@runs)
+  prove have(@runs, own.start) and have(@runs, own.end - 1)
+  prove every i, run in @runs {
+    every at in run.start..run.end { @copies(at, @origins[i].start + at - run.start) }
+  }
+}
+
+proof fn Version.span_keeps_its_bytes(self, span: Span) {
+  spec start = carry(span.start, @runs, @origins, @source_size, :right)
+  spec end = carry(span.end, @runs, @origins, @source_size, :left)
+
+  claim every position in span.start..span.end {
+    every origin in 0..@source_size {
+      if @copies(position, origin) { start <= origin < end }
+    }
+  }
+}
+
+proof fn Version.whole_sides_are_found(self, span: Span, choices: [Choice]) {
+  claim every choice in choices {
+    if @has_just(choice.discarded, choice.replacement) and @selects(span, choice.replacement) {
+      @leads_to(span, choice)
+    }
+  } by {
+    @whole_side_is_found(span, choice)
   }
 }

@@ -1,4 +1,5 @@
-// Why one pass over the pieces leaves just the bytes that a view shows.
+// Why one pass over the pieces leaves just the bytes that a view shows, and finds the replacements
+// of which it shows one side.
 
 part of views
 
@@ -93,6 +94,92 @@ spec fn are_made_by(choices: [Choice], marks: [Mark], outcomes: [Decision?]) -> 
   every choice in choices {
     any id, mark in marks {
       outcomes.get(id) is some(some(decision)) and mark.discarded_by(decision) == choice.discarded
+    }
+  }
+}
+
+// If a piece is the token before a side that a replacement discards, this says whether that's among
+// the choices, or else is in a text that another mark discards.
+spec fn is_recorded(piece: Piece, choices: [Choice], marks: [Mark], outcomes: [Decision?]) -> Bool {
+  if piece.role is :markup(_)
+      and piece.owner is some(id)
+      and marks.get(id) is some(mark)
+      and mark.body is :replacement(_, _)
+      and outcomes.get(id) is some(some(decision))
+      and mark.discarded_by(decision)?.start == piece.span.end {
+    has_choice(choices, mark, decision) or not is_hidden_until(0, piece.span.start, marks, outcomes)
+  } else {
+    true
+  }
+}
+
+spec fn has_choice(choices: [Choice], mark: Mark, decision: Decision) -> Bool {
+  any choice in choices {
+    choice.replacement == mark.span and mark.discarded_by(decision) == choice.discarded
+  }
+}
+
+// Whether the choices have each replacement of which a view shows some text, and only one side.
+pub spec fn are_all_chosen(choices: [Choice], pieces: [Piece], review: Review, view: View) -> Bool {
+  every id, mark in review.marks {
+    if mark.body is :replacement(_, _)
+        and decision_in(view, review.statuses[id]) is some(decision) {
+      every at in mark.span.start..mark.span.end {
+        if is_shown(pieces, review, view, at) { has_choice(choices, mark, decision) }
+      }
+    }
+  }
+}
+
+proof fn shown_replacements_are_chosen(
+  source: [u8],
+  pieces: [Piece],
+  review: Review,
+  view: View,
+  outcomes: [Decision?],
+  choices: [Choice],
+) {
+  require view != :source, are_parsed_from(source, pieces, review.marks)
+  require outcomes.size == review.statuses.size,
+    every id, status in review.statuses { outcomes[id] == decision_in(view, status) }
+  require every piece in pieces { is_recorded(piece, choices, review.marks, outcomes) }
+  claim are_all_chosen(choices, pieces, review, view)
+
+  prove every id, mark in review.marks {
+    if mark.body is :replacement(_, _) and outcomes[id] is some(decision) {
+      has_choice(choices, mark, decision) or is_discarded(mark.span, review.marks, outcomes)
+    }
+  } by {
+    replacement_is_chosen_or_discarded(source, pieces, review.marks, outcomes, choices, id)
+  }
+}
+
+spec fn is_discarded(span: Span, marks: [Mark], outcomes: [Decision?]) -> Bool {
+  any id, mark in marks {
+    outcomes.get(id) is some(some(decision))
+      and mark.discarded_by(decision) is some(text)
+      and text.encloses(span)
+  }
+}
+
+proof fn replacement_is_chosen_or_discarded(
+  source: [u8],
+  pieces: [Piece],
+  marks: [Mark],
+  outcomes: [Decision?],
+  choices: [Choice],
+  id: Size,
+) {
+  require id < marks.size, outcomes.size == marks.size, are_parsed_from(source, pieces, marks)
+  require every piece in pieces { is_recorded(piece, choices, marks, outcomes) }
+  claim if marks[id].body is :replacement(_, _) and outcomes[id] is some(decision) {
+    has_choice(choices, marks[id], decision) or is_discarded(marks[id].span, marks, outcomes)
+  }
+
+  if outcomes[id] is some(decision) and marks[id].discarded_by(decision) is some(side) {
+    some_piece_has(pieces, source.size, side.start - 1)
+    prove any piece in pieces {
+      piece.role is :markup(_) and piece.owner == id and piece.span.end == side.start
     }
   }
 }
