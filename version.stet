@@ -216,7 +216,6 @@ pub fn Version.map_span(self, span: Span, target: Version) -> Span? {
     }
   }
 
-  proof target.text_between_has_just_its_bytes(start, end)
   target.text_between(start, end)
 }
 

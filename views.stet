@@ -123,6 +123,7 @@ fn remaining(pieces: [Piece], marks: [Mark], outcomes: [Decision?]) -> (List<Pie
 
   var kept = List<Piece>(), choices = List<Choice>(), hidden_until: Size = 0
   for at, piece in pieces {
+    // The pieces so far have been kept or left out, and their replacements recorded.
     invariant kept == pieces[..at].filter(earlier => is_kept(earlier, marks, outcomes))
     invariant are_made_by(choices, marks, outcomes) and are_in_source_order(choices)
     invariant every choice in choices { choice.discarded.end <= hidden_until }

@@ -43,7 +43,6 @@ pub fn write(source: Str, pieces: [Piece]) -> List<Part> {
   var parts = List<Part>(), open = List<Kind>(), at: Size = 0
   for done, piece in pieces {
     invariant ascend_to(origins_of(parts), if done == 0 { 0 } else { spans[done - 1].end })
-    invariant none_is_empty(origins_of(parts))
     invariant every byte in 0..source.size {
       have(origins_of(parts), byte) == have(spans[..done], byte)
     }

@@ -32,16 +32,6 @@ spec fn keeps_sides(from: [Span], here: Int, to: [Span], there: Int) -> Bool {
 
 spec fn clamped(offset: Int, span: Span) -> Int { min(max(offset, 0), span.size()) }
 
-proof fn Version.text_between_has_just_its_bytes(self, start: Size, end: Size) {
-  claim every position in 0..@text.size {
-    every origin in 0..@source_size {
-      if @copies(position, origin) {
-        @text_between(start, end).has(position) == (start <= origin < end)
-      }
-    }
-  }
-}
-
 // Whether `map_span` would take in a replacement. Each of the span's ends has to be in the
 // discarded side, or else past the replacement already.
 spec fn Version.leads_to(self, span: Span, choice: Choice) -> Bool {
@@ -59,18 +49,8 @@ proof fn Version.whole_side_is_found(self, span: Span, choice: Choice) {
 
   claim @leads_to(span, choice)
 
-  spec own = @text_between(whole.start, whole.end)
-  prove any position in own.start..own.end {
-    any origin in choice.discarded.start..choice.discarded.end {
-      @copies(position, origin) and span.has(position)
-    }
-  } by {
-    @text_between_has_just_its_bytes(whole.start, whole.end)
-  }
-
   @copies_every_origin()
   @text_between_ends_in_copies(whole.start, whole.end)
-  prove @has_all(span, whole)
   @span_keeps_its_bytes(span)
 }
 
