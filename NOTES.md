@@ -4,7 +4,7 @@
 - **How is an author written?** The spec doesn't say, and CriticMarkup, whose marks these are, has no
   standard way. Here it's inside a comment, where other tools pass over it: `{>>@ann<<}` signs a
   mark, and `{>>@ann: why?<<}` is Ann's comment. So a comment that's one unbroken word after the `@`,
-  such as `{>>@bob...<<}` or `{>>@李明请看<<}`, is read as a name. Should `：` count as the colon?
+  such as `{>>@bob...<<}` or `{>>@李明请看<<}`, is read as a name.
 - **Does "the original" include what has been accepted?** Here it doesn't, and never changes. The
   text with only the accepted changes is a further version, called `current`.
 - **What happens to a comment when its change is settled?** Here it's dropped, as the question that
@@ -36,8 +36,7 @@
   line or to an earlier comment, without the whitespace around it. It includes the tokens of any
   marks there, but those alone don't count as text. At the top of a text it's empty.
 - A name is one word, of letters, accents and digits in any script, `_ - . + @ ’ · ・` and the
-  zero-width joiner and non-joiner. `{>>@bob look<<}` has no colon, so it's a comment with no author,
-  and so is `{>>@李明：不对<<}`, whose colon isn't ASCII's.
+  zero-width joiner and non-joiner. `{>>@bob look<<}` has no colon, so it's a comment with no author.
 - Spaces and whitespace are Unicode's, so they include the no-break and the ideographic space.
 - A reply such as `{>>@bob: no<<}` doesn't make Bob a change's author, and a mark doesn't inherit the
   author of the one around it. Only the first name by itself signs a mark, and later ones are

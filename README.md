@@ -39,6 +39,9 @@ demo/main.stet is a longer program, which lists marks and settles them by author
 Marks can span lines and nest to any depth, but are plain text inside a comment. A comment is
 attached to the change or highlight that it follows, or else to the passage before it.
 
+The colon after a name can be `:` or the full-width `：`. The first of either ends the name, and any
+later one is among the words.
+
 A mark that's inside a change depends on it, and is dropped if the text around it goes. You can
 settle the inner mark first, but it's still dropped in that case.
 

@@ -29,15 +29,16 @@ pub fn is_gap(text: Str) -> Bool {
 pub data Comment { author: Text?, words: Span }
 
 // Reads a comment, given its span from opener to closer. A name only counts if it's alone or has a
-// colon after it, so "@bob can you check?" is all words.
+// colon after it, so "@bob can you check?" is all words. The colon may be full-width.
 pub fn read_comment(source: Str, span: Span) -> Comment {
   inside = Span { start: span.start + 3, end: span.end - 3 }.trimmed(source)
-  (first, rest) = inside.text_in(source).cut(':')
-  if first.strip_prefix("@") is some(name)
-      and not name.is_empty()
-      and name.char_list().all(is_name_char) {
-    words = Span { start: inside.end - (rest?.size else 0), end: inside.end }
-    return Comment { author: name, words: words.trimmed(source) }
+  if inside.text_in(source).strip_prefix("@") is some(signed) {
+    (name, rest) = unicode.split_prefix_where(signed, is_name_char)
+    after_colon = rest.strip_prefix(":") else rest.strip_prefix("：")
+    if not name.is_empty() and (rest.is_empty() or after_colon is not none) {
+      words = Span { start: inside.end - (after_colon?.size else 0), end: inside.end }
+      return Comment { author: name, words: words.trimmed(source) }
+    }
   }
 
   Comment { author: none, words: inside }

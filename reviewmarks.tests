@@ -186,8 +186,21 @@ test "a name by itself signs a mark, and a reply doesn't" {
 }
 
 test "a reply in another script is a comment, and doesn't sign the mark" {
-  reply = each("@李明：这里不对，请删除。", "@田中\u{3000}確認して", "@bob\u{a0}look", "@bob—why…")
+  reply = each("@李明，这里不对：请删除。", "@田中\u{3000}確認して", "@bob\u{a0}look", "@bob—why…")
   expect parse("\{++a++}\{>>{reply}<<}\{>>@ann<<}").summary() == ["ann: add a", "'{reply}' on 0"]
+}
+
+test "a full-width colon ends a name, and any later colon is among the words" {
+  expect parse(`{++a++}{>>@ann<<}{>>@李明：这里不对<<}{>>@bob: a：b<<}{>>注意：不对<<}`).summary()
+    == ["ann: add a", "李明: '这里不对' on 0", "bob: 'a：b' on 0", "'注意：不对' on 0"]
+  expect parse(`{>>@李明：a:b<<}{>>@李明：：<<}{>>@：a<<}`).summary()
+    == ["李明: 'a:b' on ''", "李明: '：' on ''", "'@：a' on ''"]
+}
+
+test "a name with only a full-width colon after it signs a mark, and a reply doesn't" {
+  expect parse(`{++a++}{>>@李明：<<}`).summary() == ["李明: add a"]
+  expect parse(`{++a++}{>>@李明：这里不对，请删除。<<}{>>@ann<<}`).summary()
+    == ["ann: add a", "李明: '这里不对，请删除。' on 0"]
 }
 
 test "a mark's comments go when it's settled, and a passage's stay" {

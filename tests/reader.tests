@@ -138,7 +138,8 @@ fn Reader.is_blank(self, at: Size) -> Bool { @char_at(at).is_space() or @is_in_c
 // Returns a comment's author and words.
 fn Reader.said(self, comment: Span) -> (Text?, Text) {
   inside = unicode.trim(@source[comment.start + 3..comment.end - 3])
-  (first, rest) = inside.cut(':')
+  (before, after) = inside.cut(':')
+  (first, rest) = if before.contains("：") { inside.cut_text("：") } else { (before, after) }
   is_name = first.char_list().all(
     c => "LMN".has(unicode.category(c).label[0]) or "_-.+@’·・\u{200c}\u{200d}".contains("{c}")
   )
@@ -229,12 +230,14 @@ const scraps: List<Text> = [
   "a",
   "@",
   ":",
+  "：",
   "?",
   `{>><<}`,
   `{>> <<}`,
   `{>>@a<<}`,
   `{>>@é_1.B-+@: <<}`,
   `{>>@b: c<<}`,
+  `{>>@李：c: d：<<}`,
   `{>>d<<}`,
   `{>>@`,
 ]
