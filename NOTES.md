@@ -1,21 +1,7 @@
 # Notes
 
 ## Open questions about the spec
-- **How is an author written?** The spec doesn't say, and CriticMarkup, whose marks these are, has no
-  standard way. Here it's inside a comment, where other tools pass over it: `{>>@ann<<}` signs a
-  mark, and `{>>@ann: why?<<}` is Ann's comment. So a comment that's one unbroken word after the `@`,
-  such as `{>>@bob...<<}` or `{>>@李明请看<<}`, is read as a name.
-- **Does "the original" include what has been accepted?** Here it doesn't, and never changes. The
-  text with only the accepted changes is a further version, called `current`.
-- **What happens to a comment when its change is settled?** Here it's dropped, as the question that
-  it discusses is closed.
-- **Is a comment on the line after a change about that change?** Here it's about the passage, so it
-  outlives the change. If that passage is deleted and the text is saved and parsed again, the comment
-  is attached to the line before. It could instead be dropped with its passage.
-- **Should code be safe from marks?** Here nothing is special about backticks. If `{--` is left
-  unclosed and `{i--}` comes later, they make a whole deletion and nothing is reported. The same goes
-  for `{>>` and `<<}`. Ending every mark at a blank line would limit the loss, but would forbid marks
-  of several paragraphs.
+None.
 
 ## Rules that must always hold
 1. If I reject everything, I get the original text back, byte for byte.
@@ -36,7 +22,8 @@
   line or to an earlier comment, without the whitespace around it. It includes the tokens of any
   marks there, but those alone don't count as text. At the top of a text it's empty.
 - A name is one word, of letters, accents and digits in any script, `_ - . + @ ’ · ・` and the
-  zero-width joiner and non-joiner. `{>>@bob look<<}` has no colon, so it's a comment with no author.
+  zero-width joiner and non-joiner. `{>>@bob look<<}` has no colon, so it's a comment with no
+  author.
 - Spaces and whitespace are Unicode's, so they include the no-break and the ideographic space.
 - A reply such as `{>>@bob: no<<}` doesn't make Bob a change's author, and a mark doesn't inherit the
   author of the one around it. Only the first name by itself signs a mark, and later ones are

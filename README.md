@@ -37,10 +37,15 @@ demo/main.stet is a longer program, which lists marks and settles them by author
 | `{>><<}` | Nothing. It separates characters that would otherwise be read as a mark's own. |
 
 Marks can span lines and nest to any depth, but are plain text inside a comment. A comment is
-attached to the change or highlight that it follows, or else to the passage before it.
+attached to the change or highlight that it follows, or else to the passage before it. Settling a
+change drops its comments. But a comment on the line after a change is about the passage, and
+outlives the change, so that a reviewer's words aren't lost. If that passage is deleted, the comment
+is attached to the text before it once you save and parse again.
 
-The colon after a name can be `:` or the full-width `：`. The first of either ends the name, and any
-later one is among the words.
+CriticMarkup, whose marks these are, has no way to write an author, so a name goes inside a comment,
+where other tools pass over it. One unbroken word after the `@` is read as a name, even in
+`{>>@bob...<<}` or `{>>@李明请看<<}`. The colon after a name can be `:` or the full-width `：`. The
+first of either ends the name, and any later one is among the words.
 
 A mark that's inside a change depends on it, and is dropped if the text around it goes. You can
 settle the inner mark first, but it's still dropped in that case.
@@ -54,8 +59,11 @@ has these separators wherever they're needed, so it's safe to save it and parse 
 doesn't have exactly one `~>`. It gives the line and column of each. `parse_lenient` reads any text.
 It lists the same things in `document.problems`, and treats each broken mark as plain text, which
 only goes if a whole mark around it throws it away. A mark that has an unclosed one inside it counts
-as unclosed too. But if a mark is left open and text that looks like its closer comes later, as in
-the code `{i--}`, the two make a whole mark, and nothing is reported.
+as unclosed too.
+
+Backticks are nothing special, and a mark may have several paragraphs. So if a mark is left open and
+text that looks like its closer comes later, as in the code `{i--}`, the two make a whole mark, and
+nothing is reported. That goes for a comment too.
 
 ## Calls
 | Call | What it does |
@@ -81,6 +89,8 @@ the code `{i--}`, the two make a whole mark, and nothing is reported.
 | `:current` | made | not made |
 | `:revised` | made | made |
 
+The original never changes, whatever you accept. The text with what you've accepted is `:current`.
+
 Positions are byte offsets in UTF-8, and a mark's spans are in the `:source` view. A version is a
 snapshot, so you can map from one that you took before settling to one that you took after. Ids don't
 change as you settle.
@@ -93,9 +103,9 @@ target has of the other. This goes both ways, and at any depth. So in
 
 Parsing the marked text gives a new document, which numbers its marks and finds its comments'
 passages afresh. Mapping gives none between documents that were parsed from different texts. So to
-cross a save, map to the old one's `:marked`, which is the new one's `:source`, and go on from there.
-Documents that were parsed from the same text, byte for byte, map to each other whatever has been
-settled in each. Texts are told apart by their SHA-256.
+cross a save, map to the old one's `:marked`, which is the new one's `:source`, and go on from
+there. Documents that were parsed from the same text, byte for byte, map to each other whatever has
+been settled in each. Texts are told apart by their SHA-256.
 
 Parsing and making a version take linear time, and mapping a position or a span takes logarithmic
 time. Settling all of n marks takes O(n log n) time at worst, at once or one at a time in any order.

@@ -209,6 +209,22 @@ test "a mark's comments go when it's settled, and a passage's stay" {
   expect document.statuses() == [:settled(:accept), :pending, :dropped, :dropped, :pending]
 }
 
+test "a comment on the line after a deletion outlives it, and then goes to the text before" {
+  var document = parse("One.\n\{--Two.--}\n\{>>why?<<}")
+  document.settle(0, :accept)
+  expect document.status(1) == :pending
+  expect parse(document.text(:marked)).summary() == ["'why?' on 'One.'"]
+}
+
+test "one unbroken word after an @ is a name" {
+  name = each("bob...", "李明请看")
+  expect parse("\{++a++}\{>>@{name}<<}").summary() == ["{name}: add a"]
+}
+
+test "a look-alike in code closes a mark that was left open, even paragraphs later" {
+  expect parse("\{--a\n\n`\{i--}`").summary() == ["remove a\n\n`\{i"]
+}
+
 fn needs(change: Id, decision: Decision) -> Dependency { Dependency { change, needs: decision } }
 
 test "a mark depends on each change that it's inside, and not on a highlight" {
