@@ -1,7 +1,10 @@
 # Notes
 
 ## Open questions about the spec
-None.
+1. Does a comment that moves up to join its mark still cut an edit's span? For now it doesn't, since
+   it's no longer in the way. Deleting " b" from `{++a++} {>>why<<}b` makes one deletion, not two.
+2. If a highlight widens to take in a mark whose comments come after spaces, does it take in those
+   spaces? For now it doesn't. The comments move up, and the spaces can have an edit of their own.
 
 ## Rules that must always hold
 1. If I reject everything, I get the original text back, byte for byte.
@@ -14,10 +17,15 @@ None.
 6. A position in text that two versions share maps to the same character in both.
 7. If I select the whole of some replaced words, I get the whole of their replacement.
 8. I never get a position by mapping between documents that were parsed from different texts.
+9. When I make marks, the new revised text is the old one with exactly my edits made, whatever
+   punctuation they have, and the new original is the old current text.
+10. Making marks, and then settling those either way, never loses an older pending mark, or changes
+    its author, its words, or which marks it's attached to or depends on.
 
 ## Other rules that a user would notice
 - A comment is attached to a mark only if nothing but spaces, tabs and other comments lies between
-  them. A comment at the very start of a mark's text is attached to that mark.
+  them. A separator parts them as a word does, and that goes for a signature too. A comment at the
+  very start of a mark's text is attached to that mark.
 - Any other comment's passage is the last line before it that has text, back to the start of that
   line or to an earlier comment, without the whitespace around it. It includes the tokens of any
   marks there, but those alone don't count as text. At the top of a text it's empty.
@@ -34,9 +42,10 @@ None.
   mark's own, and closes it.
 - `~>` is plain text, and isn't reported, unless it's directly inside a replacement.
 - A comment may contain `{>>` and `<<}` in pairs.
-- The marked text has a separator only where one is needed, after the first character of what it
-  splits. So it can differ from the source in its separators before anything is settled, and from
-  the current text after everything is.
+- The marked text has a separator only where one is needed: after the first character of a token
+  that it splits, or directly before a comment about a passage that would otherwise be attached to a
+  mark. So it can differ from the source in its separators before anything is settled, and from the
+  current text after everything is.
 - A stray closer is given a separator if settling would let it close a mark. It's no longer reported
   when that text is parsed.
 - A span maps to what the other version has between the span's first and last characters, going by
@@ -47,3 +56,12 @@ None.
 - What the marked text has of a side includes the pending marks and comments in it, but not a
   separator just before or after it.
 - An empty span stays with the character to its left, and so comes before any text added there.
+- An edit that changes nothing is still checked, so its span can overlap another, and its reason can
+  be refused.
+- A refusal names the first request in the list that's wrong by itself. If there's none, it names
+  the later in the list of two that overlap, along with the other.
+- An insertion comes before an edit or a highlight that begins at its place, and after a highlight
+  that ends there. It also comes after older marks there that have no revised text.
+- The comments that run on from a mark are those that follow it in the old marked text, with only
+  spaces and tabs between. Replies that go to one place are in the list's order.
+- A reply to a comment is about whatever that comment is about: the same mark, or a passage.
