@@ -34,7 +34,7 @@ demo/main.stet is a longer program, which lists marks and settles them by author
 | `{==passage==}` | Highlight this. |
 | `{>>why?<<}` or `{>>@bob: why?<<}` | A comment, or a comment by Bob. |
 | `{++new++}{>>@ann<<}` | A name by itself signs the mark before it, and becomes its `author`. |
-| `{>><<}` | Nothing. It separates characters that would otherwise be read as a mark's own. |
+| `{>><<}` | Nothing. It separates characters that would otherwise be read as a mark's own, or parts a comment from the mark before it. |
 
 Marks can span lines and nest to any depth, but are plain text inside a comment. A comment is
 attached to the change or highlight that it follows, or else to the passage before it. Settling a
@@ -51,8 +51,10 @@ A mark that's inside a change depends on it, and is dropped if the text around i
 settle the inner mark first, but it's still dropped in that case.
 
 To write a mark's punctuation as text, split it with `{>><<}`, as in `i+{>><<}+}`. You also need
-that when a mark's text ends with `{`, as in `{++\emph{{>><<}++}`. The marked text that you get back
-has these separators wherever they're needed, so it's safe to save it and parse it again.
+that when a mark's text ends with `{`, as in `{++\emph{{>><<}++}`. A separator also parts a comment
+or a signature from the mark before it, as a word does, so the comment in `{++a++}{>><<}{>>why?<<}`
+is about the passage. The marked text that you get back has these separators wherever they're
+needed, so it's safe to save it and parse it again.
 
 ## Broken marks
 `parse` fails with `BrokenMarks` if a mark is unclosed, a closer has no opener, or a replacement

@@ -55,6 +55,11 @@ pub fn find_marks(source: Str, edit pieces: [Piece]) -> List<Mark> {
   take finder.marks
 }
 
+// Whether a piece is a comment that isn't attached to a mark.
+pub fn is_about_passage(piece: Piece, marks: [Mark]) -> Bool {
+  piece.owner is some(id) and marks[id].body is :comment(_, :passage(_))
+}
+
 // Whether the marks are just those that the pieces spell, and each owns its own pieces. Any other
 // piece is outside a mark or within one of its texts, and an unclosed opener is outside them all.
 pub spec fn are_marks_of(marks: [Mark], pieces: [Piece]) -> Bool {
@@ -116,7 +121,7 @@ fn Finder.move_past(edit self, piece: Piece, here: ProofOnly<Place>) {
   claim @is_at(here)
 
   match piece.role {
-    :separator => {}
+    :separator => @followed = none
     :comment => @passage.end()
     :markup(_) => {
       @passage.add_token(piece.span)

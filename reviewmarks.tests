@@ -166,6 +166,13 @@ test "any other comment is attached to the passage before it" {
   expect parse(`{>>a<<}b`).summary() == ["'a' on ''"]
 }
 
+test "a separator parts a comment or a signature from the mark before it" {
+  expect parse(`{++a++}{>><<}{>>b<<}`).summary() == ["add a", `'b' on '{++a++}'`]
+  expect parse(`{++a++}{>><<} {>>@ann<<}`).summary() == ["add a", `ann: '' on '{++a++}'`]
+  expect parse(`{++a++}{>>b<<}{>><<}{>>c<<}`).summary() == ["add a", "'b' on 0", `'c' on '{++a++}'`]
+  expect parse(`a{--{>><<}{>>b<<}c--}`).summary()[1] == `'b' on 'a{--'`
+}
+
 test "a line with nothing but a mark's token isn't a passage" {
   expect parse("\{--\nOld.\n--}\n\{>>a<<}").summary()[1] == "'a' on 'Old.'"
   expect parse("Intro.\n\{++\n\{>>a<<}\nNew.\n++}").summary()[1] == "'a' on 'Intro.'"

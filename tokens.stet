@@ -12,7 +12,7 @@ pub table Kind | opener: Str | closer: Str {
 pub type Token = opener(Kind) | arrow | closer(Kind)
 
 // An empty comment means nothing, so it can stand between characters that would otherwise be read
-// as a token.
+// as a token, or between a mark and a comment that isn't about it.
 pub const separator = `{>><<}`
 
 pub fn Token.size(self) -> Size {

@@ -45,7 +45,7 @@ pub fn contents(source: Str, pieces: [Piece], review: Review, view: View) -> Con
   proof shown_replacements_are_chosen(source.bytes, pieces, review, view, outcomes, choices)
   proof joined_is_selected(source.bytes, kept.map(piece => piece.span), shown)
   parts = if view == :marked {
-    writer.write(source, kept)
+    writer.write(source, kept, review.marks)
   } else {
     kept.map(piece => Part.copied(piece.span))
   }

@@ -3,8 +3,12 @@
 // Taking a mark out brings the text on either side together, and puts the text inside it under
 // another mark. Either can make a token out of plain text. Accepting the deletion in
 // "{{--x--}-- keep --}" mustn't leave a deletion of " keep ", so a separator splits each such
-// token.
+// token. It can also bring a mark up to a comment that's about a passage, and a separator parts
+// those.
 
+import ./comments { is_gap }
+import ./finder { is_about_passage }
+import ./marks { Mark }
 import ./pieces { Piece, active_token_at }
 import ./selection { ascend_to, have, none_is_empty }
 import ./span { Span }
@@ -23,7 +27,7 @@ pub spec fn are_split_singly(parts: [Part]) -> Bool {
 
 // Returns the parts of the marked text, given the pieces that remain. Tokens that were already
 // faulty are left as they are wherever that's safe, so that they're reported again.
-pub fn write(source: Str, pieces: [Piece]) -> List<Part> {
+pub fn write(source: Str, pieces: [Piece], marks: [Mark]) -> List<Part> {
   spec spans = pieces.map(piece => piece.span)
 
   proved require ascend_to(spans, source.size) and none_is_empty(spans)
@@ -41,10 +45,16 @@ pub fn write(source: Str, pieces: [Piece]) -> List<Part> {
 
   // `open` has the marks that a reader would have open, and `at` is a position in `joined`.
   var parts = List<Part>(), open = List<Kind>(), at: Size = 0
+  var follows_mark = false  // Whether a reader would attach a comment here to a mark.
   for done, piece in pieces {
     invariant ascend_to(origins_of(parts), if done == 0 { 0 } else { spans[done - 1].end })
     invariant every byte in 0..source.size {
       have(origins_of(parts), byte) == have(spans[..done], byte)
+    }
+
+    if follows_mark and piece.role is :comment and is_about_passage(piece, marks) {
+      parts.push(:separator)
+      follows_mark = false
     }
 
     match piece.role {
@@ -59,6 +69,8 @@ pub fn write(source: Str, pieces: [Piece]) -> List<Part> {
       }
     }
 
+    follows_mark = piece.role is :markup(_)
+      or (follows_mark and (piece.role is :comment or is_gap(piece.span.text_in(source))))
     at += piece.span.size()
   }
 

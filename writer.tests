@@ -45,3 +45,12 @@ test "a separator is kept only while it's needed" {
   expect after(source, 1, :accept) == `{++\emph{{>><<}++}word}`
   expect after(source, 0, :accept) == `\emph{word{++}++}`
 }
+
+test "a comment about a passage has a separator just while a mark would take it" {
+  source = `{++a++} {--b--}{>><<}{>>c<<}{>>d<<}`
+  expect parse(source).text(:marked) == source
+  expect after(source, 1, :accept) == `{++a++} {>><<}{>>c<<}{>>d<<}`
+  expect after(source, 1, :reject) == `{++a++} b{>>c<<}{>>d<<}`
+  expect after(source, 2, :accept) == `{++a++} {--b--}{>><<}{>>d<<}`
+  expect parse(`{++a++}{>><<} {>><<} {>>@b<<}`).text(:marked) == `{++a++}  {>><<}{>>@b<<}`
+}

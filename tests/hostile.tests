@@ -31,6 +31,7 @@ const scraps: List<Text> = [
   `<<}`,
   `{>>@a<<}`,
   `{>>b<<}`,
+  `{>><<}{>>c<<}`,
 ]
 
 type Scrap = Int where 0 <= it < scraps.size
@@ -86,6 +87,17 @@ fn expect_same_when_reread(document: Document) {
   expect again.text(:marked) == again.source
   expect again.problems.size <= document.problems.size
   expect unclosed_marks(again) == unclosed_marks(document)
+  expect_no_spare_separator_before_a_comment(again)
+}
+
+fn expect_no_spare_separator_before_a_comment(document: Document) {
+  for mark in document.marks() {
+    if mark.body is not :comment(_, _) { continue }
+    before = document.source[..mark.span.start].strip_suffix(`{>><<}`) else continue
+    without = parse_lenient(before + document.source[mark.span.start..])
+    expect without.marks().get(mark.id)?.span.start != before.size
+      or without.marks()[mark.id].body is :comment(_, :mark(_))
+  }
 }
 
 fn unclosed_marks(document: Document) -> List<Kind> {

@@ -108,7 +108,11 @@ fn is_gap(c: Char) -> Bool {
 // Returns the start of the mark whose token a comment follows.
 fn Reader.subject(self, comment: Span) -> Size? {
   var at = comment.start
-  while at > 0 and (is_gap(@char_at(at - 1)) or @is_in_comment(at - 1)) { at -= 1 }
+  while at > 0 and (is_gap(@char_at(at - 1)) or @is_in_comment(at - 1)) {
+    if @comments.any(other => other.size() == 6 and other.end == at) { return none }
+    at -= 1
+  }
+
   @found.first_where(mark => mark.tokens.any(token => token.end == at))?.tokens[0].start
 }
 
