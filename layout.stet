@@ -1,0 +1,96 @@
+// Finds where a position or a span of the revised text lies among the pending marks.
+
+import ./finder { is_about_passage }
+import ./marks { Id, Mark }
+import ./pieces { Piece }
+import ./span { Span }
+
+// A piece of the source that the revised text has.
+type Run {
+  span: Span,    // In the revised text.
+  origin: Size,  // Where it starts in the source.
+
+  // Where in the source the text before it ends and its own marks begin. That's at the opener of
+  // the outermost mark that has it but not the run before, or else at its origin.
+  entry: Size,
+
+  // Whether a token or a comment about a passage lies between it and the run before. Other comments
+  // don't count, since they move up to their marks if they're in the way.
+  is_cut_off: Bool,
+}
+
+pub type Layout { pub readonly revised: Text, runs: List<Run>, source_size: Size }
+
+// The pieces are those of the marked text.
+pub fn Layout.new(source: Str, pieces: [Piece], marks: [Mark]) -> Layout {
+  var revised = "", runs = List<Run>(), open = List<Id>(), hidden_until: Size = 0
+
+  // These are about what has come since the last run.
+  var least_depth: Size = 0, is_cut_off = false
+  for piece in pieces {
+    if piece.role is :markup(_) or is_about_passage(piece, marks) { is_cut_off = true }
+    match piece.role {
+      :markup(:opener(_)) => {
+        id = piece.owner else panic("markup has an owner")
+        open.push(id)
+        if marks[id].discarded_by(:accept) is some(text) {
+          hidden_until = max(hidden_until, text.end)
+        }
+      }
+      :markup(:closer(_)) => {
+        _ = open.pop() else panic("markup nests properly")
+        least_depth = min(least_depth, open.size)
+      }
+      :text if piece.span.start >= hidden_until => {
+        start = revised.size
+        revised.add(piece.span.text_in(source))
+        runs.push(Run {
+          span: Span { start, end: revised.size },
+          origin: piece.span.start,
+          entry: if open.get(least_depth) is some(id) {
+            marks[id].span.start
+          } else {
+            piece.span.start
+          },
+          is_cut_off,
+        })
+
+        least_depth = open.size
+        is_cut_off = false
+      }
+      else => {}
+    }
+  }
+
+  Layout { revised, runs, source_size: source.size }
+}
+
+// Returns where in the source an insertion goes. That's as late as it can be without entering a
+// mark that lacks the character on either side.
+pub fn Layout.insertion_point(self, position: Size) -> Size {
+  run = @runs.get(@run_with(position)) else return @source_size
+  if position == run.span.start { run.entry } else { run.in_source(position) }
+}
+
+// Returns the parts of the source that hold a span's text, and that no token or comment cuts.
+pub fn Layout.stretches(self, span: Span) -> List<Span> {
+  var stretches = List<Span>()
+  if span.is_empty() { return stretches }
+  for run in @runs[@run_with(span.start)..@run_with(span.end - 1) + 1] {
+    end = run.in_source(min(span.end, run.span.end))
+    if not run.is_cut_off and edit stretches.last() is some(last) {
+      last = last.up_to(end)
+    } else {
+      stretches.push(Span { start: run.in_source(max(span.start, run.span.start)), end })
+    }
+  }
+
+  stretches
+}
+
+// Returns the index of the run that has a byte of the revised text.
+fn Layout.run_with(self, position: Size) -> Size {
+  @runs.partition_point(run => run.span.end <= position)
+}
+
+fn Run.in_source(self, position: Size) -> Size { @origin + position - @span.start }
