@@ -17,6 +17,11 @@ fn is_name_char(c: Char) -> Bool {
   }
 }
 
+pub fn is_name(text: Str) -> Bool {
+  (name, rest) = unicode.split_prefix_where(text, is_name_char)
+  not name.is_empty() and rest.is_empty()
+}
+
 // Whether a text has nothing but spaces and tabs, which don't part a comment from a mark.
 pub fn is_gap(text: Str) -> Bool {
   for c in text.chars {

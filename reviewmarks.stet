@@ -1,13 +1,18 @@
 // Parses the insertions, deletions, replacements, highlights and comments that reviewers type into
-// plain text, and lets a caller accept or reject each one.
+// plain text, and lets a caller accept or reject each one, or make more.
 
 pub module
 
+import ./comments { is_name }
 import ./digest { Digest, digest_of }
+import ./draft { Written }
 import ./finder { find_marks }
+import ./layout { Layout }
 import ./marks
 import ./pieces { Piece }
+import ./planner
 import ./problems { are_problems_of }
+import ./requests
 import ./review { Review }
 import ./selection { joined_is_selected, selected }
 import ./span
@@ -19,13 +24,17 @@ import ./writer { origins_of }
 pub type Body = marks.Body
 pub type Decision = marks.Decision
 pub type Dependency = marks.Dependency
+pub type Edit = requests.Edit
 pub type Fault = pieces.Fault
+pub type Flaw = requests.Flaw
 pub type Id = marks.Id
 pub type Kind = tokens.Kind
 pub type Lean = version.Lean
 pub type Mark = marks.Mark
+pub type Objection = requests.Objection
 pub type Problem = problems.Problem
 pub type Refusal = review.Refusal
+pub type Request = requests.Request
 pub type Span = span.Span
 pub type Status = review.Status
 pub type Subject = marks.Subject
@@ -177,6 +186,26 @@ pub fn Document.settle_all(edit self, decision: Decision) {
   }
 
   @review.settle_all(decision)
+}
+
+// A new document, and for each request, the ids there of the marks and comments that it made.
+pub data Annotated { document: Document, ids: List<List<Id>> }
+
+// Returns a document whose source is this one's marked text, with the marks that were requested.
+// The requests may be in any order, and their spans are all in this document's revised text.
+pub fn Document.annotate(self, author: Str, requests: [Request]) -> Annotated fails Objection {
+  if not @problems.is_empty() { fail Objection.broken_marks(@problems) }
+  if not is_name(author) { fail Objection.invalid_name }
+
+  marked = views.marked_pieces(@source, @pieces, @review)
+  layout = Layout(@source, marked, @marks())
+  for index, request in requests {
+    if request.flaw(layout.revised) is some(flaw) { fail Objection.bad_request(index, flaw) }
+  }
+
+  additions = planner.plan(layout, requests)
+  Written { source, ids } = draft.write(@source, marked, @marks(), author, additions, requests.size)
+  Annotated { document: parse_lenient(source), ids }
 }
 
 // Returns the text as a view shows it.

@@ -19,6 +19,14 @@ pub fn Token.size(self) -> Size {
   if self is :arrow { 2 } else { 3 }
 }
 
+pub fn Token.spelling(self) -> Str {
+  match self {
+    :opener(kind) => kind.opener
+    :arrow => "~>"
+    :closer(kind) => kind.closer
+  }
+}
+
 pub spec fn Token.is_at(self, text: [u8], at: Int) -> Bool {
   match self {
     :opener(kind) => appears_at(text, kind.opener, at)

@@ -53,6 +53,14 @@ pub fn contents(source: Str, pieces: [Piece], review: Review, view: View) -> Con
   Contents { parts, choices }
 }
 
+// Returns the pieces that the marked text is made of, apart from its separators.
+pub fn marked_pieces(source: Str, pieces: [Piece], review: Review) -> List<Piece> {
+  proved require are_parsed_from(source.bytes, pieces, review.marks)
+
+  proof parsed_pieces_are_aligned(source.bytes, pieces, review.marks)
+  remaining(pieces, review.marks, review.statuses.map(status => outcome(:marked, status))).0
+}
+
 // Whether the pieces cover a source, and the marks are the whole ones that they spell.
 pub spec fn are_parsed_from(source: [u8], pieces: [Piece], marks: [Mark]) -> Bool {
   cover(pieces, source.size)

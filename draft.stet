@@ -1,0 +1,102 @@
+// Writes the marked text with new marks in it.
+
+import unicode
+import ./marks { Id, Mark }
+import ./pieces { Piece, Role }
+import ./planner { Addition }
+import ./span { Span }
+import ./tokens
+import ./writer
+
+// `ids` has the marks that each request made, as parsing `source` numbers them.
+pub data Written { source: Text, ids: List<List<Id>> }
+
+// The pieces are those of the marked text.
+pub fn write(
+  source: Str,
+  pieces: [Piece],
+  marks: [Mark],
+  author: Str,
+  additions: [Addition],
+  request_count: Size,
+) -> Written {
+  var draft = Draft {
+    source,
+    marks,
+    author,
+    additions,
+    ids: List.filled(request_count, List<Id>()),
+  }
+
+  for piece in pieces { draft.copy_with_additions(piece) }
+  for addition in draft.additions { draft.add(addition) }
+  Written { source: draft.separated(), ids: draft.ids }
+}
+
+// The new text so far, without any separators. An older piece keeps its owner, and a new one has
+// none.
+type Draft {
+  source: Str,
+  marks: [Mark],
+  author: Str,
+  additions: [Addition],  // Those that are still to come.
+  ids: List<List<Id>>,
+  next_id: Id = 0,
+  text: Text = "",
+  pieces: List<Piece> = [],
+}
+
+// Copies an older piece, along with the additions that come before it or inside it.
+fn Draft.copy_with_additions(edit self, piece: Piece) {
+  var start = piece.span.start
+  while @additions.first() is some(addition) and addition.at < piece.span.end {
+    if start < addition.at {
+      @copy_piece(Piece { ..piece, span: Span { start, end: addition.at } })
+      start = addition.at
+    }
+
+    @add(addition)
+    @additions = @additions[1..]
+  }
+
+  @copy_piece(Piece { ..piece, span: Span { start, end: piece.span.end } })
+}
+
+fn Draft.copy_piece(edit self, piece: Piece) {
+  if piece.owner is some(id) and @marks[id].span.start == piece.span.start { @next_id += 1 }
+  @push(piece.span.text_in(@source), piece.role, piece.owner)
+}
+
+fn Draft.add(edit self, addition: Addition) {
+  if addition.content is :token(:opener(_)) | :comment(_) {
+    @ids[addition.request].push(@next_id)
+    @next_id += 1
+  }
+
+  match addition.content {
+    :token(token) => @push(token.spelling(), :markup(token))
+    :text(text) => @push(text, :text)
+    :signature => @push("\{>>@{@author}<<}", :comment)
+    :comment(words) => @push("\{>>@{@author}: {unicode.trim(words)}<<}", :comment)
+  }
+}
+
+fn Draft.push(edit self, text: Str, role: Role, owner: Id? = none) {
+  require not text.is_empty()
+
+  start = @text.size
+  @text.add(text)
+  @pieces.push(Piece { span: Span { start, end: @text.size }, role, owner })
+}
+
+fn Draft.separated(self) -> Text {
+  var text = ""
+  for part in writer.write(@text, @pieces, @marks) {
+    match part {
+      :copied(span) => text.add(span.text_in(@text))
+      :separator => text.add(tokens.separator)
+    }
+  }
+
+  text
+}

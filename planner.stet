@@ -1,0 +1,100 @@
+// Turns requests into the tokens, text and comments to add, each at its place in the source.
+
+import ./layout { Layout }
+import ./requests { Edit, Objection, Request }
+import ./span { Span }
+import ./tokens { Kind, Token }
+
+pub type Content = token(Token) | text(Text) | signature | comment(Text)
+
+// `request` is an index in the list of requests.
+pub data Addition { at: Size, request: Size, content: Content }
+
+// Returns the additions in the order in which they're to be written. Each request has to be free of
+// flaws of its own.
+pub fn plan(layout: Layout, requests: [Request]) -> List<Addition> fails Objection {
+  var planner = Planner { layout }
+  for (span, index) in spans_in_order(requests) {
+    match requests[index] {
+      :edit(change) => {
+        planner.move_to(index, span)
+        planner.add_edit(change)
+      }
+    }
+  }
+
+  take planner.additions
+}
+
+// An insertion comes after a span that ends at its place, and before one that begins there. The
+// sort is stable, so insertions at one place keep the list's order.
+fn spans_in_order(requests: [Request]) -> List<(Span, Size)> {
+  var spans = List<(Span, Size)>()
+  for index, request in requests {
+    match request {
+      :edit(Edit { span, .. }) => spans.push((span, index))
+    }
+  }
+
+  spans.sort_by(((span, _)) => (span.start, span.end))
+  spans
+}
+
+type Planner {
+  layout: read Layout,
+  additions: List<Addition> = [],
+
+  // The latest request, and where its span ends in the revised text.
+  request: Size = 0,
+  end: Size = 0,
+}
+
+fn Planner.move_to(edit self, request: Size, span: Span) fails Objection {
+  if span.start < @end {
+    fail Objection.bad_request(max(request, @request), :overlaps(min(request, @request)))
+  }
+
+  @request = request
+  @end = span.end
+}
+
+fn Planner.add_edit(edit self, change: Edit) {
+  if change.span.text_in(@layout.revised) == change.text { return }
+
+  stretches = @layout.stretches(change.span)
+  if stretches is [whole] and not change.text.is_empty() {
+    @add(whole.start, :token(:opener(:replacement)))
+    @add(whole.end, :token(:arrow))
+    @add(whole.end, :text(change.text))
+    @close(whole.end, :replacement)
+  } else {
+    for stretch in stretches { @surround(stretch, :deletion) }
+    if not change.text.is_empty() {
+      at = @layout.insertion_point(change.span.end)
+      @add(at, :token(:opener(:insertion)))
+      @add(at, :text(change.text))
+      @close(at, :insertion)
+    }
+  }
+
+  if change.reason is some(reason) { @comment_on_last(reason) }
+}
+
+fn Planner.surround(edit self, part: Span, kind: Kind) {
+  @add(part.start, :token(:opener(kind)))
+  @close(part.end, kind)
+}
+
+fn Planner.close(edit self, at: Size, kind: Kind) {
+  @add(at, :token(:closer(kind)))
+  @add(at, :signature)
+}
+
+fn Planner.comment_on_last(edit self, words: Str) {
+  at = @additions.last()?.at else panic("a mark has just been made")
+  @add(at, :comment(words))
+}
+
+fn Planner.add(edit self, at: Size, take content: Content) {
+  @additions.push(Addition { at, request: @request, content })
+}

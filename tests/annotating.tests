@@ -1,0 +1,166 @@
+// Makes marks in small texts. The first tests of each part are the owner's own cases.
+
+import reviewmarks { Annotated, Document, Edit, Request, Span, parse, parse_lenient }
+
+fn change(start: Size, end: Size, text: Str, reason: Text? = none) -> Request {
+  :edit(Edit { span: Span { start, end }, text, reason })
+}
+
+fn annotated(source: Str, requests: [Request]) -> Annotated {
+  parse(source).annotate("ann", requests)
+}
+
+fn source_after(source: Str, requests: [Request]) -> Text {
+  annotated(source, requests).document.source
+}
+
+fn marked_after_accepting(take document: Document, id: Int) -> Text {
+  document.settle(id, :accept)
+  document.text(:marked)
+}
+
+test "an edit makes an insertion, a replacement, a deletion or nothing" {
+  made = annotated("The quick fox", [
+    change(13, 13, "!"),
+    change(4, 9, "sly", "shorter"),
+    change(0, 4, ""),
+    change(10, 13, "fox"),
+  ])
+
+  expect made.document.source
+    == `{--The --}{>>@ann<<}{~~quick~>sly~~}{>>@ann<<}{>>@ann: shorter<<} fox{++!++}{>>@ann<<}`
+  expect made.ids == [[3], [1, 2], [0], []]
+}
+
+test "an edit that an older mark cuts is a deletion for each stretch, and then an insertion" {
+  source = `a {++big red++}{>>@bob<<} fox`
+  made = annotated(source, [change(6, 13, "hen")])
+  expect made.document.source
+    == `a {++big {--red--}{>>@ann<<}++}{>>@bob<<}{-- fox--}{>>@ann<<}{++hen++}{>>@ann<<}`
+  expect made.ids == [[1, 2, 3]]
+  expect source_after(source, [change(5, 5, ","), change(9, 9, "dish")])
+    == `a {++big{++,++}{>>@ann<<} red++}{>>@bob<<}{++dish++}{>>@ann<<} fox`
+}
+
+test "marks are made in the text that's left after settling" {
+  var document = parse(`{++a ++}{--big --}fox`)
+  document.settle(0, :accept)
+  made = document.annotate("ann", [change(2, 2, "sly ")])
+  expect made.document.source == `a {--big --}{++sly ++}{>>@ann<<}fox`
+  expect made.ids == [[1]]
+  expect made.document.text(:original) == "a big fox"
+  expect made.document.text(:revised) == "a sly fox"
+}
+
+test "a comment about a passage isn't taken by a new mark, or by the older one before it" {
+  made = annotated(`{++a++} b{>>why<<}`, [change(2, 3, "")])
+  expect made.document.source == `{++a++} {--b--}{>>@ann<<}{>><<}{>>why<<}`
+  expect marked_after_accepting(made.document, 1) == `{++a++} {>><<}{>>why<<}`
+}
+
+test "punctuation in an edit is only ever text" {
+  expect source_after(`\emph{x}`, [change(0, 6, "")]) == `{--\emph{{>><<}--}{>>@ann<<}x}`
+
+  document = annotated("x", [change(1, 1, `{--y--}`)]).document
+  expect document.source == `x{++{{>><<}--y-{>><<}-}++}{>>@ann<<}`
+  expect document.marks().size == 1
+  expect document.text(:revised) == `x{--y--}`
+}
+
+test "a separator goes once a new mark does its job" {
+  expect source_after(`{{>><<}++`, [change(2, 2, "a")]) == `{+{++a++}{>>@ann<<}+`
+  expect source_after("a~>b", [change(0, 4, "~>")]) == `{~~a~{>><<}>b~>~{>><<}>~~}{>>@ann<<}`
+}
+
+test "a settled mark doesn't cut an edit" {
+  var document = parse(`a{--b--}{>>c<<}d{>>e<<}f`)
+  document.settle(0, :accept)
+  document.settle(2, :accept)
+  expect document.annotate("ann", [change(0, 3, "g")]).document.source == `{~~adf~>g~~}{>>@ann<<}`
+}
+
+test "a reason is trimmed, and goes on the last change" {
+  made = annotated(`a{--b--}c`, [change(0, 2, "", "\u{3000}see \{>>this<<}\n")])
+  expect made.document.source
+    == `{--a--}{>>@ann<<}{--b--}{--c--}{>>@ann<<}{>>@ann: see {>>this<<}<<}`
+  expect made.ids == [[0, 2, 3]]
+}
+
+test "insertions at one place follow the edit that ends there, in the list's order" {
+  made =
+    annotated("ab", [change(1, 2, ""), change(1, 1, "y"), change(1, 1, "x"), change(0, 1, "c")])
+
+  expect made.document.source
+    == `{~~a~>c~~}{>>@ann<<}{++y++}{>>@ann<<}{++x++}{>>@ann<<}{--b--}{>>@ann<<}`
+  expect made.ids == [[3], [1], [2], [0]]
+}
+
+test "an empty text can be added to, and an empty list gives the marked text" {
+  expect source_after("", [change(0, 0, "a")]) == `{++a++}{>>@ann<<}`
+  expect source_after(`a{>><<}{++b++}`, []) == `a{++b++}`
+}
+
+const short = `a {++b c++} d`
+
+test "a name has to be one that would be read back" {
+  name = each("Ann Lee", "", " ann", "ann:", "ann：", `a<<}`, "ann\n")
+  expect parse(short).annotate(name, []) fails :invalid_name
+}
+
+test "a name can be in any script" {
+  name = each("李明", "zoë.b@x.org", "@a", "--")
+  expect parse("").annotate(name, [change(0, 0, "a")]).document.marks()[0].author == name
+}
+
+test "a document with problems is refused" {
+  document = parse_lenient(`a {++b`)
+  expect document.annotate("ann", [change(0, 1, "")]) fails :broken_marks([_])
+  expect document.annotate("ann", []) fails :broken_marks([_])
+}
+
+test "a span has to fit the revised text" {
+  expect annotated(short, [change(0, 8, "")]) fails :bad_request(0, :span_does_not_fit)
+  expect annotated("é", [change(0, 0, "a"), change(1, 1, "")]) fails :bad_request(
+    1,
+    :span_does_not_fit,
+  )
+}
+
+test "spans may touch, but not overlap" {
+  expect annotated(short, [change(0, 3, ""), change(2, 4, "")]) fails :bad_request(1, :overlaps(0))
+  expect annotated(short, [
+    change(1, 1, "x"),
+    change(5, 6, ""),
+    change(0, 2, "a "),
+  ]) fails :bad_request(2, :overlaps(0))
+  expect annotated(short, [change(0, 3, ""), change(3, 4, "")]).ids == [[0, 2], [3]]
+}
+
+test "a reason has to have words, and comment tokens only in pairs" {
+  expect annotated(short, [change(0, 1, "a", each("", " \u{a0}\n"))]) fails :bad_request(
+    0,
+    :blank_words,
+  )
+  expect annotated(short, [change(0, 1, "", each(`{>>`, `a <<} b`, `<<}{>>`))]) fails :bad_request(
+    0,
+    :unpaired_comment_token,
+  )
+}
+
+fn objection_to(source: Str, author: Str, requests: [Request]) -> Text {
+  _ = parse_lenient(source).annotate(author, requests) catch e { return "{e}" }
+  "none"
+}
+
+test "an objection says which request, and why" {
+  expect objection_to(`{++`, "ann", []) == `line 1, column 1: this {++ isn't closed by a ++}`
+  expect objection_to("", "", []) == "the author's name wouldn't be read as a name"
+  for (request, why) in [
+    (change(0, 8, ""), "its span doesn't fit the revised text"),
+    (change(0, 2, ""), "its span overlaps that of request 0"),
+    (change(1, 2, "", ""), "its comment is blank"),
+    (change(1, 2, "", `{>>`), `its comment has a {>> or a <<} that isn't one of a pair`),
+  ] {
+    expect objection_to(short, "ann", [change(0, 1, ""), request]) == "request 1: {why}"
+  }
+}
