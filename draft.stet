@@ -5,6 +5,7 @@ import ./marks { Id, Mark }
 import ./pieces { Piece, Role }
 import ./planner { Addition }
 import ./span { Span }
+import ./threads { thread_ends }
 import ./tokens
 import ./writer
 
@@ -28,7 +29,21 @@ pub fn write(
     ids: List.filled(request_count, List<Id>()),
   }
 
-  for piece in pieces { draft.copy_with_additions(piece) }
+  ends = thread_ends(source, pieces, marks)
+  var moved_until: Size = 0
+  for at, piece in pieces {
+    if piece.role is :comment and at < moved_until { continue }
+    draft.copy_with_additions(piece)
+
+    // If anything is to be added between a token and its comments, they all come first.
+    if piece.role is :markup(_) and draft.has_addition_before(pieces[ends[at]].span.end) {
+      moved_until = ends[at] + 1
+      for later in pieces[at..moved_until] {
+        if later.role is :comment { draft.copy_piece(later) }
+      }
+    }
+  }
+
   for addition in draft.additions { draft.add(addition) }
   Written { source: draft.separated(), ids: draft.ids }
 }
@@ -44,6 +59,10 @@ type Draft {
   next_id: Id = 0,
   text: Text = "",
   pieces: List<Piece> = [],
+}
+
+fn Draft.has_addition_before(self, position: Size) -> Bool {
+  @additions.first() is some(addition) and addition.at < position
 }
 
 // Copies an older piece, along with the additions that come before it or inside it.

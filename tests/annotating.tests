@@ -58,6 +58,29 @@ test "a comment about a passage isn't taken by a new mark, or by the older one b
   expect marked_after_accepting(made.document, 1) == `{++a++} {>><<}{>>why<<}`
 }
 
+test "a mark's signature and comments move up if a new mark would part them from it" {
+  expect source_after(`{++a++} {>>why<<}b`, [change(1, 2, "")])
+    == `{++a++}{>>why<<}{-- --}{>>@ann<<}b`
+  expect source_after(`{++a++} {>>@bob<<} {>>why<<}b`, [change(2, 2, "x")])
+    == `{++a++}{>>@bob<<}{>>why<<} {++x++}{>>@ann<<} b`
+  expect source_after(`{~~a~> {>>why<<}b~~}`, [change(0, 1, "")])
+    == `{~~a~>{>>why<<}{-- --}{>>@ann<<}b~~}`
+}
+
+test "they stay where they are if it wouldn't" {
+  expect source_after(`{++a++} {>>why<<}b`, [change(2, 2, "x"), change(0, 1, "")])
+    == `{++{--a--}{>>@ann<<}++} {>>why<<}{++x++}{>>@ann<<}b`
+  expect source_after(`{++ {>>why<<}a++}`, [change(0, 0, "x")])
+    == `{++x++}{>>@ann<<}{++ {>>why<<}a++}`
+}
+
+test "a comment that moves up doesn't cut the span, and one about a passage doesn't move" {
+  expect source_after(`{++a++} {>>why<<}b`, [change(1, 3, "c")])
+    == `{++a++}{>>why<<}{~~ b~>c~~}{>>@ann<<}`
+  expect source_after(`{++a++} {>><<}{>>why<<}b`, [change(1, 3, "")])
+    == `{++a++}{-- --}{>>@ann<<}{>><<}{>>why<<}{--b--}{>>@ann<<}`
+}
+
 test "punctuation in an edit is only ever text" {
   expect source_after(`\emph{x}`, [change(0, 6, "")]) == `{--\emph{{>><<}--}{>>@ann<<}x}`
 
