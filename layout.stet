@@ -10,6 +10,8 @@ type Run {
   span: Span,    // In the revised text.
   origin: Size,  // Where it starts in the source.
 
+  innermost: Id?,  // The innermost mark that it's in, which may be a highlight.
+
   // Where in the source the text before it ends and its own marks begin. That's at the opener of
   // the outermost mark that has it but not the run before, or else at its origin.
   entry: Size,
@@ -19,11 +21,23 @@ type Run {
   is_cut_off: Bool,
 }
 
-pub type Layout { pub readonly revised: Text, runs: List<Run>, source_size: Size }
+// What a mark covers of each text.
+pub data Extent { revised: Span, source: Span }
+
+// A change or a highlight, and the innermost one around it.
+type Branch { extent: Extent, outer: Id? }
+
+pub type Layout {
+  pub readonly revised: Text,
+  runs: List<Run>,
+  branches: Map<Id, Branch>,
+  source_size: Size,
+}
 
 // The pieces are those of the marked text.
 pub fn Layout.new(source: Str, pieces: [Piece], marks: [Mark]) -> Layout {
-  var revised = "", runs = List<Run>(), open = List<Id>(), hidden_until: Size = 0
+  var revised = "", runs = List<Run>(), branches = Map<Id, Branch>()
+  var open = List<(Id, Size)>(), hidden_until: Size = 0  // Each open mark has its revised start.
 
   // These are about what has come since the last run.
   var least_depth: Size = 0, is_cut_off = false
@@ -32,13 +46,15 @@ pub fn Layout.new(source: Str, pieces: [Piece], marks: [Mark]) -> Layout {
     match piece.role {
       :markup(:opener(_)) => {
         id = piece.owner else panic("markup has an owner")
-        open.push(id)
+        open.push((id, revised.size))
         if marks[id].discarded_by(:accept) is some(text) {
           hidden_until = max(hidden_until, text.end)
         }
       }
       :markup(:closer(_)) => {
-        _ = open.pop() else panic("markup nests properly")
+        (id, start) = open.pop() else panic("markup nests properly")
+        extent = Extent { revised: Span { start, end: revised.size }, source: marks[id].span }
+        branches[id] = Branch { extent, outer: open.last()?.0 }
         least_depth = min(least_depth, open.size)
       }
       :text if piece.span.start >= hidden_until => {
@@ -47,7 +63,8 @@ pub fn Layout.new(source: Str, pieces: [Piece], marks: [Mark]) -> Layout {
         runs.push(Run {
           span: Span { start, end: revised.size },
           origin: piece.span.start,
-          entry: if open.get(least_depth) is some(id) {
+          innermost: open.last()?.0,
+          entry: if open.get(least_depth) is some((id, _)) {
             marks[id].span.start
           } else {
             piece.span.start
@@ -62,7 +79,7 @@ pub fn Layout.new(source: Str, pieces: [Piece], marks: [Mark]) -> Layout {
     }
   }
 
-  Layout { revised, runs, source_size: source.size }
+  Layout { revised, runs, branches, source_size: source.size }
 }
 
 // Returns where in the source an insertion goes. That's as late as it can be without entering a
@@ -86,6 +103,39 @@ pub fn Layout.stretches(self, span: Span) -> List<Span> {
   }
 
   stretches
+}
+
+// Returns a span along with the whole of each mark that has just one of its first and last
+// characters. This visits no mark that's outside the result but the one around it.
+pub fn Layout.widened(self, span: Span) -> Extent {
+  require not span.is_empty()
+
+  first = @runs[@run_with(span.start)]
+  last = @runs[@run_with(span.end - 1)]
+  var extent = Extent {
+    revised: span,
+    source: Span { start: first.in_source(span.start), end: last.in_source(span.end) },
+  }
+
+  for run in [first, last] {
+    var around = run.innermost
+    while around is some(id) {
+      branch = @branches.get(id) else panic("every mark is closed")
+      if branch.extent.revised.has(span.start) and branch.extent.revised.has(span.end - 1) { break }
+      extent = Extent {
+        revised: hull(extent.revised, branch.extent.revised),
+        source: hull(extent.source, branch.extent.source),
+      }
+
+      around = branch.outer
+    }
+  }
+
+  extent
+}
+
+fn hull(a: Span, b: Span) -> Span {
+  Span { start: min(a.start, b.start), end: max(a.end, b.end) }
 }
 
 // Returns the index of the run that has a byte of the revised text.

@@ -41,3 +41,19 @@ test "a span is cut by each token, and by each comment about a passage" {
   expect stretches_of(`ab`, 1, 1) == []
   expect stretches_of(`a{>><<}b`, 0, 2) == [`a{>><<}b`]
 }
+
+// Returns the revised text and the source that a highlight would cover.
+fn widened(source: Str, start: Size, end: Size) -> (Text, Text) {
+  layout = layout_of(source)
+  extent = layout.widened(Span { start, end })
+  (extent.revised.text_in(layout.revised), extent.source.text_in(source))
+}
+
+test "a span widens over just the marks that have one of its ends" {
+  source = `{++a{==b{++cd++}==}{--e--}f{~~g~>hi~~}++}j`
+  expect widened(source, 2, 4) == ("cd", "cd")
+  expect widened(source, 1, 3) == ("bcd", `b{++cd++}`)
+  expect widened(source, 3, 6) == ("bcdfhi", `{==b{++cd++}==}{--e--}f{~~g~>hi~~}`)
+  expect widened(source, 4, 5) == ("f", "f")
+  expect widened(source, 6, 8) == ("abcdfhij", source)
+}

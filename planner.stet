@@ -1,7 +1,7 @@
 // Turns requests into the tokens, text and comments to add, each at its place in the source.
 
 import ./layout { Layout }
-import ./requests { Edit, Objection, Request }
+import ./requests { Edit, Objection, Remark, Request }
 import ./span { Span }
 import ./tokens { Kind, Token }
 
@@ -20,6 +20,13 @@ pub fn plan(layout: Layout, requests: [Request]) -> List<Addition> fails Objecti
         planner.move_to(index, span)
         planner.add_edit(change)
       }
+      :remark(remark) => {
+        // Spans that don't overlap widen over different marks, so this is linear in all.
+        extent = layout.widened(span)
+        planner.move_to(index, extent.revised)
+        planner.surround(extent.source, :highlight)
+        planner.comment_on_last(remark.words)
+      }
     }
   }
 
@@ -32,7 +39,7 @@ fn spans_in_order(requests: [Request]) -> List<(Span, Size)> {
   var spans = List<(Span, Size)>()
   for index, request in requests {
     match request {
-      :edit(Edit { span, .. }) => spans.push((span, index))
+      :edit(Edit { span, .. }) | :remark(Remark { span, .. }) => spans.push((span, index))
     }
   }
 

@@ -8,13 +8,16 @@ import ./tokens { token_at }
 // The span is in the revised text, and `text` takes its place.
 pub data Edit { span: Span, text: Text, reason: Text? = none }
 
-pub type Request = edit(Edit)
+pub data Remark { span: Span, words: Text }
+
+pub type Request = edit(Edit) | remark(Remark)
 
 // Why no marks were made. A request is named by its index in the list.
 pub type Objection = broken_marks(List<Problem>) | invalid_name | bad_request(Size, Flaw)
 
 pub type Flaw =
   | span_does_not_fit
+  | empty_span
   | overlaps(Size)  // The other request, which is earlier in the list.
   | blank_words
   | unpaired_comment_token
@@ -26,6 +29,7 @@ Objection is Shown {
       :invalid_name => "the author's name wouldn't be read as a name"
       :bad_request(index, flaw) => "request {index}: " + match flaw {
         :span_does_not_fit => "its span doesn't fit the revised text"
+        :empty_span => "a remark's span can't be empty"
         :overlaps(other) => "its span overlaps that of request {other}"
         :blank_words => "its comment is blank"
         :unpaired_comment_token => `its comment has a {>> or a <<} that isn't one of a pair`
@@ -40,6 +44,10 @@ pub fn Request.flaw(self, revised: Str) -> Flaw? {
     :edit(Edit { span, reason, .. }) => {
       if not span.fits(revised) { return :span_does_not_fit }
       flaw_in_words(try reason)
+    }
+    :remark(Remark { span, words }) => {
+      if not span.fits(revised) { return :span_does_not_fit }
+      if span.is_empty() { :empty_span } else { flaw_in_words(words) }
     }
   }
 }

@@ -21,6 +21,8 @@ import ./version
 import ./views { Contents, are_parsed_from }
 import ./writer { origins_of }
 
+pub type Remark = requests.Remark
+
 pub type Body = marks.Body
 pub type Decision = marks.Decision
 pub type Dependency = marks.Dependency

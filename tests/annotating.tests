@@ -1,9 +1,13 @@
 // Makes marks in small texts. The first tests of each part are the owner's own cases.
 
-import reviewmarks { Annotated, Document, Edit, Request, Span, parse, parse_lenient }
+import reviewmarks { Annotated, Document, Edit, Remark, Request, Span, parse, parse_lenient }
 
 fn change(start: Size, end: Size, text: Str, reason: Text? = none) -> Request {
   :edit(Edit { span: Span { start, end }, text, reason })
+}
+
+fn remark(start: Size, end: Size, words: Str) -> Request {
+  :remark(Remark { span: Span { start, end }, words })
 }
 
 fn annotated(source: Str, requests: [Request]) -> Annotated {
@@ -123,6 +127,27 @@ test "an empty text can be added to, and an empty list gives the marked text" {
   expect source_after(`a{>><<}{++b++}`, []) == `a{++b++}`
 }
 
+test "a remark makes a highlight with a comment, tightly round its text" {
+  made = annotated(`{--a--}b{--c--}d{>>e<<}`, [remark(0, 2, " Why? ")])
+  expect made.document.source == `{--a--}{==b{--c--}d==}{>>@ann<<}{>>@ann: Why?<<}{>><<}{>>e<<}`
+  expect made.ids == [[1, 3]]
+  expect source_after(`{++a++}`, [remark(0, 1, "b")]) == `{++{==a==}{>>@ann<<}{>>@ann: b<<}++}`
+}
+
+test "a highlight widens over a mark that has one of its ends, with that mark's comments" {
+  source = `a {++b c++}{>>@bob<<} {>>why<<} d`
+  expect source_after(source, [remark(0, 3, "x")])
+    == `{==a {++b c++}{>>@bob<<}{>>why<<}==}{>>@ann<<}{>>@ann: x<<}  d`
+  expect source_after(source, [remark(4, 8, "x")])
+    == `a {=={++b c++}{>>@bob<<} {>>why<<} d==}{>>@ann<<}{>>@ann: x<<}`
+}
+
+test "an insertion at either end of a widened highlight is outside it" {
+  requests = [change(4, 4, "y"), remark(1, 3, "z"), change(0, 0, "x")]
+  expect source_after(`{++ab++}{++cd++}`, requests)
+    == `{++x++}{>>@ann<<}{=={++ab++}{++cd++}==}{>>@ann<<}{>>@ann: z<<}{++y++}{>>@ann<<}`
+}
+
 const short = `a {++b c++} d`
 
 test "a name has to be one that would be read back" {
@@ -159,6 +184,23 @@ test "spans may touch, but not overlap" {
   expect annotated(short, [change(0, 3, ""), change(3, 4, "")]).ids == [[0, 2], [3]]
 }
 
+test "a remark needs some text, and words" {
+  expect annotated(short, [remark(3, 3, "x")]) fails :bad_request(0, :empty_span)
+  expect annotated(short, [remark(3, 8, "x")]) fails :bad_request(0, :span_does_not_fit)
+  expect annotated(short, [remark(3, 4, " ")]) fails :bad_request(0, :blank_words)
+}
+
+test "a highlight's span overlaps others as it's widened" {
+  expect annotated(short, [remark(4, 7, "x"), change(3, 3, "y")]) fails :bad_request(
+    1,
+    :overlaps(0),
+  )
+  expect annotated(short, [remark(4, 5, "x"), remark(0, 3, "y")]) fails :bad_request(
+    1,
+    :overlaps(0),
+  )
+}
+
 test "a reason has to have words, and comment tokens only in pairs" {
   expect annotated(short, [change(0, 1, "a", each("", " \u{a0}\n"))]) fails :bad_request(
     0,
@@ -180,6 +222,7 @@ test "an objection says which request, and why" {
   expect objection_to("", "", []) == "the author's name wouldn't be read as a name"
   for (request, why) in [
     (change(0, 8, ""), "its span doesn't fit the revised text"),
+    (remark(2, 2, "x"), "a remark's span can't be empty"),
     (change(0, 2, ""), "its span overlaps that of request 0"),
     (change(1, 2, "", ""), "its comment is blank"),
     (change(1, 2, "", `{>>`), `its comment has a {>> or a <<} that isn't one of a pair`),
