@@ -1,43 +1,37 @@
 // Writes the marked text with new marks in it.
 
 import unicode
+import ./layout { Layout }
 import ./marks { Id, Mark }
 import ./pieces { Piece, Role }
-import ./planner { Addition }
+import ./planner { Addition, Plan }
 import ./span { Span }
-import ./threads { thread_ends }
 import ./tokens
 import ./writer
 
 // `ids` has the marks that each request made, as parsing `source` numbers them.
 pub data Written { source: Text, ids: List<List<Id>> }
 
-// The pieces are those of the marked text.
-pub fn write(
-  source: Str,
-  pieces: [Piece],
-  marks: [Mark],
-  author: Str,
-  additions: [Addition],
-  request_count: Size,
-) -> Written {
+pub fn write(layout: Layout, plan: Plan, author: Str) -> Written {
   var draft = Draft {
-    source,
-    marks,
+    source: layout.source,
+    marks: layout.marks,
     author,
-    additions,
-    ids: List.filled(request_count, List<Id>()),
+    additions: plan.additions,
+    replies: plan.replies,
+    ids: List.filled(plan.request_count, List<Id>()),
   }
 
-  ends = thread_ends(source, pieces, marks)
+  pieces = layout.pieces
   var moved_until: Size = 0
   for at, piece in pieces {
     if piece.role is :comment and at < moved_until { continue }
     draft.copy_with_additions(piece)
 
     // If anything is to be added between a token and its comments, they all come first.
-    if piece.role is :markup(_) and draft.has_addition_before(pieces[ends[at]].span.end) {
-      moved_until = ends[at] + 1
+    last = layout.thread_ends[at]
+    if piece.role is :markup(_) and draft.has_addition_before(pieces[last].span.end) {
+      moved_until = last + 1
       for later in pieces[at..moved_until] {
         if later.role is :comment { draft.copy_piece(later) }
       }
@@ -54,7 +48,11 @@ type Draft {
   source: Str,
   marks: [Mark],
   author: Str,
-  additions: [Addition],  // Those that are still to come.
+
+  // Those that are still to come.
+  additions: [Addition],
+  replies: [Addition],
+
   ids: List<List<Id>>,
   next_id: Id = 0,
   text: Text = "",
@@ -81,9 +79,14 @@ fn Draft.copy_with_additions(edit self, piece: Piece) {
   @copy_piece(Piece { ..piece, span: Span { start, end: piece.span.end } })
 }
 
+// Copies an older piece, and adds the replies that follow it.
 fn Draft.copy_piece(edit self, piece: Piece) {
   if piece.owner is some(id) and @marks[id].span.start == piece.span.start { @next_id += 1 }
   @push(piece.span.text_in(@source), piece.role, piece.owner)
+  while @replies.first() is some(reply) and reply.at == piece.span.end {
+    @add(reply)
+    @replies = @replies[1..]
+  }
 }
 
 fn Draft.add(edit self, addition: Addition) {

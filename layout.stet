@@ -4,6 +4,7 @@ import ./finder { is_about_passage }
 import ./marks { Id, Mark }
 import ./pieces { Piece }
 import ./span { Span }
+import ./threads { thread_ends }
 
 // A piece of the source that the revised text has.
 type Run {
@@ -28,13 +29,15 @@ pub data Extent { revised: Span, source: Span }
 type Branch { extent: Extent, outer: Id? }
 
 pub type Layout {
+  pub readonly source: Str,
+  pub readonly pieces: [Piece],  // Those of the marked text.
+  pub readonly marks: [Mark],
+  pub readonly thread_ends: List<Size>,
   pub readonly revised: Text,
   runs: List<Run>,
   branches: Map<Id, Branch>,
-  source_size: Size,
 }
 
-// The pieces are those of the marked text.
 pub fn Layout.new(source: Str, pieces: [Piece], marks: [Mark]) -> Layout {
   var revised = "", runs = List<Run>(), branches = Map<Id, Branch>()
   var open = List<(Id, Size)>(), hidden_until: Size = 0  // Each open mark has its revised start.
@@ -79,14 +82,28 @@ pub fn Layout.new(source: Str, pieces: [Piece], marks: [Mark]) -> Layout {
     }
   }
 
-  Layout { revised, runs, branches, source_size: source.size }
+  Layout {
+    source,
+    pieces,
+    marks,
+    thread_ends: thread_ends(source, pieces, marks),
+    revised,
+    runs,
+    branches,
+  }
 }
 
 // Returns where in the source an insertion goes. That's as late as it can be without entering a
 // mark that lacks the character on either side.
 pub fn Layout.insertion_point(self, position: Size) -> Size {
-  run = @runs.get(@run_with(position)) else return @source_size
+  run = @runs.get(@run_with(position)) else return @source.size
   if position == run.span.start { run.entry } else { run.in_source(position) }
+}
+
+// Returns where in the source a reply to a pending mark goes, which is at the end of a piece.
+pub fn Layout.reply_point(self, id: Id) -> Size {
+  last = @pieces.partition_point(piece => piece.span.end < @marks[id].span.end)
+  @pieces[@thread_ends[last]].span.end
 }
 
 // Returns the parts of the source that hold a span's text, and that no token or comment cuts.

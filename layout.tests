@@ -1,23 +1,27 @@
 import ./finder { find_marks }
 
-fn layout_of(source: Str) -> Layout {
+type Parsed { source: Str, pieces: List<Piece>, marks: List<Mark> }
+
+fn parsed(source: Str) -> Parsed {
   var cut = pieces.cut(source)
   found = find_marks(source, edit cut)
-  Layout(source, cut, found)
+  Parsed { source, pieces: cut, marks: found }
 }
+
+fn Parsed.layout(self) -> Layout { Layout(@source, @pieces, @marks) }
 
 // Returns the source with a | where an insertion would go.
 fn with_caret(source: Str, position: Size) -> Text {
-  at = layout_of(source).insertion_point(position)
+  at = parsed(source).layout().insertion_point(position)
   "{source[..at]}|{source[at..]}"
 }
 
 fn stretches_of(source: Str, start: Size, end: Size) -> List<Text> {
-  layout_of(source).stretches(Span { start, end }).map(stretch => "{stretch.text_in(source)}")
+  parsed(source).layout().stretches(Span { start, end }).map(stretch => "{stretch.text_in(source)}")
 }
 
 test "the revised text has nothing that a pending change would remove" {
-  expect layout_of(`a{--b{--c--}d--}{~~e{++f++}~>g~~}{>>h<<}{==i==}`).revised == "agi"
+  expect parsed(`a{--b{--c--}d--}{~~e{++f++}~>g~~}{>>h<<}{==i==}`).layout().revised == "agi"
 }
 
 test "an insertion only goes inside a mark that has the characters on both sides" {
@@ -44,7 +48,8 @@ test "a span is cut by each token, and by each comment about a passage" {
 
 // Returns the revised text and the source that a highlight would cover.
 fn widened(source: Str, start: Size, end: Size) -> (Text, Text) {
-  layout = layout_of(source)
+  text = parsed(source)
+  layout = text.layout()
   extent = layout.widened(Span { start, end })
   (extent.revised.text_in(layout.revised), extent.source.text_in(source))
 }

@@ -1,7 +1,7 @@
 // Turns requests into the tokens, text and comments to add, each at its place in the source.
 
 import ./layout { Layout }
-import ./requests { Edit, Objection, Remark, Request }
+import ./requests { Edit, Objection, Remark, Reply, Request }
 import ./span { Span }
 import ./tokens { Kind, Token }
 
@@ -10,41 +10,51 @@ pub type Content = token(Token) | text(Text) | signature | comment(Text)
 // `request` is an index in the list of requests.
 pub data Addition { at: Size, request: Size, content: Content }
 
-// Returns the additions in the order in which they're to be written. Each request has to be free of
-// flaws of its own.
-pub fn plan(layout: Layout, requests: [Request]) -> List<Addition> fails Objection {
-  var planner = Planner { layout }
-  for (span, index) in spans_in_order(requests) {
+// Both lists are in the order in which they're to be written. Replies are kept apart because each
+// stays with the token or the comment that ends at its place, even if that moves.
+pub data Plan { request_count: Size, additions: List<Addition>, replies: List<Addition> }
+
+// Each request has to be free of flaws of its own.
+pub fn plan(layout: Layout, requests: [Request]) -> Plan fails Objection {
+  var planner = Planner { layout }, replies = List<Addition>()
+  for index in in_order(requests) {
     match requests[index] {
       :edit(change) => {
-        planner.move_to(index, span)
+        planner.move_to(index, change.span)
         planner.add_edit(change)
       }
       :remark(remark) => {
         // Spans that don't overlap widen over different marks, so this is linear in all.
-        extent = layout.widened(span)
+        extent = layout.widened(remark.span)
         planner.move_to(index, extent.revised)
         planner.surround(extent.source, :highlight)
         planner.comment_on_last(remark.words)
       }
+      :reply(Reply { id, words }) => {
+        replies.push(Addition {
+          at: layout.reply_point(id),
+          request: index,
+          content: :comment(words),
+        })
+      }
     }
   }
 
-  take planner.additions
+  replies.sort_by_int(reply => reply.at)
+  Plan { request_count: requests.size, additions: take planner.additions, replies }
 }
 
-// An insertion comes after a span that ends at its place, and before one that begins there. The
-// sort is stable, so insertions at one place keep the list's order.
-fn spans_in_order(requests: [Request]) -> List<(Span, Size)> {
-  var spans = List<(Span, Size)>()
-  for index, request in requests {
-    match request {
-      :edit(Edit { span, .. }) | :remark(Remark { span, .. }) => spans.push((span, index))
-    }
-  }
+// Returns the requests' indexes in the order of their spans. An insertion comes after a span that
+// ends at its place, and before one that begins there. The sort is stable, so replies, and
+// insertions at one place, keep the list's order.
+fn in_order(requests: [Request]) -> List<Size> {
+  var indexes: List<Size> = List.filled_by(requests.size, index => index)
+  indexes.sort_by(index => match requests[index] {
+    :edit(Edit { span, .. }) | :remark(Remark { span, .. }) => (span.start, span.end)
+    :reply(_) => (0, 0)
+  })
 
-  spans.sort_by(((span, _)) => (span.start, span.end))
-  spans
+  indexes
 }
 
 type Planner {

@@ -2,6 +2,7 @@
 
 import unicode
 import ./problems { Problem }
+import ./review { Status }
 import ./span { Span }
 import ./tokens { token_at }
 
@@ -10,7 +11,10 @@ pub data Edit { span: Span, text: Text, reason: Text? = none }
 
 pub data Remark { span: Span, words: Text }
 
-pub type Request = edit(Edit) | remark(Remark)
+// The id is that of a pending mark, which may be a comment.
+pub data Reply { id: Int, words: Text }
+
+pub type Request = edit(Edit) | remark(Remark) | reply(Reply)
 
 // Why no marks were made. A request is named by its index in the list.
 pub type Objection = broken_marks(List<Problem>) | invalid_name | bad_request(Size, Flaw)
@@ -19,6 +23,7 @@ pub type Flaw =
   | span_does_not_fit
   | empty_span
   | overlaps(Size)  // The other request, which is earlier in the list.
+  | not_pending
   | blank_words
   | unpaired_comment_token
 
@@ -31,6 +36,7 @@ Objection is Shown {
         :span_does_not_fit => "its span doesn't fit the revised text"
         :empty_span => "a remark's span can't be empty"
         :overlaps(other) => "its span overlaps that of request {other}"
+        :not_pending => "the mark that it replies to isn't pending"
         :blank_words => "its comment is blank"
         :unpaired_comment_token => `its comment has a {>> or a <<} that isn't one of a pair`
       }
@@ -39,7 +45,7 @@ Objection is Shown {
 }
 
 // Returns what's wrong with a request, whatever the others are.
-pub fn Request.flaw(self, revised: Str) -> Flaw? {
+pub fn Request.flaw(self, revised: Str, statuses: [Status]) -> Flaw? {
   match self {
     :edit(Edit { span, reason, .. }) => {
       if not span.fits(revised) { return :span_does_not_fit }
@@ -48,6 +54,9 @@ pub fn Request.flaw(self, revised: Str) -> Flaw? {
     :remark(Remark { span, words }) => {
       if not span.fits(revised) { return :span_does_not_fit }
       if span.is_empty() { :empty_span } else { flaw_in_words(words) }
+    }
+    :reply(Reply { id, words }) => {
+      if statuses.get(id) == :pending { flaw_in_words(words) } else { :not_pending }
     }
   }
 }

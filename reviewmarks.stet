@@ -36,6 +36,7 @@ pub type Mark = marks.Mark
 pub type Objection = requests.Objection
 pub type Problem = problems.Problem
 pub type Refusal = review.Refusal
+pub type Reply = requests.Reply
 pub type Request = requests.Request
 pub type Span = span.Span
 pub type Status = review.Status
@@ -202,11 +203,12 @@ pub fn Document.annotate(self, author: Str, requests: [Request]) -> Annotated fa
   marked = views.marked_pieces(@source, @pieces, @review)
   layout = Layout(@source, marked, @marks())
   for index, request in requests {
-    if request.flaw(layout.revised) is some(flaw) { fail Objection.bad_request(index, flaw) }
+    if request.flaw(layout.revised, @review.statuses) is some(flaw) {
+      fail Objection.bad_request(index, flaw)
+    }
   }
 
-  additions = planner.plan(layout, requests)
-  Written { source, ids } = draft.write(@source, marked, @marks(), author, additions, requests.size)
+  Written { source, ids } = draft.write(layout, planner.plan(layout, requests), author)
   Annotated { document: parse_lenient(source), ids }
 }
 

@@ -1,6 +1,6 @@
 // Makes marks in small texts. The first tests of each part are the owner's own cases.
 
-import reviewmarks { Annotated, Document, Edit, Remark, Request, Span, parse, parse_lenient }
+import reviewmarks { Annotated, Document, Edit, Remark, Reply, Request, Span, parse, parse_lenient }
 
 fn change(start: Size, end: Size, text: Str, reason: Text? = none) -> Request {
   :edit(Edit { span: Span { start, end }, text, reason })
@@ -9,6 +9,8 @@ fn change(start: Size, end: Size, text: Str, reason: Text? = none) -> Request {
 fn remark(start: Size, end: Size, words: Str) -> Request {
   :remark(Remark { span: Span { start, end }, words })
 }
+
+fn reply(id: Int, words: Str) -> Request { :reply(Reply { id, words }) }
 
 fn annotated(source: Str, requests: [Request]) -> Annotated {
   parse(source).annotate("ann", requests)
@@ -148,6 +150,54 @@ test "an insertion at either end of a widened highlight is outside it" {
     == `{++x++}{>>@ann<<}{=={++ab++}{++cd++}==}{>>@ann<<}{>>@ann: z<<}{++y++}{>>@ann<<}`
 }
 
+test "a reply stays with its mark, inside a highlight that widens over it" {
+  made = annotated(`The {~~quick~>very sly~~}{>>@bob<<} fox ran`, [
+    remark(9, 16, "Source?"),
+    reply(0, "Agreed."),
+  ])
+
+  expect made.document.source
+    == `The {=={~~quick~>very sly~~}{>>@bob<<}{>>@ann: Agreed.<<} fox==}{>>@ann<<}`
+      + `{>>@ann: Source?<<} ran`
+  expect made.ids == [[0, 3], [2]]
+}
+
+test "a reply to a comment about a passage is about a passage too" {
+  made = annotated(`The fox{>>@bob: a hen?<<}`, [change(4, 7, "hen"), reply(0, "Yes.")])
+  expect made.document.source
+    == `The {~~fox~>hen~~}{>>@ann<<}{>><<}{>>@bob: a hen?<<}{>>@ann: Yes.<<}`
+  expect made.document.marks()[1..].all(mark => mark.body is :comment(_, :passage(_)))
+  expect marked_after_accepting(made.document, 0) == `The hen{>>@bob: a hen?<<}{>>@ann: Yes.<<}`
+}
+
+test "replies go after the comments that run on from their marks, in the list's order" {
+  made = annotated(`{--{>>a<<}b--} {>>c<<}{>><<}{>>d<<} {>>e<<} f`, [
+    reply(3, "1"),
+    reply(2, "2"),
+    reply(0, "3"),
+    reply(1, "4"),
+  ])
+
+  expect made.document.source
+    == `{--{>>a<<}{>>@ann: 4<<}b--} {>>c<<}{>>@ann: 2<<}{>>@ann: 3<<}`
+      + `{>><<}{>>d<<} {>>e<<}{>>@ann: 1<<} f`
+  expect made.ids == [[8], [4], [5], [2]]
+}
+
+test "a reply moves up with the comments before it, and comes before an insertion" {
+  expect source_after(`{++a++} {>>b<<}`, [change(1, 1, "x"), reply(0, "c")])
+    == `{++a++}{>>b<<}{>>@ann: c<<}{++x++}{>>@ann<<} `
+  expect source_after(`{++a++}`, [change(1, 1, "x"), reply(0, "c")])
+    == `{++a++}{>>@ann: c<<}{++x++}{>>@ann<<}`
+}
+
+test "a reply names its mark by the old document's id" {
+  var document = parse(`{++a++}{--b--}`)
+  document.settle(0, :accept)
+  made = document.annotate("ann", [reply(1, "c")])
+  expect made.document.source == `a{--b--}{>>@ann: c<<}` and made.ids == [[1]]
+}
+
 const short = `a {++b c++} d`
 
 test "a name has to be one that would be read back" {
@@ -201,6 +251,16 @@ test "a highlight's span overlaps others as it's widened" {
   )
 }
 
+test "a reply needs a pending mark, and words" {
+  expect annotated(short, [reply(each(1, -1), "x")]) fails :bad_request(0, :not_pending)
+  expect annotated(short, [reply(0, " ")]) fails :bad_request(0, :blank_words)
+  expect annotated(short, [reply(0, `a <<} b`)]) fails :bad_request(0, :unpaired_comment_token)
+
+  var document = parse(`{++a++}{>>b<<}`)
+  document.settle(0, :accept)
+  expect document.annotate("ann", [reply(each(0, 1), "x")]) fails :bad_request(0, :not_pending)
+}
+
 test "a reason has to have words, and comment tokens only in pairs" {
   expect annotated(short, [change(0, 1, "a", each("", " \u{a0}\n"))]) fails :bad_request(
     0,
@@ -223,6 +283,7 @@ test "an objection says which request, and why" {
   for (request, why) in [
     (change(0, 8, ""), "its span doesn't fit the revised text"),
     (remark(2, 2, "x"), "a remark's span can't be empty"),
+    (reply(1, "x"), "the mark that it replies to isn't pending"),
     (change(0, 2, ""), "its span overlaps that of request 0"),
     (change(1, 2, "", ""), "its comment is blank"),
     (change(1, 2, "", `{>>`), `its comment has a {>> or a <<} that isn't one of a pair`),
