@@ -1,0 +1,85 @@
+// Checks the two rules that must always hold when marks are made. Nothing here knows where a new
+// mark should go.
+
+import reviewmarks { Decision, Document, Edit, Request, parse }
+import ./drawn { Picks, Steps, Wishes, document_of, pending_ids, requests_of }
+
+// Leaves out each request that overlaps an earlier one.
+fn accepted(document: Document, requests: [Request]) -> List<Request> {
+  var kept = List<Request>()
+  for request in requests {
+    kept.push(request)
+    _ = document.annotate("ann", kept) catch e {
+      expect e is :bad_request(_, :overlaps(_))
+      _ = kept.pop()
+    }
+  }
+
+  kept
+}
+
+fn with_edits(text: Str, requests: [Request]) -> Text {
+  edits = requests.filter_map(request => if request is :edit(change) { some(change) } else { none })
+  var edited = "", done: Size = 0
+  for Edit { span, text: new_text, .. } in edits.sorted_by(e => (e.span.start, e.span.end)) {
+    edited += text[done..span.start] + new_text
+    done = span.end
+  }
+
+  edited + text[done..]
+}
+
+test "the revised text has just the edits, and the original is the old current text" (
+  steps: Steps,
+  picks: Picks,
+  wishes: Wishes,
+) {
+  before = document_of(steps, picks)
+  requests = accepted(before, requests_of(wishes, before))
+  after = before.annotate("ann", requests).document
+  expect after.problems.is_empty()
+  expect after.text(:revised) == with_edits(before.text(:revised), requests)
+  expect after.text(:original) == before.text(:current)
+}
+
+// Describes the pending marks that aren't new, and names marks by their order among those.
+fn older_marks(document: Document, new_ids: [Int]) -> List<Text> {
+  older = pending_ids(document).filter(id => not new_ids.has(id))
+  older.map(id => {
+    mark = document.marks()[id]
+    what = match mark.body {
+      :comment(words, :mark(subject)) => "{document.quote(words)} on {older.find(subject) else -1}"
+      :comment(words, :passage(_)) => "{document.quote(words)} on a passage"
+      else => "{document.source[mark.span.start..mark.span.start + 3]}"
+    }
+
+    chain = (document.dependencies(id) else panic("a mark"))
+      .filter(link => document.status(link.change) == :pending)
+      .map(link => (older.find(link.change) else -1, link.needs))
+    "{what} by {mark.author else "nobody"}, which needs {chain}"
+  })
+}
+
+test "older marks are unchanged as the new ones are settled, even with a save after each" (
+  steps: Steps,
+  picks: Picks,
+  wishes: Wishes,
+  decisions: [(u8, Decision); 5],
+) {
+  before = document_of(steps, picks)
+  expected = older_marks(before, [])
+  made = before.annotate("ann", accepted(before, requests_of(wishes, before)))
+  new_ids = made.ids.flat_map(ids => ids.map(id => Int(id)))
+  var after = copy made.document
+  for turn in 0..=new_ids.size {
+    expect older_marks(after, new_ids) == expected
+
+    pending = pending_ids(after)
+    saved_ids = new_ids.filter_map(id => pending.find(id).map(at => Int(at)))
+    expect older_marks(parse(after.text(:marked)), saved_ids) == expected
+
+    if saved_ids.is_empty() { break }
+    (pick, decision) = decisions[turn % 5]
+    after.settle(pending[saved_ids[Int(pick) % saved_ids.size]], decision)
+  }
+}
