@@ -1,9 +1,12 @@
 // Runs large texts through every call. Each has a shape that would take quadratic time, or overflow
 // the stack, in a careless parser.
 
-import reviewmarks { Decision, Document, Span, Version, View, parse_lenient }
+import reviewmarks {
+  Decision, Document, Edit, Remark, Reply, Request, Span, Version, View, parse_lenient,
+}
 
 const copies = 200_000
+const request_count = 100_000
 
 data WrongAnswer { shape: Text, what: Text }
 data TooSlow { shape: Text, took: Duration, limit: Duration }
@@ -90,6 +93,70 @@ fn check(
   took
 }
 
+fn change(start: Size, end: Size, text: Str) -> Request {
+  :edit(Edit { span: Span { start, end }, text, reason: "Why not?" })
+}
+
+fn remark(start: Size, end: Size) -> Request {
+  :remark(Remark { span: Span { start, end }, words: "Really?" })
+}
+
+fn reply(id: Int) -> Request { :reply(Reply { id, words: "Yes." }) }
+
+// Makes marks, last request first. `revised` is none if the requests overlap.
+fn check_requests(
+  shape: Str,
+  limit: Duration,
+  source: Str,
+  revised: Text?,
+  nth: fn(Size) -> Request,
+) {
+  document = parse_lenient(source)
+  requests = List.filled_by(request_count, index => nth(request_count - 1 - index))
+  started = Clock.monotonic()
+  made = some(document.annotate("cy", requests)) catch :bad_request(_, :overlaps(_)) { none }
+  took = Clock.monotonic() - started
+  Console.print("{shape}: {requests.size} requests on {source.size} bytes in {took}")
+  if took > limit { fail TooSlow { shape, took, limit } }
+
+  if made?.document.text(:revised) != revised { fail WrongAnswer { shape, what: "revised" } }
+  if made is some(annotated) {
+    if annotated.document.text(:original) != document.text(:current) {
+      fail WrongAnswer { shape, what: "original" }
+    }
+
+    by_author = annotated.document.marks().filter(mark => mark.author == "cy").map(mark => mark.id)
+    if annotated.ids.flat_map(ids => ids).sorted() != by_author {
+      fail WrongAnswer { shape, what: "the ids" }
+    }
+  }
+}
+
+// In each of these, no request may take a step for each mark around it, or each comment after it.
+fn check_hard_requests(limit: Duration) {
+  letters = "a".repeat(copies)
+  added = "b".repeat(request_count)
+  deep = `{++`.repeat(copies) + letters + `++}`.repeat(copies)
+  check_requests("insertions before a nest", limit, deep, added + letters, _ => change(0, 0, "b"))
+  check_requests("remarks deep inside", limit, deep, letters, n => remark(n, n + 1))
+  check_requests("remarks across a nest", limit, "b{deep}", none, n => remark(0, n + 2))
+
+  steps = `{++a`.repeat(copies) + `++}`.repeat(copies)
+  check_requests("edits down a nest", limit, steps, added, n => change(2 * n, 2 * n + 2, "b"))
+  check_requests("edits of everything", limit, steps, none, _ => change(0, copies, ""))
+
+  thread = `{++a++}` + ` {>>b<<}`.repeat(copies)
+  spaces = " ".repeat(copies)
+  check_requests("replies in one thread", limit, thread, "a{spaces}", n => reply(n))
+  check_requests(
+    "edits in one thread",
+    limit,
+    thread,
+    "a{added}",
+    n => change(2 * n + 1, 2 * n + 3, "b"),
+  )
+}
+
 fn main() {
   line = `The {~~quick~>slow~~}{>>@ann<<} fox {++ran {--far--}++}{>>@bob: Why?<<} home.` + "\n"
   prose_time = check(
@@ -125,4 +192,21 @@ fn main() {
 
   broken = `--}`.repeat(copies) + `{~~a{>>b`.repeat(copies)
   _ = check("broken marks", limit, broken, broken, broken, 3 * copies)
+
+  // Every other line has a request. A line has 4 marks, and 24 bytes of revised text.
+  plain = "The slow fox ran  home.\n"
+  check_requests(
+    "prose",
+    limit,
+    line.repeat(copies),
+    "The slow hen  home.\n{plain.repeat(5)}So {plain.repeat(2)}".repeat(copies / 8),
+    n => match n % 4 {
+      0 => change(48 * n + 9, 48 * n + 16, "hen")
+      1 => remark(48 * n + 6, 48 * n + 12)
+      2 => reply(8 * n)
+      else => change(48 * n, 48 * n, "So ")
+    },
+  )
+
+  check_hard_requests(limit)
 }
