@@ -5,6 +5,7 @@ import ./layout { Layout }
 import ./marks { Id, Mark }
 import ./pieces { Piece, Role }
 import ./planner { Addition, Plan }
+import ./selection { ascend_to, none_is_empty }
 import ./span { Span }
 import ./tokens
 import ./writer
@@ -58,6 +59,8 @@ type Draft {
   text: Text = "",
   pieces: List<Piece> = [],
 }
+  claim ascend_to(@pieces.map(piece => piece.span), @text.size)
+  claim none_is_empty(@pieces.map(piece => piece.span))
 
 fn Draft.has_addition_before(self, position: Size) -> Bool {
   @additions.first() is some(addition) and addition.at < position

@@ -197,6 +197,15 @@ pub data Annotated { document: Document, ids: List<List<Id>> }
 // Returns a document whose source is this one's marked text, with the marks that were requested.
 // The requests may be in any order, and their spans are all in this document's revised text.
 pub fn Document.annotate(self, author: Str, requests: [Request]) -> Annotated fails Objection {
+  claim if not @problems.is_empty() { fails }
+  claim if succeeds {
+    result.ids.size == requests.size
+      and (every id, _ in result.document.marks() { result.document.status(id) == :pending })
+      and every request in requests {
+        request is not :reply(reply) or @status(reply.id) == :pending
+      }
+  }
+
   if not @problems.is_empty() { fail Objection.broken_marks(@problems) }
   if not is_name(author) { fail Objection.invalid_name }
 

@@ -44,6 +44,7 @@ pub fn contents(source: Str, pieces: [Piece], review: Review, view: View) -> Con
   proof kept_pieces_select_the_view(source.size, pieces, review, view, outcomes, kept)
   proof shown_replacements_are_chosen(source.bytes, pieces, review, view, outcomes, choices)
   proof joined_is_selected(source.bytes, kept.map(piece => piece.span), shown)
+  proof markup_is_a_token(source.bytes, kept)
   parts = if view == :marked {
     writer.write(source, kept, review.marks)
   } else {

@@ -29,12 +29,14 @@ pub spec fn are_split_singly(parts: [Part]) -> Bool {
 // faulty are left as they are wherever that's safe, so that they're reported again.
 pub fn write(source: Str, pieces: [Piece], marks: [Mark]) -> List<Part> {
   spec spans = pieces.map(piece => piece.span)
+  spec is_plain = has_no_token(selection.joined(source.bytes, spans))
+    and every piece in pieces { piece.role is not :markup(_) }
 
   proved require ascend_to(spans, source.size) and none_is_empty(spans)
   claim ascend_to(origins_of(result), source.size) and none_is_empty(origins_of(result))
   claim every at in 0..source.size { have(origins_of(result), at) == have(spans, at) }
   claim are_split_singly(result)
-  claim if has_no_token(selection.joined(source.bytes, spans)) { not result.has(:separator) }
+  claim if is_plain { not result.has(:separator) }
 
   var joined = ""
   for done, piece in pieces {
@@ -51,6 +53,8 @@ pub fn write(source: Str, pieces: [Piece], marks: [Mark]) -> List<Part> {
     invariant every byte in 0..source.size {
       have(origins_of(parts), byte) == have(spans[..done], byte)
     }
+
+    invariant if follows_mark { parts.last() is some(:copied(_)) and not is_plain }
 
     if follows_mark and piece.role is :comment and is_about_passage(piece, marks) {
       parts.push(:separator)
@@ -70,7 +74,9 @@ pub fn write(source: Str, pieces: [Piece], marks: [Mark]) -> List<Part> {
     }
 
     follows_mark = piece.role is :markup(_)
-      or (follows_mark and (piece.role is :comment or is_gap(piece.span.text_in(source))))
+      or (follows_mark
+        and parts.last() is some(:copied(_))
+        and (piece.role is :comment or is_gap(piece.span.text_in(source))))
     at += piece.span.size()
   }
 

@@ -251,3 +251,27 @@ proof fn kept_pieces_select_the_view(
     some_piece_has(pieces, size, at)
   }
 }
+
+// So a text that has no token has no mark that could take a comment.
+proof fn markup_is_a_token(source: [u8], kept: [Piece]) {
+  spec text = selection.joined(source, kept.map(piece => piece.span))
+
+  require every piece in kept { is_spelled(source, piece.span, piece.role) }
+
+  claim if has_no_token(text) {
+    every piece in kept { piece.role is not :markup(_) }
+  }
+
+  if kept.last() is some(last) {
+    earlier = kept[..kept.size - 1]
+    markup_is_a_token(source, earlier)
+    before = selection.joined(source, earlier.map(piece => piece.span))
+    prove every at in 0..before.size {
+      every token: tokens.Token {
+        if token.is_at(before, at) { token.is_at(text, at) }
+      }
+    }
+
+    prove if last.role is :markup(token) { token.is_at(text, before.size) }
+  }
+}

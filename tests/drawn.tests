@@ -2,8 +2,8 @@
 
 import reviewmarks { Decision, Document, Edit, Remark, Reply, Request, Span, parse }
 
-// Each bit of punctuation ends in a separator, so that no text has problems. Spaces and comments are
-// common, since most of the rules are about those.
+// Each bit of punctuation ends in a separator, so that no text has problems. Spaces and comments
+// are common, since most of the rules are about those.
 const scraps: List<Text> = [
   "a",
   "é",
@@ -31,8 +31,24 @@ const shapes: List<List<Text>> = [
   [`{==`, `==}`],
 ]
 
-const new_texts: List<Text> =
-  ["", "", "a", " ", "é\n", `{`, `}`, "~", "~>", "++", `--}`, `{==`, `~~}`, `{>>`, `<<}`, `{>><<}`]
+const new_texts: List<Text> = [
+  "",
+  "",
+  "a",
+  " ",
+  "é\n",
+  `{`,
+  `}`,
+  "~",
+  "~>",
+  "++",
+  `--}`,
+  `{==`,
+  `~~}`,
+  `{>>`,
+  `<<}`,
+  `{>><<}`,
+]
 
 const wordings: List<Text> = ["w", " @bob\n", `{>>@x<<} ++} <`, `{`]
 
