@@ -1,7 +1,7 @@
 # reviewmarks
 A package that parses the review marks that people type into plain text, and lets you accept or
 reject each one. You can then get the remaining marked text, the original or the revised text, and
-map positions among them.
+map positions among them. A program such as a spelling checker can also make marks of its own.
 
 Add it to a Stet project with `stet add PATH/TO/THIS/FOLDER review/reviewmarks`.
 
@@ -78,6 +78,7 @@ nothing is reported. That goes for a comment too.
 | `document.dependencies(id)` | Lists the changes that a mark is inside, and the decision that it needs on each. |
 | `mark.drops(decision, other)` | Says whether a decision would drop another mark. |
 | `mark.is_independent_of(other)` | Says whether neither mark can drop the other. |
+| `document.annotate(author, requests)` | Returns a new document that has more marks, and their ids. See "Making marks". |
 | `document.text(view)` | Returns one of the texts below. |
 | `document.version(view)` | Returns that text in a form that can map positions. |
 | `version.map_position(at, target, lean)` | Finds a position in another version. It stays with the character to its `:right`, unless you pass `:left`. |
@@ -111,6 +112,78 @@ been settled in each. Texts are told apart by their SHA-256.
 
 Parsing and making a version take linear time, and mapping a position or a span takes logarithmic
 time. Settling all of n marks takes O(n log n) time at worst, at once or one at a time in any order.
+
+## Making marks
+`annotate` takes an author's name and a list of requests. It returns a new `document`, whose source
+is the old marked text with the new marks in it, and the `ids` there of the marks and comments that
+each request made. The new revised text is the old one with the edits made, whatever punctuation
+they have, and the new original is the old current text.
+
+```stet
+import review/reviewmarks { Edit, Reply, Span }
+
+fn main() {
+  document = reviewmarks.parse(`One {++sly ++}fox`)
+  made = document.annotate("ann", [
+    :edit(Edit { span: Span { start: 0, end: 3 }, text: "A", reason: "shorter" }),
+    :reply(Reply { id: 0, words: "Yes." }),
+  ])
+
+  // {~~One~>A~~}{>>@ann<<}{>>@ann: shorter<<} {++sly ++}{>>@ann: Yes.<<}fox
+  Console.print(made.document.source)
+  Console.print("{made.ids}")  // [[0, 1], [3]]
+
+  // To carry a position over, reject the new marks in a copy. That has the old revised text, and
+  // maps to any version of the new document.
+  var undone = copy made.document
+  for ids in made.ids {
+    for id in ids {
+      if undone.status(id) == :pending { undone.settle(id, :reject) }
+    }
+  }
+
+  // "sly" was at byte 4 of the revised text, and is now at byte 2.
+  moved = undone.version(:revised).map_position(4, made.document.version(:revised))
+  if moved is some(position) { Console.print("{position}") }
+}
+```
+
+A position in the old `:current` text needs no copy, since it's the same position in the new
+`:original`. To carry one from any other view, first map it to the old `:revised` or `:current`.
+
+| Request | What it makes |
+|-|-|
+| `:edit(Edit { span, text, reason })` | An insertion if the span is empty, a deletion if the text is, and otherwise a replacement. It makes nothing if the span already has that text. The reason is optional, and is a comment on the last change. |
+| `:remark(Remark { span, words })` | A highlight with a comment. |
+| `:reply(Reply { id, words })` | A comment after a pending mark and any comments that run on from it. |
+
+Spans are in the old revised text, and may be in any order. Reasons and words are trimmed.
+
+- A deletion or a replacement goes tightly round its text, inside any marks that the text is in, and
+  never round an older mark or comment. If those cut the span, each stretch gets its own deletion,
+  and any new text is an insertion at the span's end.
+- An insertion goes inside an older mark only if that has the characters on both sides of it. It
+  comes after any deletions and comments at its place. Insertions at one place follow any edit that
+  ends there, in the list's order.
+- A highlight is never cut. It widens to take in the whole of any mark that has just one of its
+  first and last characters, with that mark's signature and comments.
+- If a new mark would part an older one from its signature or comments, they all move up over the
+  spaces to join it. A comment about a passage stays about a passage.
+
+The whole call fails with an `Objection`: `:broken_marks` if the document has problems,
+`:invalid_name` if the author wouldn't be read as a name, or `:bad_request(index, flaw)`.
+
+| Flaw | Meaning |
+|-|-|
+| `:span_does_not_fit` | The span goes past the revised text, or cuts a character in two. |
+| `:empty_span` | A remark's span is empty. |
+| `:overlaps(other)` | Two spans overlap, taking a highlight's as widened. They may touch, but an insertion can't be strictly inside another span. |
+| `:not_pending` | A reply's mark is settled, dropped or unknown. |
+| `:blank_words` | A reason or words are blank. |
+| `:unpaired_comment_token` | They have a `{>>` or a `<<}` that isn't one of a pair. |
+
+A call takes time that's linear in the text, and logarithmic for each request, so send many requests
+at once. 100,000 on a text of 15 MB take about a second.
 
 ## What's proved
 These hold for every text, whenever the calls return. proved.stet and reviewmarks.stet state them,
@@ -159,6 +232,11 @@ and version.stet those about mapping. Each is about the marks and comments that 
 - Mapping gives none exactly when an offset is outside the text or inside a character, or the two
   sources have different SHA-256 hashes. That different texts have different hashes is assumed.
 
+**Making marks**
+- `annotate` fails if the document has problems, or a reply's mark isn't pending. If it succeeds,
+  there's a list of ids for each request, and every mark in the new document is pending. The rest of
+  what it does is only tested.
+
 Parsing, making a version and listing a mark's dependencies never loop forever.
 
 ## What's only tested
@@ -170,15 +248,20 @@ Parsing, making a version and listing a mark's dependencies never loop forever.
   tests/languages.tests tries names and replies in other scripts.
 - That the marked text has separators wherever it needs them, and so means the same when it's parsed
   again, even if it's made of scraps of marks.
+- That making marks gives the right revised and original texts, and that neither making nor settling
+  them harms an older mark. tests/harmless.tests checks those, and carrying a position over.
+- Where new marks go, their ids, and which spans overlap. These are compared with a slow model in
+  tests/placing.tests. The other refusals are tried in tests/annotating.tests.
 - Where a position goes if the target lacks its text, and that mapped positions keep their order and
   never fall inside a character.
 - That a span which begins or ends in text that the target lacks takes in no more than it should.
   tests/mapping.tests tries every span of small texts.
-- That no text makes the package panic or take quadratic time to parse, show or settle.
-  test/large.stet tries one of 15 MB, and several that nest 200,000 deep, in five orders.
+- That no text makes the package panic or take quadratic time to parse, show, settle or annotate.
+  test/large.stet tries one of 15 MB, and several that nest 200,000 deep. It settles them in five
+  orders, and sends 100,000 requests at once.
 
 tests/model.tests also compares settling, the views and mapping with a model that rewrites a tree.
-test/importer.sh runs the example above from another project, and checks that `stet prove` passes
+test/importer.sh runs the examples above from another project, and checks that `stet prove` passes
 there.
 
 Indexes, and that a span cuts no character in two, are checked at run time. `quote` panics if it's

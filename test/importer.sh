@@ -13,9 +13,14 @@ cd "$project"
 rm -f src/*.tests
 stet add "$package" review/reviewmarks
 
-# The README's example.
-awk '/^```$/ { is_code = 0 } is_code; /^```stet/ { is_code = 1 }' "$package/README.md" >src/main.stet
-stet run src/main.stet >printed.txt
+# Runs the README's nth example.
+run_example() {
+  awk -v n="$1" '/^```$/ { is_code = 0 } is_code; /^```stet/ { is_code = ++seen == n }' \
+    "$package/README.md" >src/main.stet
+  stet run src/main.stet >printed.txt
+}
+
+run_example 1
 diff printed.txt - <<'END'
 The sly fox home{--!--}
 The quick fox home!
@@ -24,6 +29,13 @@ The sly fox home
 END
 stet prove
 
-# The large script, which makes the calls that the example doesn't.
+run_example 2
+diff printed.txt - <<'END'
+{~~One~>A~~}{>>@ann<<}{>>@ann: shorter<<} {++sly ++}{>>@ann: Yes.<<}fox
+[[0, 1], [3]]
+2
+END
+
+# The large script, which makes the calls that the first example doesn't.
 sed 's|^import reviewmarks|import review/reviewmarks|' "$package/test/large.stet" >src/main.stet
 stet prove

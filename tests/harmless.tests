@@ -1,5 +1,5 @@
-// Checks the two rules that must always hold when marks are made. Nothing here knows where a new
-// mark should go.
+// Checks the two rules that must always hold when marks are made, and that positions carry over.
+// Nothing here knows where a new mark should go.
 
 import reviewmarks { Decision, Document, Edit, Request, parse }
 import ./drawn { Picks, Steps, Wishes, document_of, pending_ids, requests_of }
@@ -18,8 +18,11 @@ fn accepted(document: Document, requests: [Request]) -> List<Request> {
   kept
 }
 
-fn with_edits(text: Str, requests: [Request]) -> Text {
-  edits = requests.filter_map(request => if request is :edit(change) { some(change) } else { none })
+fn edits_among(requests: [Request]) -> List<Edit> {
+  requests.filter_map(request => if request is :edit(change) { some(change) } else { none })
+}
+
+fn with_edits(text: Str, edits: [Edit]) -> Text {
   var edited = "", done: Size = 0
   for Edit { span, text: new_text, .. } in edits.sorted_by(e => (e.span.start, e.span.end)) {
     edited += text[done..span.start] + new_text
@@ -38,7 +41,7 @@ test "the revised text has just the edits, and the original is the old current t
   requests = accepted(before, requests_of(wishes, before))
   after = before.annotate("ann", requests).document
   expect after.problems.is_empty()
-  expect after.text(:revised) == with_edits(before.text(:revised), requests)
+  expect after.text(:revised) == with_edits(before.text(:revised), edits_among(requests))
   expect after.text(:original) == before.text(:current)
 }
 
@@ -81,5 +84,32 @@ test "older marks are unchanged as the new ones are settled, even with a save af
     if saved_ids.is_empty() { break }
     (pick, decision) = decisions[turn % 5]
     after.settle(pending[saved_ids[Int(pick) % saved_ids.size]], decision)
+  }
+}
+
+// This is the README's way.
+test "a position in text that wasn't edited is carried over to the same character" (
+  steps: Steps,
+  picks: Picks,
+  wishes: Wishes,
+) {
+  before = document_of(steps, picks)
+  requests = accepted(before, requests_of(wishes, before))
+  made = before.annotate("ann", requests)
+  var undone = copy made.document
+  for id in made.ids.flat_map(ids => ids) {
+    if undone.status(id) == :pending { undone.settle(id, :reject) }
+  }
+
+  from = undone.version(:revised)
+  target = made.document.version(:revised)
+  expect from.text == before.text(:revised)
+
+  edits = edits_among(requests)
+  for at in 0..from.text.size {
+    if not from.text.is_boundary(at) or edits.any(change => change.span.has(at)) { continue }
+    earlier = edits.filter(change => change.span.end <= at)
+    growth = earlier.sum(change => change.text.size - change.span.size())
+    expect from.map_position(at, target) == at + growth
   }
 }
