@@ -8,9 +8,8 @@ import ./threads { thread_ends }
 
 // A piece of the source that the revised text has.
 type Run {
-  span: Span,    // In the revised text.
-  origin: Size,  // Where it starts in the source.
-
+  span: Span,      // In the revised text.
+  origin: Size,    // Where it starts in the source.
   innermost: Id?,  // The innermost mark that it's in, which may be a highlight.
 
   // Where in the source the text before it ends and its own marks begin. That's at the opener of
@@ -123,7 +122,7 @@ pub fn Layout.stretches(self, span: Span) -> List<Span> {
 }
 
 // Returns a span along with the whole of each mark that has just one of its first and last
-// characters. This visits no mark that's outside the result but the one around it.
+// characters. It takes a step for each of those marks.
 pub fn Layout.widened(self, span: Span) -> Extent {
   require not span.is_empty()
 
