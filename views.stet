@@ -134,6 +134,8 @@ fn remaining(pieces: [Piece], marks: [Mark], outcomes: [Decision?]) -> (List<Pie
   for at, piece in pieces {
     // The pieces so far have been kept or left out, and their replacements recorded.
     invariant kept == pieces[..at].filter(earlier => is_kept(earlier, marks, outcomes))
+
+    // Each choice so far is what became of a mark.
     invariant are_made_by(choices, marks, outcomes) and are_in_source_order(choices)
     invariant every choice in choices { choice.discarded.end <= hidden_until }
     invariant every earlier in 0..at { is_recorded(pieces[earlier], choices, marks, outcomes) }

@@ -50,10 +50,13 @@ pub fn write(source: Str, pieces: [Piece], marks: [Mark]) -> List<Part> {
   var follows_mark = false  // Whether a reader would attach a comment here to a mark.
   for done, piece in pieces {
     invariant ascend_to(origins_of(parts), if done == 0 { 0 } else { spans[done - 1].end })
+
+    // The parts so far have just the bytes of the pieces so far.
     invariant every byte in 0..source.size {
       have(origins_of(parts), byte) == have(spans[..done], byte)
     }
 
+    // A separator parts a comment from a mark, so no second one is put after it.
     invariant if follows_mark { parts.last() is some(:copied(_)) and not is_plain }
 
     if follows_mark and piece.role is :comment and is_about_passage(piece, marks) {

@@ -266,11 +266,6 @@ proof fn markup_is_a_token(source: [u8], kept: [Piece]) {
     earlier = kept[..kept.size - 1]
     markup_is_a_token(source, earlier)
     before = selection.joined(source, earlier.map(piece => piece.span))
-    prove every at in 0..before.size {
-      every token: tokens.Token {
-        if token.is_at(before, at) { token.is_at(text, at) }
-      }
-    }
 
     prove if last.role is :markup(token) { token.is_at(text, before.size) }
   }
