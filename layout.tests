@@ -1,27 +1,28 @@
-import ./finder { find_marks }
+import ./reviewmarks { Annotated, Edit, Remark, Request, parse }
 
-type Parsed { source: Str, pieces: List<Piece>, marks: List<Mark> }
-
-fn parsed(source: Str) -> Parsed {
-  var cut = pieces.cut(source)
-  found = find_marks(source, edit cut)
-  Parsed { source, pieces: cut, marks: found }
+fn annotated(source: Str, request: Request) -> Annotated {
+  parse(source).annotate("ann", [request])
 }
 
-fn Parsed.layout(self) -> Layout { Layout(@source, @pieces, @marks) }
-
-// Returns the source with a | where an insertion would go.
+// Returns the source with a | where an insertion goes.
 fn with_caret(source: Str, position: Size) -> Text {
-  at = parsed(source).layout().insertion_point(position)
-  "{source[..at]}|{source[at..]}"
+  made = annotated(source, :edit(Edit { span: Span.empty_at(position), text: "|" }))
+  made.document.source.replace(`{++|++}{>>@ann<<}`, "|")
 }
 
+// Returns the text of each deletion that's made.
 fn stretches_of(source: Str, start: Size, end: Size) -> List<Text> {
-  parsed(source).layout().stretches(Span { start, end }).map(stretch => "{stretch.text_in(source)}")
+  made = annotated(source, :edit(Edit { span: Span { start, end }, text: "" }))
+  made.ids[0].map(id => {
+    :deletion(removed) = made.document.marks()[id].body else panic("a deletion")
+    "{made.document.quote(removed)}"
+  })
 }
 
 test "the revised text has nothing that a pending change would remove" {
-  expect parsed(`a{--b{--c--}d--}{~~e{++f++}~>g~~}{>>h<<}{==i==}`).layout().revised == "agi"
+  source = `a{--b{--c--}d--}{~~e{++f++}~>g~~}{>>h<<}{==i==}`
+  expect stretches_of(source, 0, 3) == ["a", "g", "i"]
+  expect stretches_of(source, 0, 4) fails :bad_request(0, :span_does_not_fit)
 }
 
 test "an insertion only goes inside a mark that has the characters on both sides" {
@@ -43,15 +44,15 @@ test "a span is cut by each token, and by each comment about a passage" {
   expect stretches_of(`ab{++cd++}e{--f--}g{>>h<<}ij`, 1, 7) == ["b", "cd", "e", "g", "i"]
   expect stretches_of(`ab{++cd++}e`, 2, 4) == ["cd"]
   expect stretches_of(`ab`, 1, 1) == []
-  expect stretches_of(`a{>><<}b`, 0, 2) == [`a{>><<}b`]
+  expect stretches_of(`a{>><<}b`, 0, 2) == ["ab"]
 }
 
-// Returns the revised text and the source that a highlight would cover.
+// Returns the revised text and the source that a highlight covers.
 fn widened(source: Str, start: Size, end: Size) -> (Text, Text) {
-  text = parsed(source)
-  layout = text.layout()
-  extent = layout.widened(Span { start, end })
-  (extent.revised.text_in(layout.revised), extent.source.text_in(source))
+  made = annotated(source, :remark(Remark { span: Span { start, end }, words: "why?" }))
+  :highlight(passage) = made.document.marks()[made.ids[0][0]].body else panic("a highlight")
+  covered = made.document.quote(passage)
+  (parse(covered).text(:revised), covered)
 }
 
 test "a span widens over just the marks that have one of its ends" {
