@@ -1,10 +1,12 @@
 # Notes
 
 ## Open questions about the spec
-1. Does a comment that moves up to join its mark still cut an edit's span? For now it doesn't, since
-   it's no longer in the way. Deleting " b" from `{++a++} {>>why<<}b` makes one deletion, not two.
-2. If a highlight widens to take in a mark whose comments come after spaces, does it take in those
-   spaces? For now it doesn't. The comments move up, and the spaces can have an edit of their own.
+1. Should a deletion keep the author that it got from an insertion, once the two are parted? For now
+   it does, as rules 5 and 10 require, so the marked text gains a signature that nobody typed.
+   Accepting just the insertion in `{--a--}{++b++}{>>@ann<<}` leaves `{--a--}{>>@ann<<}b`.
+2. Should a deletion that has no author gain one when a signed insertion comes up to it? For now it
+   doesn't, by the same rules, so a separator parts them. That changes one of the owner's cases for
+   making marks, which now gives `a {--big --}{>><<}{++sly ++}{>>@ann<<}fox`.
 
 ## Rules that must always hold
 1. If I reject everything, I get the original text back, byte for byte.
@@ -21,6 +23,8 @@
    punctuation they have, and the new original is the old current text.
 10. Making marks, and then settling those either way, never loses an older pending mark, or changes
     its author, its words, or which marks it's attached to or depends on.
+11. A deletion that has its own signature keeps that author, whoever signed the insertion after it.
+12. Who signed a mark makes no difference to the original, current or revised text.
 
 ## Other rules that a user would notice
 - A comment is attached to a mark only if nothing but spaces, tabs and other comments lies between
@@ -36,6 +40,8 @@
 - A reply such as `{>>@bob: no<<}` doesn't make Bob a change's author, and a mark doesn't inherit the
   author of the one around it. Only the first name by itself signs a mark, and later ones are
   comments with no words. A signature has no id.
+- A deletion that has no signature of its own has the author of a signed insertion whose opener
+  begins where its closer ends.
 - A closer only closes the innermost open mark. Anywhere else it's text, and is reported.
 - `{--}` and its like are read as an opener, so that they can't close a deletion that was left open.
 - A stray closer that comes directly inside an unclosed mark of its kind can't be told from that
@@ -43,9 +49,13 @@
 - `~>` is plain text, and isn't reported, unless it's directly inside a replacement.
 - A comment may contain `{>>` and `<<}` in pairs.
 - The marked text has a separator only where one is needed: after the first character of a token
-  that it splits, or directly before a comment about a passage that would otherwise be attached to a
-  mark. So it can differ from the source in its separators before anything is settled, and from the
-  current text after everything is.
+  that it splits, directly before a comment about a passage that would otherwise be attached to a
+  mark, or between a deletion that has no author and a signed insertion. So it can differ from the
+  source in its separators before anything is settled, and from the current text after everything
+  is.
+- A signature that's written for a deletion is spelled `{>>@name<<}`, and comes directly after its
+  closer. It's written even if another insertion by that author comes next. It isn't a copy of the
+  insertion's signature, so positions in it map as those in a separator do.
 - A stray closer is given a separator if settling would let it close a mark. It's no longer reported
   when that text is parsed.
 - A span maps to what the other version has between the span's first and last characters, going by
@@ -54,7 +64,7 @@
   just after the old.
 - A version that shows a replacement's tokens has both of its sides, even if one is empty.
 - What the marked text has of a side includes the pending marks and comments in it, but not a
-  separator just before or after it.
+  separator just before or after it, or a signature that was written at its end.
 - An empty span stays with the character to its left, and so comes before any text added there.
 - An edit that changes nothing is still checked, so its span can overlap another, and its reason can
   be refused.
@@ -62,6 +72,10 @@
   the later in the list of two that overlap, along with the other.
 - An insertion comes before an edit or a highlight that begins at its place, and after a highlight
   that ends there. It also comes after older marks there that have no revised text.
+- A comment that moves up to its mark doesn't cut an edit's span. Deleting " b" from
+  `{++a++} {>>why<<}b` makes one deletion.
+- A highlight that widens over a mark doesn't take in the spaces before that mark's comments. The
+  comments move up, and the spaces can have an edit of their own.
 - The comments that run on from a mark are those that follow it in the old marked text, with only
   spaces and tabs between. Replies that go to one place are in the list's order.
 - A reply to a comment is about whatever that comment is about: the same mark, or a passage.
