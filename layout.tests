@@ -36,7 +36,7 @@ test "an insertion only goes inside a mark that has the characters on both sides
 
 test "an insertion comes after the deletions and comments at its place" {
   expect with_caret(`a{>>b<<}{--c--}{>>d<<}{++++}e`, 1) == `a{>>b<<}{--c--}{>>d<<}{++++}|e`
-  expect with_caret(`{--a--}`, 0) == `{--a--}|`
+  expect with_caret(`{--a--}`, 0) == `{--a--}{>><<}|`
   expect with_caret(`a{++{--b--}c++}`, 1) == `a|{++{--b--}c++}`
 }
 

@@ -4,7 +4,8 @@
 // another mark. Either can make a token out of plain text. Accepting the deletion in
 // "{{--x--}-- keep --}" mustn't leave a deletion of " keep ", so a separator splits each such
 // token. It can also bring a mark up to a comment that's about a passage, and a separator parts
-// those.
+// those. So it does a deletion that has no author and a signed insertion, whose signature would
+// count for both.
 
 import ./comments { is_gap }
 import ./finder { is_about_passage }
@@ -81,9 +82,23 @@ pub fn write(source: Str, pieces: [Piece], marks: [Mark]) -> List<Part> {
         and parts.last() is some(:copied(_))
         and (piece.role is :comment or is_gap(piece.span.text_in(source))))
     at += piece.span.size()
+
+    if piece.role is :markup(:closer(:deletion))
+        and piece.owner is some(id)
+        and marks[id].author is none
+        and begins_signed_insertion(pieces.get(done + 1), marks) {
+      parts.push(:separator)
+      follows_mark = false
+    }
   }
 
   parts
+}
+
+// Markup that has no owner is being made by `annotate`, which signs every mark.
+fn begins_signed_insertion(piece: Piece?, marks: [Mark]) -> Bool {
+  piece?.role == :markup(:opener(:insertion))
+    and (piece?.owner is not some(id) or marks[id].author is not none)
 }
 
 fn track(edit open: List<Kind>, token: Token) {

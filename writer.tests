@@ -54,3 +54,24 @@ test "a comment about a passage has a separator just while a mark would take it"
   expect after(source, 2, :accept) == `{++a++} {--b--}{>><<}{>>d<<}`
   expect parse(`{++a++}{>><<} {>><<} {>>@b<<}`).text(:marked) == `{++a++}  {>><<}{>>@b<<}`
 }
+
+test "a separator keeps a deletion that has no author from a signed insertion" {
+  parted = `{--a--}{>><<}{++b++}{>>@ann<<}`
+  expect parse(parted).text(:marked) == parted
+  expect after(parted, 0, :reject) == `a{++b++}{>>@ann<<}`
+  expect after(parted, 1, :accept) == `{--a--}b`
+  expect after(`{--a--}{>>why?<<}{++b++}{>>@ann<<}`, 1, :accept) == parted
+  expect after(`{--a--}{--x--}{++b++}{>>@ann<<}`, 1, :accept) == parted
+  expect after(`{++{--a--}++}{++b++}{>>@ann<<}`, 0, :accept) == parted
+  expect after(`{--a--}{++{++b++}{>>@ann<<}++}`, 1, :accept) == parted
+}
+
+test "no separator is kept between a deletion and a mark that couldn't sign it" {
+  (first, second) = each(
+    (`{--a--}`, `{++b++}{>>@ann: c<<}`),
+    (`{--a--}`, `{~~b~>c~~}{>>@ann<<}`),
+    (`{--{>>@bob<<}a--}`, `{++b++}{>>@ann<<}`),
+  )
+
+  expect parse("{first}\{>><<}{second}").text(:marked) == first + second
+}

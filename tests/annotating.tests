@@ -52,7 +52,7 @@ test "marks are made in the text that's left after settling" {
   var document = parse(`{++a ++}{--big --}fox`)
   document.settle(0, :accept)
   made = document.annotate("ann", [change(2, 2, "sly ")])
-  expect made.document.source == `a {--big --}{++sly ++}{>>@ann<<}fox`
+  expect made.document.source == `a {--big --}{>><<}{++sly ++}{>>@ann<<}fox`
   expect made.ids == [[1]]
   expect made.document.text(:original) == "a big fox"
   expect made.document.text(:revised) == "a sly fox"
