@@ -101,7 +101,7 @@ fn Draft.add(edit self, addition: Addition) {
   match addition.content {
     :token(token) => @push(token.spelling(), :markup(token))
     :text(text) => @push(text, :text)
-    :signature => @push("\{>>@{@author}<<}", :comment)
+    :signature => @push(tokens.signature(@author), :comment)
     :comment(words) => @push("\{>>@{@author}: {unicode.trim(words)}<<}", :comment)
   }
 }
@@ -120,6 +120,7 @@ fn Draft.separated(self) -> Text {
     match part {
       :copied(span) => text.add(span.text_in(@text))
       :separator => text.add(tokens.separator)
+      :signature(name) => text.add(tokens.signature(name))
     }
   }
 

@@ -52,7 +52,23 @@ pub fn find_marks(source: Str, edit pieces: [Piece]) -> List<Mark> {
   proof marks_are_nested(finder.marks, here)
   proof marks_are_linked(finder.marks, here)
   proof pieces_fit_marks(finder.marks, here, pieces)
+  share_signatures(edit finder.marks)
   take finder.marks
+}
+
+// Gives each deletion that has no author that of the insertion that begins where it ends.
+fn share_signatures(edit marks: [Mark]) {
+  var unsigned_by_end = Map<Size, Id>()
+  for id, mark in marks {
+    if mark.body is :deletion(_) and mark.author is none { unsigned_by_end[mark.span.end] = id }
+  }
+
+  for id in 0..marks.size {
+    if marks[id].body is :insertion(_)
+        and unsigned_by_end.get(marks[id].span.start) is some(deletion) {
+      marks[deletion].author = marks[id].author
+    }
+  }
 }
 
 // Whether a piece is a comment that isn't attached to a mark.

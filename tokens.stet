@@ -15,6 +15,8 @@ pub type Token = opener(Kind) | arrow | closer(Kind)
 // as a token, or between a mark and a comment that isn't about it.
 pub const separator = `{>><<}`
 
+pub fn signature(name: Str) -> Text { "\{>>@{name}<<}" }
+
 pub fn Token.size(self) -> Size {
   if self is :arrow { 2 } else { 3 }
 }

@@ -139,6 +139,7 @@ pub fn assemble(source: Str, digest: Digest, parts: [Part], take choices: List<C
 
     match part {
       :separator => text.add(tokens.separator)
+      :signature(name) => text.add(tokens.signature(name))
       :copied(origin) => {
         start = text.size
         text.add(origin.text_in(source))

@@ -4,8 +4,11 @@
 // another mark. Either can make a token out of plain text. Accepting the deletion in
 // "{{--x--}-- keep --}" mustn't leave a deletion of " keep ", so a separator splits each such
 // token. It can also bring a mark up to a comment that's about a passage, and a separator parts
-// those. So it does a deletion that has no author and a signed insertion, whose signature would
-// count for both.
+// those.
+//
+// A deletion with no signature of its own is read as having the author of the insertion directly
+// after it. So if another mark comes to be there, or none, a separator or a signature keeps the
+// deletion's author as it was.
 
 import ./comments { is_gap }
 import ./finder { is_about_passage }
@@ -15,7 +18,7 @@ import ./selection { ascend_to, have, none_is_empty }
 import ./span { Span }
 import ./tokens { Kind, Token, has_no_token }
 
-pub type Part = copied(Span) | separator
+pub type Part = copied(Span) | separator | signature(Text)
 
 pub spec fn origins_of(parts: [Part]) -> [Span] {
   parts.filter_map(part => if part is :copied(origin) { some(origin) } else { none })
@@ -44,6 +47,11 @@ pub fn write(source: Str, pieces: [Piece], marks: [Mark]) -> List<Part> {
     invariant joined.bytes == selection.joined(source.bytes, spans[..done])
 
     joined.add(piece.span.text_in(source))
+  }
+
+  var has_signature = List.filled(marks.size, false)
+  for piece in pieces {
+    if piece.role is :comment and piece.owner is some(id) { has_signature[id] = true }
   }
 
   // `open` has the marks that a reader would have open, and `at` is a position in `joined`.
@@ -79,26 +87,34 @@ pub fn write(source: Str, pieces: [Piece], marks: [Mark]) -> List<Part> {
 
     follows_mark = piece.role is :markup(_)
       or (follows_mark
-        and parts.last() is some(:copied(_))
+        and parts.last() is not some(:separator)
         and (piece.role is :comment or is_gap(piece.span.text_in(source))))
     at += piece.span.size()
 
     if piece.role is :markup(:closer(:deletion))
         and piece.owner is some(id)
-        and marks[id].author is none
-        and begins_signed_insertion(pieces.get(done + 1), marks) {
-      parts.push(:separator)
-      follows_mark = false
+        and not has_signature[id]
+        and part_to_keep_author(marks[id], pieces.get(done + 1), marks) is some(part) {
+      follows_mark = part is :signature(_)
+      parts.push(part)
     }
   }
 
   parts
 }
 
-// Markup that has no owner is being made by `annotate`, which signs every mark.
-fn begins_signed_insertion(piece: Piece?, marks: [Mark]) -> Bool {
-  piece?.role == :markup(:opener(:insertion))
-    and (piece?.owner is not some(id) or marks[id].author is not none)
+// Returns what has to come between a deletion that has no signature of its own and the next piece.
+fn part_to_keep_author(deletion: Mark, next: Piece?, marks: [Mark]) -> Part? {
+  if next?.role == :markup(:opener(:insertion)) {
+    // An insertion that has no owner is being made by `annotate`, which signs it.
+    insertion = next?.owner.map(id => marks[id])
+    if insertion?.span.start == deletion.span.end { return none }
+    if deletion.author is none and (insertion is none or insertion?.author is not none) {
+      return :separator
+    }
+  }
+
+  :signature(try deletion.author)
 }
 
 fn track(edit open: List<Kind>, token: Token) {

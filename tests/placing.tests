@@ -191,6 +191,24 @@ fn move_up(edit atoms: List<Atom>, made: [NewMark]) -> Bool {
   false
 }
 
+// Whether an atom is the closer of a deletion that shares the signature of the insertion after it.
+fn shares_signature(atoms: [Atom], at: Size, marks: [Mark]) -> Bool {
+  id = atoms[at].owner else return false
+  atoms[at].text == `--}`
+    and marks[id].author is not none
+    and not atoms.any(atom => atom.role == :comment(id) and not atom.begins_mark)
+}
+
+// Signs each such deletion that something new has parted from its insertion.
+fn sign_parted(edit atoms: List<Atom>, marks: [Mark]) {
+  for at in reverse 0..atoms.size {
+    if not shares_signature(atoms, at, marks) or atoms[at + 1].request is none { continue }
+    deletion = marks[atoms[at].owner else panic("an older mark")]
+    name = deletion.author else panic("an author")
+    atoms.insert(at + 1, Atom { text: "\{>>@{name}<<}", role: :comment(deletion.id) })
+  }
+}
+
 // Returns the atoms of the new source, which has no separators.
 fn modeled(take atoms: List<Atom>, requests: [Request], pending: [Int]) -> List<Atom> {
   for index, request in requests {
@@ -243,7 +261,8 @@ fn expect_as_modeled(document: Document, atoms: [Atom], requests: [Request]) -> 
     expect not requests[..later].any(earlier => overlap(atoms, earlier, request))
   }
 
-  expected = modeled(copy atoms, requests, pending_ids(document))
+  var expected = modeled(copy atoms, requests, pending_ids(document))
+  sign_parted(edit expected, parse(document.text(:marked)).marks())
   expect made.document.source.replace(`{>><<}`, "") == expected.map(atom => atom.text).join("")
   expect made.document.text(:marked) == made.document.source
 

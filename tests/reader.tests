@@ -170,13 +170,13 @@ fn Reader.marks(self) -> List<(Size, Text)> {
   for mark in @found {
     start = mark.tokens[0].start
     end = mark.tokens[mark.tokens.size - 1].end
+    shares = mark.kind == :deletion and @has(`{++`, end)
+    author = signers.get(start) else if shares { signers.get(end) } else { none }
     texts = List.filled_by(
       mark.tokens.size - 1,
       i => "{@source[mark.tokens[i].end..mark.tokens[i + 1].start]}",
     )
-    lines.push(
-      (start, "to {end}: {mark.kind.name} {texts.join("|")} by {signers.get(start) else "nobody"}")
-    )
+    lines.push((start, "to {end}: {mark.kind.name} {texts.join("|")} by {author else "nobody"}"))
   }
 
   lines.sorted_by(line => line.0)

@@ -1,0 +1,104 @@
+// One signature for a deletion and the insertion after it. The first tests are the owner's own
+// cases.
+
+import reviewmarks { Decision, Document, Edit, Remark, Reply, Request, Span, parse, parse_lenient }
+
+// Lists each mark's author, with a - for one that has none.
+fn authors_in(document: Document) -> Text {
+  document.marks().map(mark => mark.author else "-").join(" ")
+}
+
+fn authors(source: Str) -> Text { authors_in(parse(source)) }
+
+fn marked_after(source: Str, id: Int, decision: Decision) -> Text {
+  var document = parse(source)
+  document.settle(id, decision)
+  document.text(:marked)
+}
+
+const correction = `The {--quick--}{++sly++}{>>@ann<<} fox`
+
+test "one signature counts for a deletion and the insertion after it, which are still two marks" {
+  var document = parse(correction)
+  expect authors_in(document) == "ann ann"
+  expect document.marks()[0].is_independent_of(document.marks()[1])
+
+  for mark in copy document.marks() {
+    if mark.author == "ann" { document.settle(mark.id, :accept) }
+  }
+
+  expect document.text(each(:current, :marked)) == "The sly fox"
+  expect marked_after(correction, 0, :accept) == `The {++sly++}{>>@ann<<} fox`
+}
+
+test "the insertion may be signed in any way" {
+  document = parse(`{--a--}{++b++} {>>why?<<}{>>@ann<<}`)
+  expect authors_in(document) == "ann ann -"
+  expect document.marks()[2].body is :comment(_, :mark(1))
+  expect document.marks().map(mark => mark.comments) == [[], [2], []]
+  expect authors(`{--a--}{++{>>@ann<<}b++}`) == "ann ann"
+}
+
+test "nothing may lie between the two, and a comment with words signs neither" {
+  expect authors(`{--a--} {++b++}{>>@ann<<}`) == "- ann"
+  expect authors(`{--a--}{>>why?<<}{++b++}{>>@ann<<}`) == "- - ann"
+  expect authors(`{--a--}{>><<}{++b++}{>>@ann<<}`) == "- ann"
+  expect authors(`{--a--}{++b++}{>>@ann: shorter<<}`) == "- - ann"
+}
+
+test "a deletion keeps its own signature, which doesn't count for the insertion" {
+  expect authors(`{--a--}{>>@bob<<}{++b++}{>>@ann<<}`) == "bob ann"
+  expect authors(`{--{>>@bob<<}a--}{++b++}{>>@ann<<}`) == "bob ann"
+  expect authors(`{--a--}{>>@bob<<}{++b++}`) == "bob -"
+}
+
+test "no other pair shares a signature" {
+  expect authors(`{--a--}{--b--}{++c++}{>>@ann<<}`) == "- ann ann"
+  expect authors(`{++a++}{--b--}{>>@ann<<}`) == "- ann"
+  expect authors(`{--a--}{~~b~>c~~}{>>@ann<<}`) == "- ann"
+  expect authors(`{==a==}{++b++}{>>@ann<<}`) == "- ann"
+}
+
+test "a pair may be at any depth, and the marks inside it gain no author" {
+  expect authors(`{++a {--big {==red==}--}{++sly++}{>>@ann<<} fox++}{>>@bob<<}`) == "bob ann - ann"
+  expect authors(`{++{--a--}++}{++b++}{>>@ann<<}`) == "- - ann"
+}
+
+test "only whole marks share a signature" {
+  document = parse_lenient(`{--a--}{++b++}{>>@ann<<} {--c--}{++d{>>@bob<<}`)
+  expect document.problems.map(problem => problem.fault) == [:unclosed(:insertion)]
+  expect authors_in(document) == "ann ann - bob"
+}
+
+test "a deletion is given a signature of its own once its insertion is settled" {
+  expect parse(correction).text(:marked) == correction
+  expect marked_after(correction, 1, :accept) == `The {--quick--}{>>@ann<<}sly fox`
+  expect marked_after(correction, 1, :reject) == `The {--quick--}{>>@ann<<} fox`
+  expect marked_after(`{--a--}{++{>> @李明： <<}b++}`, 1, :accept) == `{--a--}{>>@李明<<}b`
+  expect marked_after(`{--{>>@bob<<}a--}{++b++}{>>@ann<<}`, 1, :accept) == `{--{>>@bob<<}a--}b`
+}
+
+test "so it is if another insertion comes next, whoever signed that" {
+  next = each(`{++c++}`, `{++c++}{>>@ann<<}`, `{++c++}{>>@bob<<}`)
+  expect marked_after(`{--a--}{++b++}{>>@ann<<}` + next, 1, :reject) == `{--a--}{>>@ann<<}` + next
+}
+
+test "a comment about a passage is parted from that signature" {
+  expect marked_after(`{--a--}{++b++}{>>@ann<<}{>><<}{>>c<<}`, 1, :reject)
+    == `{--a--}{>>@ann<<}{>><<}{>>c<<}`
+}
+
+fn source_after(request: Request) -> Text {
+  parse(`{--a--}{++b++}{>>@ann<<}c`).annotate("cy", [request]).document.source
+}
+
+test "a deletion is given a signature of its own if something new parts it from its insertion" {
+  expect source_after(:reply(Reply { id: 0, words: "No." }))
+    == `{--a--}{>>@ann<<}{>>@cy: No.<<}{++b++}{>>@ann<<}c`
+  expect source_after(:edit(Edit { span: Span.empty_at(0), text: "x" }))
+    == `{--a--}{>>@ann<<}{++x++}{>>@cy<<}{++b++}{>>@ann<<}c`
+  expect source_after(:remark(Remark { span: Span { start: 0, end: 2 }, words: "Why?" }))
+    == `{--a--}{>>@ann<<}{=={++b++}{>>@ann<<}c==}{>>@cy<<}{>>@cy: Why?<<}`
+  expect source_after(:reply(Reply { id: 1, words: "No." }))
+    == `{--a--}{++b++}{>>@ann<<}{>>@cy: No.<<}c`
+}
