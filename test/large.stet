@@ -157,6 +157,39 @@ fn check_hard_requests(limit: Duration) {
   )
 }
 
+// Each deletion shares a signature, and then needs its own. In the nest, a great many marks begin
+// between the deletion's opener and its insertion's.
+fn check_shared_signatures(limit: Duration) {
+  for (shape, opening, closing) in [
+    ("pairs in a row", "", `{--a--}`),
+    ("pairs nested in deletions", `{--a`, `--}`),
+  ] {
+    started = Clock.monotonic()
+    var document =
+      parse_lenient(opening.repeat(copies) + (closing + `{++b++}{>>@ann<<}`).repeat(copies))
+    for mark in copy document.marks() {
+      if mark.author != "ann" { fail WrongAnswer { shape, what: "an author" } }
+      if mark.body is :insertion(_) { document.settle(mark.id, :accept) }
+    }
+
+    if document.text(:marked) != opening.repeat(copies) + (closing + `{>>@ann<<}b`).repeat(copies) {
+      fail WrongAnswer { shape, what: "marked" }
+    }
+
+    took = Clock.monotonic() - started
+    Console.print("{shape}: {document.source.size} bytes in {took}")
+    if took > limit { fail TooSlow { shape, took, limit } }
+  }
+
+  check_requests(
+    "replies that part pairs",
+    limit,
+    `{--a--}{++b++}{>>@ann<<}`.repeat(copies),
+    "b".repeat(copies),
+    n => reply(2 * n),
+  )
+}
+
 fn main() {
   line = `The {~~quick~>slow~~}{>>@ann<<} fox {++ran {--far--}++}{>>@bob: Why?<<} home.` + "\n"
   prose_time = check(
@@ -209,4 +242,5 @@ fn main() {
   )
 
   check_hard_requests(limit)
+  check_shared_signatures(limit)
 }

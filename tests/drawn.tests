@@ -14,6 +14,7 @@ const scraps: List<Text> = [
   `{>>b<<}`,
   ` {>>@cy: d<<}`,
   `{>>@bob<<}`,
+  `{--z--}`,
   `{>><<}`,
   `{{>><<}`,
   `--{>><<}`,
@@ -25,7 +26,9 @@ const scraps: List<Text> = [
 const shapes: List<List<Text>> = [
   [`{++`, `++}`],
   [`{++x++}`],
+  [`{++`, `++}{>>@bob<<}`],
   [`{--`, `--}`],
+  [`{--`, `--}{++`, `++}{>>@bob<<}`],
   [`{~~`, "~>", `~~}`],
   [`{~~y~>`, `~~}`],
   [`{==`, `==}`],

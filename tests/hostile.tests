@@ -88,6 +88,15 @@ fn expect_same_when_reread(document: Document) {
   expect again.problems.size <= document.problems.size
   expect unclosed_marks(again) == unclosed_marks(document)
   expect_no_spare_separator_before_a_comment(again)
+  expect_no_spare_separator_after_a_deletion(again)
+}
+
+fn expect_no_spare_separator_after_a_deletion(document: Document) {
+  for mark in document.marks() {
+    if mark.body is not :deletion(_) { continue }
+    after = document.source[mark.span.end..].strip_prefix(`{>><<}`) else continue
+    expect describe(parse_lenient(document.source[..mark.span.end] + after)) != describe(document)
+  }
 }
 
 fn expect_no_spare_separator_before_a_comment(document: Document) {
@@ -137,6 +146,44 @@ test "any three scraps can meet where a mark was, inside any other mark" {
         expect_same_when_reread(document)
       }
     }
+  }
+}
+
+// Each of these can sign a deletion, be signed by an insertion, or come between the two.
+const neighbors: List<Text> = [
+  `{--a--}`,
+  `{--{>>@bob<<}a--}`,
+  `{++b++}`,
+  `{++b++} {>>@ann<<}`,
+  `{++{>>@cy<<}{--a--}++}`,
+  `{=={++{>>@cy<<}++}==}`,
+  `{>>c<<}`,
+  `{>><<}`,
+]
+
+test "no author changes as deletions and insertions meet and part, with or without a save" {
+  set_time_limit(120s)
+  start = each(neighbors) + each(neighbors)
+  for third in neighbors {
+    for fourth in neighbors {
+      document = parse_lenient(start + third + fourth)
+      for mark in document.marks() {
+        for decision in Decision.all {
+          expect_same_after_two_decisions(document, mark.id, decision)
+        }
+      }
+    }
+  }
+}
+
+fn expect_same_after_two_decisions(take document: Document, first: Int, for_first: Decision) {
+  document.settle(first, for_first)
+  expect_same_when_reread(document)
+  for second in pending_ids(document) {
+    var unsaved = copy document
+    unsaved.settle(second, :accept)
+    expect unsaved.text(:marked)
+      == settle_in_turn(document.source, (first, for_first), (second, :accept))
   }
 }
 

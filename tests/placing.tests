@@ -295,6 +295,7 @@ test "so do any two requests, in texts that are crowded with marks and comments"
       `a{++ {>>b<<}{==c==} {>>d<<}++} {>>e<<}`,
       `{~~a~> {>>b<<}c~~}{>><<}{>>d<<} {>>e<<}f`,
       `{--a--} {>>b<<}{++{--c--}d{++e++}++}{====}f`,
+      `a{--b--}{++c++} {>>@bob<<}{--d--}{--e--}{++{>>@cy<<}f++}{--g--}`,
     )
   )
 

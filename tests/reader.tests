@@ -299,6 +299,20 @@ test "so is a comment after any two scraps, and one that's made of them" {
   }
 }
 
+test "so is whatever comes in or between a mark and an insertion that may be signed" {
+  (opener, closer) = each((`{--`, `--}`), (`{==`, `==}`), (`{~~a~>`, `~~}`), (`{++`, `--}`))
+  fillers = ["", " ", `{>><<}`, `{>>@a<<}`, `{>>@b: c<<}`, `{--d--}`, `{++e++}`, `{++`]
+  for inside in fillers {
+    for between in fillers {
+      for first in fillers {
+        for after in fillers {
+          expect_same_reading("{opener}{inside}{closer}{between}\{++{first}++}{after}\{>>@y<<}")
+        }
+      }
+    }
+  }
+}
+
 // This goes past the last of Unicode's spaces, and takes in letters and accents of many scripts.
 test "so is each character, in a name, between a mark and a comment, and around words" {
   for code in 0..0x3100 {

@@ -1,7 +1,10 @@
 // One signature for a deletion and the insertion after it. The first tests are the owner's own
 // cases.
 
-import reviewmarks { Decision, Document, Edit, Remark, Reply, Request, Span, parse, parse_lenient }
+import reviewmarks {
+  Decision, Document, Edit, Remark, Reply, Request, Span, View, parse, parse_lenient,
+}
+import ./drawn { Picks, Steps, document_of }
 
 // Lists each mark's author, with a - for one that has none.
 fn authors_in(document: Document) -> Text {
@@ -101,4 +104,35 @@ test "a deletion is given a signature of its own if something new parts it from 
     == `{--a--}{>>@ann<<}{=={++b++}{>>@ann<<}c==}{>>@cy<<}{>>@cy: Why?<<}`
   expect source_after(:reply(Reply { id: 1, words: "No." }))
     == `{--a--}{++b++}{>>@ann<<}{>>@cy: No.<<}c`
+}
+
+test "who signed makes no difference to the original, current or revised text" (
+  steps: Steps,
+  picks: Picks,
+) {
+  signed = document_of(steps, picks)
+  changes = signed.marks().filter(mark => mark.body is not :comment(_, _))
+  for signature in [`{>>@李明<<}`, `{>>unsigned<<}`] {
+    var other = parse(signed.source.replace(`{>>@bob<<}`, signature))
+    other_changes = other.marks().filter(mark => mark.body is not :comment(_, _))
+    for at, change in changes {
+      if signed.status(change.id) is some(:settled(decision)) {
+        other.settle(other_changes[at].id, decision)
+      }
+    }
+
+    for view in [View.original, :current, :revised] { expect other.text(view) == signed.text(view) }
+  }
+}
+
+test "positions map past a signature that was written, and one inside it goes to a neighbor" {
+  var document = parse(`{--a--}{++b++}{>>@zoë<<}c`)
+  document.settle(1, :accept)
+  marked = document.version(:marked)
+  revised = document.version(:revised)
+  expect marked.text == `{--a--}{>>@zoë<<}bc`
+  expect revised.map_span(Span { start: 0, end: 2 }, marked) == Span { start: 18, end: 20 }
+  expect marked.map_span(Span { start: 18, end: 20 }, revised) == Span { start: 0, end: 2 }
+  expect marked.map_position(11, document.version(:source), :left) == 7
+  expect marked.map_position(11, document.version(:source), :right) == 10
 }
