@@ -59,14 +59,12 @@ pub fn find_marks(source: Str, edit pieces: [Piece]) -> List<Mark> {
 // Gives each deletion that has no author that of the insertion that begins where it ends.
 fn share_signatures(edit marks: [Mark]) {
   var unsigned_by_end = Map<Size, Id>()
-  for id, mark in marks {
-    if mark.body is :deletion(_) and mark.author is none { unsigned_by_end[mark.span.end] = id }
-  }
-
   for id in 0..marks.size {
-    if marks[id].body is :insertion(_)
-        and unsigned_by_end.get(marks[id].span.start) is some(deletion) {
-      marks[deletion].author = marks[id].author
+    match marks[id].body {
+      :deletion(_) if marks[id].author is none => unsigned_by_end[marks[id].span.end] = id
+      :insertion(_) if unsigned_by_end.get(marks[id].span.start) is some(deletion) =>
+        marks[deletion].author = marks[id].author
+      else => {}
     }
   }
 }

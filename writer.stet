@@ -18,7 +18,7 @@ import ./selection { ascend_to, have, none_is_empty }
 import ./span { Span }
 import ./tokens { Kind, Token, has_no_token }
 
-pub type Part = copied(Span) | separator | signature(Text)
+pub type Part = copied(Span) | separator | signature(Str)
 
 pub spec fn origins_of(parts: [Part]) -> [Span] {
   parts.filter_map(part => if part is :copied(origin) { some(origin) } else { none })
@@ -42,15 +42,11 @@ pub fn write(source: Str, pieces: [Piece], marks: [Mark]) -> List<Part> {
   claim are_split_singly(result)
   claim if is_plain { not result.has(:separator) }
 
-  var joined = ""
+  var joined = "", has_signature = List.filled(marks.size, false)
   for done, piece in pieces {
     invariant joined.bytes == selection.joined(source.bytes, spans[..done])
 
     joined.add(piece.span.text_in(source))
-  }
-
-  var has_signature = List.filled(marks.size, false)
-  for piece in pieces {
     if piece.role is :comment and piece.owner is some(id) { has_signature[id] = true }
   }
 
