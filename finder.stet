@@ -23,6 +23,13 @@ pub fn find_marks(source: Str, edit pieces: [Piece]) -> List<Mark> {
   claim every mark in result { mark.is_whole_in(source.bytes) and mark.is_linked_in(result) }
   claim are_marks_of(result, pieces)
 
+  // No deletion is left without an author directly before an insertion that has one.
+  claim every mark in result {
+    every next in result {
+      if is_pair(mark, next) and mark.author is none { next.author is none }
+    }
+  }
+
   // The finder's methods take this only for their claims, and a build leaves it out.
   spec var here = Place { pieces, at: 0, wholes: [] }
   var finder = Finder { source }
@@ -52,19 +59,57 @@ pub fn find_marks(source: Str, edit pieces: [Piece]) -> List<Mark> {
   proof marks_are_nested(finder.marks, here)
   proof marks_are_linked(finder.marks, here)
   proof pieces_fit_marks(finder.marks, here, pieces)
+  spec signed = finder.marks
   share_signatures(edit finder.marks)
+  proof authors_leave_links_alone(signed, finder.marks)
   take finder.marks
 }
 
 // Gives each deletion that has no author that of the insertion that begins where it ends.
 fn share_signatures(edit marks: [Mark]) {
+  proved require are_in_order(marks) and have_distinct_ends(marks)
+  claim differ_only_in_authors(old marks, marks) and are_shared_before(marks.size, old marks, marks)
+
   var unsigned_by_end = Map<Size, Id>()
   for id in 0..marks.size {
+    invariant differ_only_in_authors(old marks, marks) and are_shared_before(id, old marks, marks)
+
+    // The map has just the deletions so far that had no author.
+    invariant every end, deletion in unsigned_by_end {
+      deletion < id
+        and is_unsigned_deletion((old marks)[deletion])
+        and marks[deletion].span.end == end
+    }
+
+    invariant every earlier in 0..id {
+      if is_unsigned_deletion((old marks)[earlier]) {
+        unsigned_by_end.get(marks[earlier].span.end) == earlier
+      }
+    }
+
     match marks[id].body {
       :deletion(_) if marks[id].author is none => unsigned_by_end[marks[id].span.end] = id
       :insertion(_) if unsigned_by_end.get(marks[id].span.start) is some(deletion) =>
         marks[deletion].author = marks[id].author
       else => {}
+    }
+  }
+}
+
+spec fn is_pair(first: Mark, second: Mark) -> Bool {
+  first.kind() == :deletion and second.kind() == :insertion and first.span.end == second.span.start
+}
+
+// Whether a mark that had no author has that of any insertion before `end` that it's paired with,
+// and every other mark has the author that it had.
+spec fn are_shared_before(end: Int, before: [Mark], after: [Mark]) -> Bool {
+  before.size == after.size and end <= before.size and every id, mark in before {
+    if mark.author is none and any next in 0..end { is_pair(mark, before[next]) } {
+      every next in 0..end {
+        if is_pair(mark, before[next]) { after[id].author == before[next].author }
+      }
+    } else {
+      after[id].author == mark.author
     }
   }
 }

@@ -115,7 +115,10 @@ spec fn original_bytes(document: Document) -> [Bool] {
 // has something that could be read as a token.
 spec fn has_text(version: Version, view: View, text: [u8]) -> Bool {
   version.text.bytes == text
-    or (view == :marked and not has_no_token(text) and version.unseparated() == text)
+    or (view == :marked
+      and not has_no_token(text)
+      and version.adds_only_separators()
+      and version.unseparated() == text)
 }
 
 pub fn the_original_has_just_the_old_text(document: Document) -> Text {

@@ -237,6 +237,7 @@ pub fn Document.version(self, view: View) -> Version {
     result.text.bytes == @shown_text(view)
   }
 
+  claim result.adds_only_separators() or @has_pending_authored_deletion()
   claim every origin, is_shown in @shown_bytes(view) {
     is_shown == any position in 0..result.text.size { result.copies(position, origin) }
   }
@@ -267,6 +268,11 @@ internal spec fn Document.shown_text(self, view: View) -> [u8] {
 
 internal spec fn Document.shown_bytes(self, view: View) -> [Bool] {
   views.shown_bytes(@source.size, @pieces, @review, view)
+}
+
+// Only such a deletion can need a signature to be written for it.
+internal spec fn Document.has_pending_authored_deletion(self) -> Bool {
+  views.has_pending_authored_deletion(@review)
 }
 
 // What a view makes of a mark, or none if it shows the mark or there's no such mark.

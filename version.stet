@@ -6,7 +6,7 @@ import ./digest { Digest }
 import ./selection { ascend_to, have, joined, none_is_empty }
 import ./span { Span }
 import ./tokens
-import ./writer { Part, are_split_singly, origins_of }
+import ./writer { Part, are_split_singly, has_no_signature, origins_of }
 
 // A position lies between two characters, which may not be next to each other in another version.
 // This says which of them it stays with.
@@ -16,7 +16,8 @@ pub type Lean = left | right
 pub data Choice { replacement: Span, discarded: Span }
 
 // Each span in `runs` is a place in `text`, and was copied from the place in the source that has
-// the same index in `origins`. Both lists are in order, and only separators lie between runs.
+// the same index in `origins`. Both lists are in order, and only separators and signatures lie
+// between runs.
 pub type Version {
   pub readonly text: Text,
   runs: List<Span>,
@@ -27,7 +28,7 @@ pub type Version {
 }
   claim ascend_to(@runs, @text.size) and ascend_to(@origins, @source_size)
   claim @runs.size == @origins.size and every i, run in @runs { run.size() == @origins[i].size() }
-  claim are_separated(@text.bytes, @runs)
+  claim are_separated_or_signed(@text.bytes, @runs)
   claim @source_size == 0 or none_is_empty(@origins)
   claim are_left_out(@choices, @origins) and are_in_source_order(@choices)
 
@@ -52,7 +53,23 @@ spec fn are_separated(text: [u8], runs: [Span]) -> Bool {
   }
 }
 
-// The text without the separators that were put in it.
+// The same, but there may also be a signature directly after each run.
+spec fn are_separated_or_signed(text: [u8], runs: [Span]) -> Bool {
+  (runs.first()?.start else text.size) == 0 and every i, run in runs {
+    next = runs.get(i + 1)?.start else text.size
+    is_signature_or_nothing(text, run.end, next)
+      or (is_signature_or_nothing(text, run.end, next - 6) and appears_at(text, `{>><<}`, next - 6))
+  }
+}
+
+spec fn is_signature_or_nothing(text: [u8], start: Int, end: Int) -> Bool {
+  end == start
+    or (end >= start + 7 and appears_at(text, `{>>@`, start) and appears_at(text, `<<}`, end - 3))
+}
+
+internal spec fn Version.adds_only_separators(self) -> Bool { are_separated(@text.bytes, @runs) }
+
+// The text without the separators and signatures that were put in it.
 pub spec fn Version.unseparated(self) -> [u8] { joined(@text.bytes, @runs) }
 
 // Whether the byte at a position is a copy of one in the source.
@@ -126,16 +143,26 @@ pub fn assemble(source: Str, digest: Digest, parts: [Part], take choices: List<C
   claim result.chosen() == choices
   claim result.is_made_of(source.bytes, origins_of(parts)) and result.has_digest(digest)
   claim result.unseparated() == joined(source.bytes, origins_of(parts))
-  claim if not parts.has(:separator) { result.text.bytes == result.unseparated() }
+  claim if has_no_signature(parts) {
+    result.adds_only_separators()
+      and (parts.has(:separator) or result.text.bytes == result.unseparated())
+  }
 
   var text = "", runs = List<Span>(), origins = List<Span>()
   for done, part in parts {
     // Adding to the text leaves the runs so far as they were.
     invariant are_copies(text.bytes, runs, source.bytes, origins)
-      and are_separated(text.bytes, runs)
+      and are_separated_or_signed(text.bytes, runs)
     invariant origins == origins_of(parts[..done]) and ascend_to(runs, text.size)
     invariant if done > 0 and parts[done - 1] is :copied(_) { runs.last()?.end == text.size }
-    invariant if not parts[..done].has(:separator) { text.bytes == joined(source.bytes, origins) }
+    invariant if done > 0 and parts[done - 1] is :signature(_) {
+      runs.last() is some(run) and is_signature_or_nothing(text.bytes, run.end, text.size)
+    }
+
+    invariant if has_no_signature(parts) {
+      are_separated(text.bytes, runs)
+        and (parts[..done].has(:separator) or text.bytes == joined(source.bytes, origins))
+    }
 
     match part {
       :separator => text.add(tokens.separator)

@@ -10,7 +10,7 @@ import ./review { Review, Status }
 import ./span { Span }
 import ./tokens { has_no_token }
 import ./version { Choice, are_left_out, are_in_source_order }
-import ./writer { Part, are_split_singly, origins_of }
+import ./writer { Part, are_split_singly, has_no_signature, origins_of }
 
 pub type View =
   | source    // The text that was parsed.
@@ -31,8 +31,10 @@ pub fn contents(source: Str, pieces: [Piece], review: Review, view: View) -> Con
     and are_in_source_order(result.choices)
   claim are_all_chosen(result.choices, pieces, review, view)
   claim if view != :marked or has_no_token(selected(source.bytes, shown)) {
-    not result.parts.has(:separator)
+    not result.parts.has(:separator) and has_no_signature(result.parts)
   }
+
+  claim has_no_signature(result.parts) or has_pending_authored_deletion(review)
 
   if view == :source {
     return Contents { parts: [:copied(Span { start: 0, end: source.size })], choices: [] }
@@ -69,6 +71,12 @@ pub spec fn are_parsed_from(source: [u8], pieces: [Piece], marks: [Mark]) -> Boo
     and are_marks_of(marks, pieces)
     and are_nested(marks)
     and every mark in marks { mark.is_whole_in(source) }
+}
+
+pub spec fn has_pending_authored_deletion(review: Review) -> Bool {
+  any id, mark in review.marks {
+    review.statuses[id] == :pending and mark.kind() == :deletion and mark.author is not none
+  }
 }
 
 // Says of each byte of the source whether a view has it.

@@ -24,9 +24,26 @@ pub spec fn origins_of(parts: [Part]) -> [Span] {
   parts.filter_map(part => if part is :copied(origin) { some(origin) } else { none })
 }
 
-// Whether each separator follows some copied text.
+// Whether each signature follows some copied text, and each separator follows that or a signature.
 pub spec fn are_split_singly(parts: [Part]) -> Bool {
-  every i, part in parts { part is :copied(_) or (i > 0 and parts[i - 1] is :copied(_)) }
+  every i, part in parts {
+    match part {
+      :copied(_) => true
+      :signature(_) => i > 0 and parts[i - 1] is :copied(_)
+      :separator => i > 0 and parts[i - 1] is not :separator
+    }
+  }
+}
+
+pub spec fn has_no_signature(parts: [Part]) -> Bool {
+  every part in parts { part is not :signature(_) }
+}
+
+// Whether a piece is the closer of a deletion that has an author.
+pub spec fn ends_authored_deletion(piece: Piece, marks: [Mark]) -> Bool {
+  piece.role == :markup(:closer(:deletion))
+    and piece.owner is some(id)
+    and marks.get(id)?.author is not none
 }
 
 // Returns the parts of the marked text, given the pieces that remain. Tokens that were already
@@ -41,6 +58,7 @@ pub fn write(source: Str, pieces: [Piece], marks: [Mark]) -> List<Part> {
   claim every at in 0..source.size { have(origins_of(result), at) == have(spans, at) }
   claim are_split_singly(result)
   claim if is_plain { not result.has(:separator) }
+  claim has_no_signature(result) or any piece in pieces { ends_authored_deletion(piece, marks) }
 
   var joined = "", has_signature = List.filled(marks.size, false)
   for done, piece in pieces {
@@ -62,7 +80,12 @@ pub fn write(source: Str, pieces: [Piece], marks: [Mark]) -> List<Part> {
     }
 
     // A separator parts a comment from a mark, so no second one is put after it.
-    invariant if follows_mark { parts.last() is some(:copied(_)) and not is_plain }
+    invariant if follows_mark {
+      parts.last() is some(:copied(_) | :signature(_)) and not is_plain
+    }
+
+    invariant has_no_signature(parts)
+      or any other in pieces { ends_authored_deletion(other, marks) }
 
     if follows_mark and piece.role is :comment and is_about_passage(piece, marks) {
       parts.push(:separator)
@@ -130,6 +153,7 @@ fn add_text(edit parts: List<Part>, span: Span, ahead: [u8], innermost: Kind?) {
   proved require none_is_empty(earlier)
   claim are_split_singly(parts) and none_is_empty(origins_of(parts))
   claim if has_no_token(ahead) { parts.has(:separator) == (old parts).has(:separator) }
+  claim if has_no_signature(old parts) { has_no_signature(parts) }
   claim ascend_to(origins_of(parts), span.end)
   claim every at: Int {
     have(origins_of(parts), at) == (have(earlier, at) or span.has(at))
@@ -139,6 +163,7 @@ fn add_text(edit parts: List<Part>, span: Span, ahead: [u8], innermost: Kind?) {
   for offset in 0..span.size() {
     invariant are_split_singly(parts) and none_is_empty(origins_of(parts))
     invariant if has_no_token(ahead) { parts == old parts }
+    invariant if has_no_signature(old parts) { has_no_signature(parts) }
     invariant span.start <= start <= span.start + offset and ascend_to(origins_of(parts), start)
     invariant every at: Int {
       have(origins_of(parts), at) == (have(earlier, at) or span.start <= at < start)

@@ -220,3 +220,24 @@ proof fn pieces_fit_marks(marks: [Mark], end: Place, pieces: [Piece]) {
   require end.is_end(marks), end.has_owners(pieces)
   claim are_marks_of(marks, pieces)
 }
+
+spec fn is_unsigned_deletion(mark: Mark) -> Bool {
+  mark.kind() == :deletion and mark.author is none
+}
+
+spec fn have_distinct_ends(marks: [Mark]) -> Bool {
+  every id, mark in marks {
+    mark.span.start < mark.span.end
+      and every earlier in 0..id { marks[earlier].span.end != mark.span.end }
+  }
+}
+
+spec fn differ_only_in_authors(before: [Mark], after: [Mark]) -> Bool {
+  after.size == before.size
+    and every id, mark in after { identical(mark, Mark { ..before[id], author: mark.author }) }
+}
+
+proof fn authors_leave_links_alone(before: [Mark], after: [Mark]) {
+  require differ_only_in_authors(before, after), every mark in before { mark.is_linked_in(before) }
+  claim every mark in after { mark.is_linked_in(after) }
+}
