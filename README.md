@@ -34,7 +34,8 @@ demo/main.stet is a longer program, which lists marks and settles them by author
 | `{==passage==}` | Highlight this. |
 | `{>>why?<<}` or `{>>@bob: why?<<}` | A comment, or a comment by Bob. |
 | `{++new++}{>>@ann<<}` | A name by itself signs the mark before it, and becomes its `author`. |
-| `{>><<}` | Nothing. It separates characters that would otherwise be read as a mark's own, or parts a comment from the mark before it. |
+| `{--old--}{++new++}{>>@ann<<}` | One signature counts for both. |
+| `{>><<}` | Nothing. It separates characters that would otherwise be read as a mark's own, or parts a comment from the mark before it, or a deletion from an insertion. |
 
 Marks can span lines and nest to any depth, but are plain text inside a comment. A comment is
 attached to the change or highlight that it follows, or else to the passage before it. Settling a
@@ -46,6 +47,18 @@ CriticMarkup, whose marks these are, has no way to write an author, so a name go
 where other tools pass over it. One unbroken word after the `@` is read as a name, even in
 `{>>@bob...<<}` or `{>>@李明请看<<}`. The colon after a name can be `:` or the full-width `：`. The
 first of either ends the name, and any later one is among the words.
+
+A deletion that has no signature of its own, and is directly followed by a signed insertion, has
+that insertion's author. So both marks in `{--quick--}{++sly++}{>>@ann<<}` are Ann's. Nothing may
+lie between the two, not even a space, a comment or a separator. The insertion may be signed in any
+way, and the pair may be at any depth. No other pair shares a signature, and the marks inside this
+one don't. They're still two marks, each with its own id and comments, and each is settled by
+itself.
+
+Settling, saving and making marks never change a pending mark's author. If you accept just that
+insertion, the deletion is given a signature of its own, and the marked text is
+`{--quick--}{>>@ann<<}sly`. The same happens if a new mark or a reply comes between the two. And if a
+deletion that has no author comes to be directly before a signed insertion, a separator parts them.
 
 A mark that's inside a change depends on it, and is dropped if the text around it goes. You can
 settle the inner mark first, but it's still dropped in that case.
@@ -169,6 +182,7 @@ Spans are in the old revised text, and may be in any order. Reasons and words ar
   first and last characters, with that mark's signature and comments.
 - If a new mark would part an older one from its signature or comments, they all move up over the
   spaces to join it. A comment about a passage stays about a passage.
+- An older deletion keeps its author, or its lack of one, by a signature or a separator if need be.
 
 The whole call fails with an `Objection`: `:broken_marks` if the document has problems,
 `:invalid_name` if the author wouldn't be read as a name, or `:bad_request(index, flaw)`.
@@ -187,7 +201,8 @@ at once. 100,000 on a text of 15 MB take about a second.
 
 ## What's proved
 These hold for every text, whenever the calls return. proved.stet and reviewmarks.stet state them,
-and version.stet those about mapping. Each is about the marks and comments that the parser found.
+version.stet those about mapping, and finder.stet those about authors. Each is about the marks and
+comments that the parser found.
 
 **Unclosed marks**
 - Every mark that's found is whole: the source has its opener, its closer and any arrow just where
@@ -209,7 +224,14 @@ and version.stet those about mapping. Each is about the marks and comments that 
 - At any stage, each view has just the bytes that the table of views gives it, once each and in
   order.
 - In those two rules, the marked text may also have separators. It has none if the rest of it has no
-  opener, closer or `~>`.
+  opener, closer or `~>`. While a deletion that has an author is pending, it may have added
+  signatures too.
+
+**Authors**
+- The parser never leaves a deletion without an author directly before an insertion that has one.
+- Sharing signatures gives such a deletion the insertion's author, and changes nothing else. So a
+  deletion that was found to have its own signature keeps that author. Finding each mark's own
+  signature is only tested.
 
 **Settling**
 - `dependencies` lists just the changes that a mark is inside, innermost first, with the decision
@@ -246,8 +268,10 @@ Parsing, making a version and listing a mark's dependencies never loop forever.
 - A comment's words, author and subject, and which comments are signatures. These and the point
   above are compared with a slow reader in tests/reader.tests, on whole and broken texts.
   tests/languages.tests tries names and replies in other scripts.
-- That the marked text has separators wherever it needs them, and so means the same when it's parsed
-  again, even if it's made of scraps of marks.
+- That the marked text has separators and signatures wherever it needs them, and so means the same
+  when it's parsed again, with the same authors, even if it's made of scraps of marks.
+- That changing who signed a mark leaves the original, current and revised texts as they were.
+  tests/signing.tests tries that on drawn texts.
 - That making marks gives the right revised and original texts, and that neither making nor settling
   them harms an older mark. tests/harmless.tests checks those, and carrying a position over.
 - Where new marks go, their ids, and which spans overlap. These are compared with a slow model in
