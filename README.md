@@ -57,7 +57,7 @@ itself.
 
 Settling, saving and making marks never change a pending mark's author. If you accept just that
 insertion, the deletion is given a signature of its own, and the marked text is
-`{--quick--}{>>@ann<<}sly`. The same happens if a new mark or a reply comes between the two. And if a
+`{--quick--}{>>@ann<<}sly`. The same happens if a new mark or a reply comes between the two. If a
 deletion that has no author comes to be directly before a signed insertion, a separator parts them.
 
 A mark that's inside a change depends on it, and is dropped if the text around it goes. You can
