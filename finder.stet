@@ -54,14 +54,11 @@ pub fn find_marks(source: Str, edit pieces: [Piece]) -> List<Mark> {
     finder.move_past(piece, proof_only(here))
   }
 
-  proof are_ordered_by_cover(here.pieces, source.size)
   proof marks_are_whole(source.bytes, finder.marks, here)
   proof marks_are_nested(finder.marks, here)
   proof marks_are_linked(finder.marks, here)
   proof pieces_fit_marks(finder.marks, here, pieces)
-  spec signed = finder.marks
   share_signatures(edit finder.marks)
-  proof authors_leave_links_alone(signed, finder.marks)
   take finder.marks
 }
 

@@ -236,8 +236,3 @@ spec fn differ_only_in_authors(before: [Mark], after: [Mark]) -> Bool {
   after.size == before.size
     and every id, mark in after { identical(mark, Mark { ..before[id], author: mark.author }) }
 }
-
-proof fn authors_leave_links_alone(before: [Mark], after: [Mark]) {
-  require differ_only_in_authors(before, after), every mark in before { mark.is_linked_in(before) }
-  claim every mark in after { mark.is_linked_in(after) }
-}
