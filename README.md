@@ -201,14 +201,17 @@ at once. 100,000 on a text of 15 MB take about a second.
 
 ## What's proved
 These hold for every text, whenever the calls return. proved.stet and reviewmarks.stet state them,
-version.stet those about mapping, and finder.stet those about authors. Each is about the marks and
-comments that the parser found.
+version.stet those about mapping, and finder.stet those about authors.
+
+Each rule is about the marks, comments and signatures that the parser found. Finding the right ones
+is only tested, so a parser that called every mark broken would still meet these rules.
 
 **Unclosed marks**
 - Every mark that's found is whole: the source has its opener, its closer and any arrow just where
   its spans say. Marks nest properly, and no two share a closer.
-- Every opener outside a comment either begins such a mark or is reported. One that has no closer
-  after it is always reported.
+- Every opener outside a comment either begins such a mark or is reported. It's always reported if
+  no closer of its kind comes anywhere after it. But a later look-alike can close it, and then text
+  can be lost with no warning, as "Broken marks" explains.
 - Every view has each byte that's outside the whole marks and the closed comments, whatever has been
   settled. An opener that's reported as unclosed is never inside one of those. All the text after
   the last closer is kept.
@@ -223,15 +226,16 @@ comments that the parser found.
   what the revised text was.
 - At any stage, each view has just the bytes that the table of views gives it, once each and in
   order.
-- In those two rules, the marked text may also have separators. It has none if the rest of it has no
-  opener, closer or `~>`. While a deletion that has an author is pending, it may have added
-  signatures too.
+- The marked text is the one exception to the last two rules. It may also have separators, and while
+  a deletion that has an author is pending, added signatures. It has neither if the rest of it has
+  no opener, closer or `~>`. Where they go, and whose names they have, is only tested.
 
 **Authors**
-- The parser never leaves a deletion without an author directly before an insertion that has one.
-- Sharing signatures gives such a deletion the insertion's author, and changes nothing else. So a
-  deletion that was found to have its own signature keeps that author. Finding each mark's own
-  signature is only tested.
+- One step of parsing shares signatures. If a deletion has no author, that step gives it the author
+  of an insertion that's directly after it. It changes nothing else, so a deletion that has its own
+  signature keeps that author. Only that step is proved. That the parsed document has the right
+  authors is tested.
+- Settling never changes a mark's author. That authors survive a save or `annotate` is only tested.
 
 **Settling**
 - `dependencies` lists just the changes that a mark is inside, innermost first, with the decision
@@ -240,7 +244,7 @@ comments that the parser found.
   rejecting an insertion drops every mark inside it.
 - Two marks are independent exactly when neither is a comment on the other or among its
   dependencies. Two such marks that are pending can be settled in either order, and leave identical
-  documents.
+  documents. With a save between the two, that's only tested.
 - `settle` succeeds exactly when the mark is pending, and changes the status of no other mark but
   those that it drops. A refusal changes nothing. `settle_all` settles each pending mark that it
   doesn't drop, and drops only what those decisions drop.
@@ -249,22 +253,22 @@ comments that the parser found.
 - If two versions of one source both have a byte of it, a position that leans toward it maps to the
   same side of the same byte, whatever has been settled in each. A span maps likewise if both
   versions have its first and last bytes.
-- If a span has the whole of its version's only side of a replacement, and the target has only the
-  other, the mapped span has all that the target has of it.
+- Say that one version has only the old text of a replacement, and another only the new. If you select
+  all that one of them has of it, and that isn't empty, the mapped span has all that the other has.
 - Mapping gives none exactly when an offset is outside the text or inside a character, or the two
   sources have different SHA-256 hashes. That different texts have different hashes is assumed.
 
 **Making marks**
 - `annotate` fails if the document has problems, or a reply's mark isn't pending. If it succeeds,
-  there's a list of ids for each request, and every mark in the new document is pending. The rest of
-  what it does is only tested.
+  there's a list of ids for each request, and every mark in the new document is pending. The rest is
+  only tested, including that it makes your edits and leaves the other text and marks unharmed.
 
 Parsing, making a version and listing a mark's dependencies never loop forever.
 
 ## What's only tested
 - That a well-formed mark is found, ends at the first closer that's its own, and isn't reported as
-  broken. A parser that reported every token would meet the claims above. Stray closers,
-  replacements with several arrows, and the line and column of a problem are only tested too.
+  broken. Stray closers, replacements with several arrows, and the line and column of a problem are
+  only tested too.
 - A comment's words, author and subject, and which comments are signatures. These and the point
   above are compared with a slow reader in tests/reader.tests, on whole and broken texts.
   tests/languages.tests tries names and replies in other scripts.
