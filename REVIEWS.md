@@ -43,3 +43,48 @@ Each of these follows README.md or NOTES.md, but could hurt a user. The worst is
    by "李明请看". In `{++c++}{>>@todo<<}{>>@ann<<}`, the author is "todo". But `{>>@o'brien<<}`, with
    the keyboard's apostrophe, signs nothing, though `{>>@O’Brien<<}` does. Settling by author misses
    all of these marks. Should `'` be allowed in a name?
+
+## 2027-01-08, at 3a143ce
+No bug was found. This review looked where the one above didn't, and its five points still stand.
+
+### What was tried
+All of it went through callers in another project, which isn't committed.
+- Mapping, against a model of the rules in README.md and NOTES.md that knows where each byte came
+  from. Some 145,000 nested texts were each settled in two ways, and every position and span was
+  mapped between six random pairs of views. All of the answers agreed.
+- 240,000 texts made with scraps of marks, most of them broken. Each problem had the right line and
+  column. In 150,000, two independent marks were settled in both orders with a save after each. The
+  texts and marks agreed, apart from point 4 below, and unclosed marks were still reported.
+- 210,000 calls to `annotate`, some of which inserted the document into itself or tried to forge a
+  signature. Positions carried over correctly in README.md's way. Reversing the list never changed
+  whether it was refused, and each pair that was said to overlap was also refused by itself.
+- Every Unicode character as a name, an edit's text, a reason, and the gap before a comment.
+- Two million mappings on each of ten large texts, of up to 10 MB, which took about 2 s at most.
+  `is_independent_of` takes a step for each of a mark's comments, so comparing a mark with all of
+  its 400,000 comments took 12 s. No real thread is that long.
+
+### For the owner to decide
+Each of these follows README.md or NOTES.md, but could hurt a user. The worst is first.
+
+1. **A correction can outlive the suggestion that it corrects.** In `Go.{++ See {==teh==} cat++}`,
+   have `annotate` change "teh cat" to "the dog". The highlight cuts the edit, so the new words go
+   after the older insertion. Reject that insertion, and the revised text is "Go.the dog". Without
+   the highlight it's "Go.". Should the new text stay inside a mark that has the edit's whole span?
+2. **Keeping a text can lose the comment on it.** Rejecting the deletion in
+   `{--{>>Legal needs this<<}Old.--}` drops the comment, while it's kept if it comes after "Old.".
+   Likewise, `dependencies` says that the comment in `{++{>>Check this<<}Sales rose.++}` needs the
+   insertion to be accepted, but accepting drops it too. Should a comment that has words, at the
+   start of a mark's text, stay with that text?
+3. **The start of a replacement maps to the end of the old words.** In `The {~~quick~>sly~~} fox`,
+   `map_position` takes the start of "sly" in the revised text to byte 9 of the original, which is
+   after "quick". The other way, the start of "quick" does go to the start of "sly". So a cursor
+   moves past the word when the view is switched. Should the start of one side map to the other's?
+4. **With a save between, the order can decide whether a text parses.** Parse
+   `{==a {++x==}y++}==}` leniently, and accept both marks, saving after each. If the insertion goes
+   first, the marked text is `a x={>><<}=}y`, which parses. If the highlight does, it's `a x==}y`,
+   which has a stray closer. The other views agree, but rule 2 leads a user to expect no difference.
+   Should the rule say that separators may differ?
+5. **Ordinary code stops `annotate`.** `for(;;){i++} teh` has no mark, but `{i++}` is a stray closer,
+   so a spelling checker's whole call is refused. And once the deletion in `a {--b ++} c--} d` is
+   accepted, it's still refused for the closer that has gone, until the text is saved and parsed
+   again. Should stray closers be allowed, or a call be added that escapes a plain text?
