@@ -48,6 +48,30 @@ test "an edit that an older mark cuts is a deletion for each stretch, and then a
     == `a {++big{++,++}{>>@ann<<} red++}{>>@bob<<}{++dish++}{>>@ann<<} fox`
 }
 
+test "the new text of a cut edit stays inside the older mark that has all of its words" {
+  made = annotated(`Go.{++ See {==teh==} cat++}`, [change(8, 15, "the dog"), change(15, 15, "!")])
+  expect made.document.source
+    == `Go.{++ See {=={--teh--}{>>@ann<<}==}{-- cat--}{>>@ann<<}{++the dog++}{>>@ann<<}++}`
+      + `{++!++}{>>@ann<<}`
+  expect made.ids == [[2, 3, 4], [5]]
+
+  var document = copy made.document
+  document.settle(0, :reject)
+  expect document.text(:revised) == "Go.!"
+}
+
+test "it goes just before the closer, in a replacement or a highlight too" {
+  var document = annotated(`{~~x~>a{++b++}{--c--}~~}`, [change(0, 2, "d", "why")]).document
+  expect document.source
+    == `{~~x~>{--a--}{>>@ann<<}{++{--b--}{>>@ann<<}++}{--c--}{>><<}`
+      + `{++d++}{>>@ann<<}{>>@ann: why<<}~~}`
+  document.settle(0, :reject)
+  expect document.text(:marked) == "x"
+
+  expect source_after(`{==a{++b++}==}c`, [change(0, 2, "d")])
+    == `{=={--a--}{>>@ann<<}{++{--b--}{>>@ann<<}++}{++d++}{>>@ann<<}==}c`
+}
+
 test "marks are made in the text that's left after settling" {
   var document = parse(`{++a ++}{--big --}fox`)
   document.settle(0, :accept)
