@@ -1,7 +1,7 @@
-// Checks the two rules that must always hold when marks are made, and that positions carry over.
+// Checks the rules that must always hold when marks are made, and that positions carry over.
 // Nothing here knows where a new mark should go.
 
-import reviewmarks { Decision, Document, Edit, Request, parse }
+import reviewmarks { Decision, Document, Edit, Request, Span, parse }
 import ./drawn { Picks, Steps, Wishes, document_of, pending_ids, requests_of }
 
 // Leaves out each request that overlaps an earlier one.
@@ -84,6 +84,41 @@ test "older marks are unchanged as the new ones are settled, even with a save af
     if saved_ids.is_empty() { break }
     (pick, decision) = decisions[turn % 5]
     after.settle(pending[saved_ids[Int(pick) % saved_ids.size]], decision)
+  }
+}
+
+// Returns the span of the revised text that rejecting a mark would take out.
+fn added_by(document: Document, id: Int) -> Span? {
+  added = try document.marks()[id].discarded_by(:reject)
+  document.version(:source).map_span(added, document.version(:revised))
+}
+
+fn rejecting(take document: Document, id: Int) -> Document {
+  document.settle(id, :reject)
+  document
+}
+
+test "rejecting an older change leaves nothing of an edit to words that were all inside it" (
+  steps: Steps,
+  picks: Picks,
+) {
+  before = document_of(steps, picks)
+  revised = before.text(:revised)
+  for order, id in pending_ids(before) {
+    added = added_by(before, id) else continue
+    expected = rejecting(before, id).text(:revised)
+    for start in added.start..added.end {
+      for end in start + 1..=added.end {
+        span = Span { start, end }
+        if not span.fits(revised) { continue }
+
+        made = before.annotate("ann", [:edit(Edit { span, text: "new", reason: "why" })])
+        older = pending_ids(made.document).filter(other => not made.ids[0].has(other))
+        after = rejecting(made.document, older[order])
+        expect after.text(:revised) == expected
+        expect made.ids[0].all(new_id => after.status(new_id) == :dropped)
+      }
+    }
   }
 }
 

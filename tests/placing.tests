@@ -133,6 +133,15 @@ fn insertion(atoms: [Atom], change: Edit, request: Int) -> NewMark {
     at = if outside is some(id) { opener_of(atoms, id) } else { next }
   }
 
+  if not change.span.is_empty() {
+    first = atoms[first_in(atoms, change.span)].around
+    last = last_in(atoms, change.span)
+    if atoms[last].around.last_where(id => first.has(id)) is some(id) {
+      closer = closer_of(atoms, id)
+      if not atoms[last + 1..closer].any(atom => atom.role is :char(some(_))) { at = closer }
+    }
+  }
+
   NewMark { start: at, end: at, opener: `{++`, closer: "{change.text}++}", request }
 }
 
