@@ -25,6 +25,7 @@
     its author, its words, or which marks it's attached to or depends on.
 11. A deletion that has its own signature keeps that author, whoever signed the insertion after it.
 12. Who signed a mark makes no difference to the original, current or revised text.
+13. If I reject an older insertion, nothing is left of an edit to words that were all inside it.
 
 ## Other rules that a user would notice
 - A comment is attached to a mark only if nothing but spaces, tabs and other comments lies between
@@ -71,7 +72,8 @@
 - A refusal names the first request in the list that's wrong by itself. If there's none, it names
   the later in the list of two that overlap, along with the other.
 - An insertion comes before an edit or a highlight that begins at its place, and after a highlight
-  that ends there. It also comes after older marks there that have no revised text.
+  that ends there. It also comes after older marks there that have no revised text, unless it's the
+  new text of a cut edit, and would have to leave an older mark to do so.
 - A comment that moves up to its mark doesn't cut an edit's span. Deleting " b" from
   `{++a++} {>>why<<}b` makes one deletion.
 - A highlight that widens over a mark doesn't take in the spaces before that mark's comments. The

@@ -175,9 +175,12 @@ Spans are in the old revised text, and may be in any order. Reasons and words ar
 - A deletion or a replacement goes tightly round its text, inside any marks that the text is in, and
   never round an older mark or comment. If those cut the span, each stretch gets its own deletion,
   and any new text is an insertion at the span's end.
-- An insertion goes inside an older mark only if that has the characters on both sides of it. It
-  comes after any deletions and comments at its place. Insertions at one place follow any edit that
-  ends there, in the list's order.
+- That insertion stays inside every older mark that has the span's first and last characters, so
+  rejecting a suggestion takes its corrections with it. If the span ends with the last revised
+  character of the innermost such mark, the insertion goes just before that mark's closer.
+- Any other insertion goes inside an older mark only if that has the characters on both sides of it.
+  It comes after any deletions and comments at its place. Insertions at one place follow any edit
+  that ends there, in the list's order.
 - A highlight is never cut. It widens to take in the whole of any mark that has just one of its
   first and last characters, with that mark's signature and comments.
 - If a new mark would part an older one from its signature or comments, they all move up over the
@@ -277,7 +280,8 @@ Parsing, making a version and listing a mark's dependencies never loop forever.
 - That changing who signed a mark leaves the original, current and revised texts as they were.
   tests/signing.tests tries that on drawn texts.
 - That making marks gives the right revised and original texts, and that neither making nor settling
-  them harms an older mark. tests/harmless.tests checks those, and carrying a position over.
+  them harms an older mark. tests/harmless.tests checks those, carrying a position over, and that
+  rejecting an older change leaves nothing of an edit inside it.
 - Where new marks go, their ids, and which spans overlap. These are compared with a slow model in
   tests/placing.tests. The other refusals are tried in tests/annotating.tests.
 - Where a position goes if the target lacks its text, and that mapped positions keep their order and

@@ -6,6 +6,8 @@ import ./pieces { Piece }
 import ./span { Span }
 import ./threads { thread_ends }
 
+const closer_size = 3
+
 // A piece of the source that the revised text has.
 type Run {
   span: Span,      // In the revised text.
@@ -92,11 +94,30 @@ pub fn Layout.new(source: Str, pieces: [Piece], marks: [Mark]) -> Layout {
   }
 }
 
-// Returns where in the source an insertion goes. That's as late as it can be without entering a
-// mark that lacks the character on either side.
-pub fn Layout.insertion_point(self, position: Size) -> Size {
-  run = @runs.get(@run_with(position)) else return @source.size
-  if position == run.span.start { run.entry } else { run.in_source(position) }
+// Returns where in the source the new text for a span goes. That's as late as it can be without
+// leaving a mark that has the whole span, or entering one that lacks the character on either side.
+pub fn Layout.insertion_point(self, span: Span) -> Size {
+  if @innermost_around(span) is some(mark) and mark.revised.end == span.end {
+    return mark.source.end - closer_size
+  }
+
+  run = @runs.get(@run_with(span.end)) else return @source.size
+  if span.end == run.span.start { run.entry } else { run.in_source(span.end) }
+}
+
+// Returns the innermost mark that has a span's first and last characters. It takes a step for each
+// mark that has only the last, and spans that don't overlap have no such mark in common.
+fn Layout.innermost_around(self, span: Span) -> Extent? {
+  if span.is_empty() { return none }
+
+  var around = @runs[@run_with(span.end - 1)].innermost
+  while around is some(id) {
+    branch = @branches.get(id) else panic("every mark is closed")
+    if branch.extent.revised.has(span.start) { return branch.extent }
+    around = branch.outer
+  }
+
+  none
 }
 
 // Returns where in the source a reply to a pending mark goes, which is at the end of a piece.

@@ -87,7 +87,7 @@ fn Planner.add_edit(edit self, change: Edit) {
   } else {
     for stretch in stretches { @surround(stretch, :deletion) }
     if not change.text.is_empty() {
-      at = @layout.insertion_point(change.span.end)
+      at = @layout.insertion_point(change.span)
       @add(at, :token(:opener(:insertion)))
       @add(at, :text(change.text))
       @close(at, :insertion)

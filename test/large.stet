@@ -145,6 +145,9 @@ fn check_hard_requests(limit: Duration) {
   check_requests("edits down a nest", limit, steps, added, n => change(2 * n, 2 * n + 2, "b"))
   check_requests("edits of everything", limit, steps, none, _ => change(0, copies, ""))
 
+  cut = `{++`.repeat(copies) + `{++a{==a==}++}`.repeat(request_count) + `++}`.repeat(copies)
+  check_requests("edits that end marks", limit, cut, added, n => change(2 * n, 2 * n + 2, "b"))
+
   thread = `{++a++}` + ` {>>b<<}`.repeat(copies)
   spaces = " ".repeat(copies)
   check_requests("replies in one thread", limit, thread, "a{spaces}", n => reply(n))
