@@ -166,6 +166,17 @@ test "any other comment is attached to the passage before it" {
   expect parse(`{>>a<<}b`).summary() == ["'a' on ''"]
 }
 
+test "a passage runs on over a mark's comments and their line breaks, but not over a passage's" {
+  expect parse("\{==a==}\{>>x\ny<<} b\{>>p<<} c\{>>q<<}").summary()[2..]
+    == ["'p' on '\{==a==}\{>>x\ny<<} b'", "'q' on 'c'"]
+}
+
+test "a passage never begins or ends with a signature or a mark's comment" {
+  expect parse(`a {++b++}{>>@ann<<}{>><<}{>>p<<}`).summary()[1] == `'p' on 'a {++b++}'`
+  expect parse("a\n\{++b++}\{>>why<<}\n\{>>p<<}").summary()[2] == `'p' on '{++b++}'`
+  expect parse("a\n\{++++}\{>>why<<}\n\{>>p<<}").summary()[2] == "'p' on 'a'"
+}
+
 test "a separator parts a comment or a signature from the mark before it" {
   expect parse(`{++a++}{>><<}{>>b<<}`).summary() == ["add a", `'b' on '{++a++}'`]
   expect parse(`{++a++}{>><<} {>>@ann<<}`).summary() == ["add a", `ann: '' on '{++a++}'`]

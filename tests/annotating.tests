@@ -88,6 +88,20 @@ test "a comment about a passage isn't taken by a new mark, or by the older one b
   expect marked_after_accepting(made.document, 1) == `{++a++} {>><<}{>>why<<}`
 }
 
+test "a correction leaves a comment about the whole of its sentence" {
+  document =
+    annotated(`The sky is gren.{>>cite this<<}`, [change(11, 15, "green", "typo")]).document
+  sentence = `The sky is {~~gren~>green~~}{>>@ann<<}{>>@ann: typo<<}.`
+  expect document.source == sentence + `{>>cite this<<}`
+
+  :comment(_, :passage(passage)) = document.marks()[2].body else panic("a comment on a passage")
+  expect document.quote(passage) == sentence
+
+  revised = document.version(:revised)
+  expect document.version(:source).map_span(passage, revised)?.text_in(revised.text)
+    == "The sky is green."
+}
+
 test "a mark's signature and comments move up if a new mark would part them from it" {
   expect source_after(`{++a++} {>>why<<}b`, [change(1, 2, "")])
     == `{++a++}{>>why<<}{-- --}{>>@ann<<}b`
