@@ -130,7 +130,8 @@ fn Reader.passage(self, comment: Span) -> Str {
 }
 
 fn Reader.ends_passage(self, at: Size) -> Bool {
-  @source[at] == '\n' or @comments.any(comment => comment.size() > 6 and is_within(comment, at))
+  comment = @comments.first_where(comment => is_within(comment, at)) else return @source[at] == '\n'
+  comment.size() > 6 and @subject(comment) is none
 }
 
 fn Reader.is_in_token(self, at: Size) -> Bool {
@@ -334,6 +335,37 @@ test "a comment's passage has the last text before it" (steps: Steps, has_lone_t
       .filled_by(mark.span.start, at => at)
       .find_last_where(at => not reader.is_blank(at) and not reader.is_in_token(at))
     if last is some(at) { expect passage.has(at) } else { expect passage.is_empty() }
+  }
+}
+
+fn passages_in(document: Document) -> List<Span> {
+  document.marks().filter_map(mark => if mark.body is :comment(_, :passage(passage)) {
+    some(passage)
+  } else {
+    none
+  })
+}
+
+// Nor does this. It tries each place where a comment would be attached to a mark.
+test "signing a mark, or commenting on it, never changes another comment's passage" (
+  steps: Steps,
+  has_lone_tokens: Bool,
+) {
+  source = compose(steps, has_lone_tokens)
+  reader = read(source)
+  attached =
+    reader.comments.filter(comment => comment.size() > 6 and reader.subject(comment) is not none)
+
+  before = passages_in(parse_lenient(source))
+  for Span { end: at, .. } in reader.found.flat_map(mark => mark.tokens) + attached {
+    for added in [`{>>@z<<}`, "\{>>@z: two\nlines<<}"] {
+      expected = before.map(passage => Span {
+        start: passage.start + if at <= passage.start { added.size } else { 0 },
+        end: passage.end + if at < passage.end { added.size } else { 0 },
+      })
+
+      expect passages_in(parse_lenient("{source[..at]}{added}{source[at..]}")) == expected
+    }
   }
 }
 
