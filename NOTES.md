@@ -26,14 +26,17 @@
 11. A deletion that has its own signature keeps that author, whoever signed the insertion after it.
 12. Who signed a mark makes no difference to the original, current or revised text.
 13. If I reject an older insertion, nothing is left of an edit to words that were all inside it.
+14. Signing a mark, or commenting on it, never changes which text another comment is about.
 
 ## Other rules that a user would notice
 - A comment is attached to a mark only if nothing but spaces, tabs and other comments lies between
   them. A separator parts them as a word does, and that goes for a signature too. A comment at the
   very start of a mark's text is attached to that mark.
 - Any other comment's passage is the last line before it that has text, back to the start of that
-  line or to an earlier comment, without the whitespace around it. It includes the tokens of any
-  marks there, but those alone don't count as text. At the top of a text it's empty.
+  line or to an earlier comment about a passage, without the whitespace around it. It includes the
+  tokens of any marks there, but those alone don't count as text. At the top of a text it's empty.
+- A signature, or a comment that's attached to a mark, doesn't count as text, and a line break
+  inside it doesn't start a line. A passage may have one in it, but never begins or ends with one.
 - A name is one word, of letters, accents and digits in any script, `_ - . + @ ’ · ・` and the
   zero-width joiner and non-joiner. `{>>@bob look<<}` has no colon, so it's a comment with no
   author.

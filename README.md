@@ -43,6 +43,11 @@ change drops its comments. But a comment on the line after a change is about the
 outlives the change, so that a reviewer's words aren't lost. If that passage is deleted, the comment
 is attached to the text before it once you save and parse again.
 
+A passage runs on over signatures and the comments on marks, so correcting a word leaves a comment
+about its whole sentence. But a comment about a passage ends one. So text that's inserted between
+two such comments becomes the later one's passage: q is about "a" in `a{>>p<<} {>>q<<}`, and about
+the insertion in `a{>>p<<}{++b++}{>><<} {>>q<<}`.
+
 CriticMarkup, whose marks these are, has no way to write an author, so a name goes inside a comment,
 where other tools pass over it. One unbroken word after the `@` is read as a name, even in
 `{>>@bob...<<}` or `{>>@李明请看<<}`. The colon after a name can be `:` or the full-width `：`. The
@@ -274,7 +279,8 @@ Parsing, making a version and listing a mark's dependencies never loop forever.
   only tested too.
 - A comment's words, author and subject, and which comments are signatures. These and the point
   above are compared with a slow reader in tests/reader.tests, on whole and broken texts.
-  tests/languages.tests tries names and replies in other scripts.
+  That file also checks that signing a mark, or commenting on it, changes no other comment's
+  passage. tests/languages.tests tries names and replies in other scripts.
 - That the marked text has separators and signatures wherever it needs them, and so means the same
   when it's parsed again, with the same authors, even if it's made of scraps of marks.
 - That changing who signed a mark leaves the original, current and revised texts as they were.

@@ -49,11 +49,13 @@ pub fn read_comment(source: Str, span: Span) -> Comment {
   Comment { author: none, words: inside }
 }
 
-// The latest passage as a text is read. A passage ends at a line break or a comment, and has no
-// whitespace around it. It may have marks in it, but their tokens alone don't make one.
+// The latest passage as a text is read. A passage ends at a line break or a comment about a
+// passage, and has no whitespace around it. It may have marks in it, but their tokens alone don't
+// make one. It isn't told of their signatures and comments, so it has those only between its other
+// parts.
 pub type Passage { pub readonly span: Span, progress: Progress }
 
-// What has been read since the last line break or comment.
+// What has been read since the last line break or comment about a passage.
 type Progress = blank | tokens_from(Size) | text
 
 pub fn Passage.new() -> Passage { Passage { span: Span.empty_at(0), progress: :blank } }

@@ -178,7 +178,7 @@ fn Finder.move_past(edit self, piece: Piece, here: ProofOnly<Place>) {
 
   match piece.role {
     :separator => @followed = none
-    :comment => @passage.end()
+    :comment => if @followed is none { @passage.end() }
     :markup(_) => {
       @passage.add_token(piece.span)
       @followed = piece.owner

@@ -177,6 +177,12 @@ test "a passage never begins or ends with a signature or a mark's comment" {
   expect parse("a\n\{++++}\{>>why<<}\n\{>>p<<}").summary()[2] == "'p' on 'a'"
 }
 
+test "text that's inserted between two comments about a passage becomes the later one's" {
+  expect parse(`a{>>p<<} {>>q<<}`).summary() == ["'p' on 'a'", "'q' on 'a'"]
+  expect parse(`a{>>p<<}{++b++}{>><<} {>>q<<}`).summary()
+    == ["'p' on 'a'", "add b", `'q' on '{++b++}'`]
+}
+
 test "a separator parts a comment or a signature from the mark before it" {
   expect parse(`{++a++}{>><<}{>>b<<}`).summary() == ["add a", `'b' on '{++a++}'`]
   expect parse(`{++a++}{>><<} {>>@ann<<}`).summary() == ["add a", `ann: '' on '{++a++}'`]
