@@ -33,6 +33,39 @@ test "a position in text that's gone goes to where that text was" {
   expect moved(document.version(:source), `a {-|-big --}café`, revised, lean) == "a |café"
 }
 
+test "a position at an end of some replaced words goes to that end of their replacement" {
+  document = parse(`The {~~quick~>sly~~} fox`)
+  original = document.version(:original)
+  revised = document.version(:revised)
+  lean = each(Lean.all)
+  expect moved(revised, "The |sly fox", original, lean) == "The |quick fox"
+  expect moved(revised, "The sly| fox", original, lean) == "The quick| fox"
+  expect moved(original, "The |quick fox", revised, lean) == "The |sly fox"
+  expect moved(original, "The quick| fox", revised, lean) == "The sly| fox"
+  expect mapped(original, 9, 9, revised) == (7, 7)
+}
+
+test "one inside them doesn't, and nor does one from a version that has both sides" {
+  document = parse(`The {~~quick~>sly~~} fox`)
+  original = document.version(:original)
+  revised = document.version(:revised)
+  lean = each(Lean.all)
+  expect moved(revised, "The s|ly fox", original, lean) == "The quick| fox"
+  expect moved(original, "The quic|k fox", revised, lean) == "The |sly fox"
+  expect mapped(original, 6, 9, revised) == (4, 4)
+  expect document.version(:source).map_position(14, original, lean) == 9
+}
+
+test "the ends of a side with marks in it are those of what each version has" {
+  document = parse(`{++x++}{~~a{~~b~>c~~}~>d{++e++}~~}{++f++}`)
+  original = document.version(:original)
+  revised = document.version(:revised)
+  expect moved(original, "ab|", revised, :left) == "xde|f"
+  expect moved(original, "ab|", revised, :right) == "xdef|"
+  expect moved(revised, "x|def", original, :right) == "|ab"
+  expect moved(revised, "xd|ef", original, :right) == "ab|"
+}
+
 test "a position follows its text as marks are settled" {
   var document = parse(`{{--x--}++ {++new++}`)
   before = document.version(:marked)
@@ -169,6 +202,7 @@ test "a separator beside a replacement isn't part of it" {
 test "a deletion beside an insertion isn't a replacement" {
   document = parse(`{--fox--}{++hen++}`)
   expect mapped(document.version(:original), 0, 3, document.version(:revised)) == (0, 0)
+  expect document.version(:revised).map_position(0, document.version(:original), :right) == 3
 }
 
 test "an empty span comes before what the target has added there" {
