@@ -334,8 +334,26 @@ pub proof fn a_shared_byte_maps_to_itself(
   }
 }
 
-// A span with all of one side of a replacement maps to one with all of the other. `own` is either
-// the old side or the new.
+// Whether one view has only the `own` side of a replacement, and another only the `other`. Either
+// may be the old side.
+spec fn are_opposite_sides(
+  first: Document,
+  from_view: View,
+  own: Span,
+  second: Document,
+  to_view: View,
+  other: Span,
+  id: Size,
+) -> Bool {
+  body = first.marks().get(id)?.body
+  for_from = first.decision_in(from_view, id)
+  for_target = second.decision_in(to_view, id)
+  second.is_same_parse(first)
+    and ((body == :replacement(own, other) and for_from == :reject and for_target == :accept)
+      or (body == :replacement(other, own) and for_from == :accept and for_target == :reject))
+}
+
+// A span with all of one side of a replacement maps to one with all of the other.
 pub proof fn replaced_words_map_to_their_replacement(
   first: Document,
   from_view: View,
@@ -346,14 +364,7 @@ pub proof fn replaced_words_map_to_their_replacement(
   own: Span,
   other: Span,
 ) {
-  require second.is_same_parse(first), id < first.marks().size
-
-  spec body = first.marks()[id].body
-  spec for_from = first.decision_in(from_view, id)
-  spec for_target = second.decision_in(to_view, id)
-
-  require (body == :replacement(own, other) and for_from == :reject and for_target == :accept)
-    or (body == :replacement(other, own) and for_from == :accept and for_target == :reject)
+  require are_opposite_sides(first, from_view, own, second, to_view, other, id)
   require any origin in own.start..own.end { first.shown_bytes(from_view)[origin] }
 
   claim if first.version(from_view) returns from
@@ -372,6 +383,43 @@ pub proof fn replaced_words_map_to_their_replacement(
   prove if second.version(to_view) returns target {
     (every origin in other.start..other.end { not target.has_byte(origin) })
       or any choice in target.chosen() { choice.replacement == whole and choice.discarded == own }
+  }
+}
+
+// A position at the start of one side, leaning right, maps to the start of the other, and one at
+// its end, leaning left, to the end.
+pub proof fn a_cursor_does_not_jump_over_replaced_words(
+  first: Document,
+  from_view: View,
+  here: Size,
+  lean: Lean,
+  second: Document,
+  to_view: View,
+  there: Size,
+  id: Size,
+  own: Span,
+  other: Span,
+) {
+  require are_opposite_sides(first, from_view, own, second, to_view, other, id)
+
+  claim if first.version(from_view) returns from
+      and second.version(to_view) returns target
+      and Span.empty_at(here).fits(from.text)
+      and from.is_edge_of(here, lean, own)
+      and target.is_edge_of(there, lean, other) {
+    from.map_position(here, target, lean) == there
+  }
+
+  spec whole = first.marks()[id].span
+  prove every at in whole.start..whole.end { own.has(at) or not first.shown_bytes(from_view)[at] }
+  prove every at in whole.start..whole.end { other.has(at) or not second.shown_bytes(to_view)[at] }
+  prove if first.version(from_view) returns from and from.is_edge_of(here, lean, own) {
+    from.has_just(own, whole) and from.is_edge_of(here, lean, whole)
+  }
+
+  prove if second.version(to_view) returns target and target.is_edge_of(there, lean, other) {
+    target.is_edge_of(there, lean, whole)
+      and any choice in target.chosen() { choice.replacement == whole and choice.discarded == own }
   }
 }
 

@@ -102,6 +102,19 @@ internal spec fn Version.has_just(self, side: Span, replacement: Span) -> Bool {
     }
 }
 
+// Whether a position leans right on the first byte that this version has from a part of the source,
+// or left on the last.
+internal spec fn Version.is_edge_of(self, position: Int, lean: Lean, part: Span) -> Bool {
+  byte = if lean == :left { position - 1 } else { position }
+  (any origin in part.start..part.end { @copies(byte, origin) }) and every other in 0..@text.size {
+    every origin in part.start..part.end {
+      if @copies(other, origin) {
+        if lean == :left { other <= byte } else { other >= byte }
+      }
+    }
+  }
+}
+
 internal spec fn Version.has_byte(self, origin: Int) -> Bool {
   any position in 0..@text.size { @copies(position, origin) }
 }
@@ -199,6 +212,18 @@ pub fn Version.map_position(self, position: Int, target: Version, lean: Lean = :
     }
   }
 
+  // proved.stet has this in terms of a document's marks.
+  claim if result is some(mapped) {
+    every choice in target.choices {
+      if @has_just(choice.discarded, choice.replacement)
+          and @is_edge_of(position, lean, choice.replacement) {
+        every there in 0..=target.text.size {
+          if target.is_edge_of(there, lean, choice.replacement) { mapped == there }
+        }
+      }
+    }
+  }
+
   if @source_digest != target.source_digest { return none }
   if not 0 <= position <= @text.size or not @text.is_boundary(position) { return none }
   in_source = carry(position, @runs, @origins, @source_size, lean)
@@ -211,6 +236,10 @@ pub fn Version.map_position(self, position: Int, target: Version, lean: Lean = :
 // just its own side, it also includes the whole of the target's.
 pub fn Version.map_span(self, span: Span, target: Version) -> Span? {
   claim (result is not none) == (@source_digest == target.source_digest and span.fits(@text))
+  claim if result is some(mapped) and span.is_empty() {
+    mapped.is_empty() and @map_position(span.start, target, :left) == mapped.start
+  }
+
   claim if result is some(mapped) {
     every first in 0..target.text.size {
       every last in first..target.text.size {

@@ -1,5 +1,6 @@
-// Compares every span of a version with a slow rule that's written from README.md, and maps between
-// documents. The rule builds on the marks and on single positions, which other tests check.
+// Compares every position and span of a version with a slow rule that's written from README.md, and
+// maps between documents. The rule builds on the marks, and on mapping positions to and from the
+// source, which other tests check.
 
 import reviewmarks { Decision, Document, Lean, Span, Version, View, parse_lenient }
 
@@ -63,18 +64,30 @@ fn only_side(document: Document, view: View, id: Int) -> Side? {
   is_new = (view != :original and document.status(id) == :settled(:accept))
     or (view == :revised and is_pending)
   typed = if is_new { added } else { removed }
-  text = by_ends(document.version(:source), typed, document.version(view))
+  source = document.version(:source)
+  text = by_ends(source, typed, source, document.version(view))
   Side { is_new, text: if text.is_empty() { none } else { text } }
 }
 
-// Returns what the target has between a span's first and last characters.
-fn by_ends(from: Version, span: Span, target: Version) -> Span {
-  start = from.map_position(span.start, target, :right) else panic("a position")
-  end = from.map_position(span.end, target, :left) else panic("a position")
-  Span { start: min(start, end), end }
+// The source has both sides of each replacement, so no position that goes through it changes sides.
+fn through(source: Version, from: Version, at: Size, target: Version, lean: Lean) -> Size {
+  in_source = from.map_position(at, source, lean) else panic("a position")
+  source.map_position(in_source, target, lean) else panic("a position")
 }
 
-fn expect_spans_map(first: Document, from_view: View, second: Document, to_view: View) {
+// Returns what the target has between a span's first and last characters.
+fn by_ends(from: Version, span: Span, source: Version, target: Version) -> Span {
+  end = through(source, from, span.end, target, :left)
+  Span { start: min(through(source, from, span.start, target, :right), end), end }
+}
+
+// Pairs one version's text of each replacement with another's, if they have opposite sides.
+fn swaps_of(
+  first: Document,
+  from_view: View,
+  second: Document,
+  to_view: View,
+) -> List<(Span, Span)> {
   var swaps = List<(Span, Span)>()
   for id, _ in first.marks() {
     own = only_side(first, from_view, id) else continue
@@ -84,14 +97,58 @@ fn expect_spans_map(first: Document, from_view: View, second: Document, to_view:
     }
   }
 
+  swaps
+}
+
+fn expect_positions_map(first: Document, from_view: View, second: Document, to_view: View) {
+  swaps = swaps_of(first, from_view, second, to_view)
+  source = first.version(:source)
   from = first.version(from_view)
   target = second.version(to_view)
-  for start in 0..=from.text.size {
-    for end in start..=from.text.size {
+  for at in 0..=from.text.size {
+    if not from.text.is_boundary(at) { continue }
+    for lean in Lean.all {
+      // A position in a separator goes with the character that it leans toward.
+      place = through(source, from, at, from, lean)
+      var expected = through(source, from, at, target, lean)
+      for (own, other) in swaps {
+        if lean == :right and place == own.start { expected = other.start }
+        if lean == :left and place == own.end { expected = other.end }
+      }
+
+      expect from.map_position(at, target, lean) == expected
+      if lean == :left {
+        expect from.map_span(Span.empty_at(at), target) == Span.empty_at(expected)
+      }
+    }
+  }
+}
+
+test "just the positions at the ends of a side go to the ends of the other" (
+  steps: Steps,
+  first_picks: Picks,
+  second_picks: Picks,
+) {
+  source = compose(steps)
+  first = reviewed(source, first_picks)
+  second = reviewed(source, second_picks)
+  for from_view in View.all {
+    for to_view in View.all { expect_positions_map(first, from_view, second, to_view) }
+  }
+}
+
+// The empty spans are tried with the positions.
+fn expect_spans_map(first: Document, from_view: View, second: Document, to_view: View) {
+  swaps = swaps_of(first, from_view, second, to_view)
+  source = first.version(:source)
+  from = first.version(from_view)
+  target = second.version(to_view)
+  for start in 0..from.text.size {
+    for end in start + 1..=from.text.size {
       span = Span { start, end }
       if not span.fits(from.text) { continue }
 
-      var expected = by_ends(from, span, target)
+      var expected = by_ends(from, span, source, target)
       for (own, other) in swaps {
         if own.start < start or own.end > end { continue }
         expected = if expected.is_empty() {

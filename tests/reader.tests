@@ -369,7 +369,26 @@ test "signing a mark, or commenting on it, never changes another comment's passa
   }
 }
 
-test "a position goes to where its neighbor is, or would be" (steps: Steps, lean: Lean) {
+// Returns a position in the source, or else the start or end of a replacement, if the position
+// leans on that end of one version's side, and the other version has something of just the other
+// side.
+fn Reader.swapped(self, in_source: Int, lean: Lean, origins: [Int], kept: [Int]) -> Int {
+  for mark in @found.filter(mark => mark.kind == :replacement) {
+    whole = mark.tokens[0].up_to(mark.tokens[2].end)
+    own = origins.filter(at => is_within(whole, at))
+    other = kept.filter(at => is_within(whole, at))
+    if other.is_empty() or other.any(at => own.has(at)) { continue }
+    if lean == :right and own.first() == in_source { return whole.start }
+    if lean == :left and own.last() == in_source - 1 { return whole.end }
+  }
+
+  in_source
+}
+
+test "a position goes to where its neighbor is, or would be, or to that end of its replacement" (
+  steps: Steps,
+  lean: Lean,
+) {
   source = compose(steps, false)
   reader = read(source)
   document = parse_lenient(source)
@@ -389,7 +408,8 @@ test "a position goes to where its neighbor is, or would be" (steps: Steps, lean
           :right => origins.get(position) else source.size
         }
 
-        expect from.map_position(position, target, lean) == kept.count(at => at < in_source)
+        place = reader.swapped(in_source, lean, origins, kept)
+        expect from.map_position(position, target, lean) == kept.count(at => at < place)
       }
     }
   }
