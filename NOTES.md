@@ -7,6 +7,10 @@
 2. Should a deletion that has no author gain one when a signed insertion comes up to it? For now it
    doesn't, by the same rules, so a separator parts them. That changes one of the owner's cases for
    making marks, which now gives `a {--big --}{>><<}{++sly ++}{>>@ann<<}fox`.
+3. Should a position in a separator, or in a signature that was written, go to an end of a
+   replacement along with the character that it leans toward? The ticket names only the position
+   just beside that character. For now it does, since mapped positions would otherwise fall out of
+   order.
 
 ## Rules that must always hold
 1. If I reject everything, I get the original text back, byte for byte.
@@ -69,7 +73,10 @@
 - A version that shows a replacement's tokens has both of its sides, even if one is empty.
 - What the marked text has of a side includes the pending marks and comments in it, but not a
   separator just before or after it, or a signature that was written at its end.
-- An empty span stays with the character to its left, and so comes before any text added there.
+- An empty span stays with the character to its left, and so comes before any text added there,
+  unless that's the replacement of words that end with that character.
+- A position in a separator maps as the one beside the character that it leans toward does, even if
+  that's at an end of a replacement's side.
 - An edit that changes nothing is still checked, so its span can overlap another, and its reason can
   be refused.
 - A refusal names the first request in the list that's wrong by itself. If there's none, it names

@@ -122,6 +122,11 @@ target has of the other. This goes both ways, and at any depth. So in
 `{~~quick~>sly~~} {~~fox~>hen~~}`, "quick fox" maps to "sly hen" and back, but "quick fo" maps to
 "sly ". A deletion beside an insertion isn't a replacement.
 
+Likewise, a position just before the first of those characters, leaning right, maps to the start of
+what the target has of the other side. One just after the last, leaning left, maps to the end of
+that. So a cursor before "sly" goes to before "quick". An empty span goes where a position that
+leans left does.
+
 Parsing the marked text gives a new document, which numbers its marks and finds its comments'
 passages afresh. Mapping gives none between documents that were parsed from different texts. So to
 cross a save, map to the old one's `:marked`, which is the new one's `:source`, and go on from
@@ -263,6 +268,9 @@ is only tested, so a parser that called every mark broken would still meet these
   versions have its first and last bytes.
 - Say that one version has only the old text of a replacement, and another only the new. If you select
   all that one of them has of it, and that isn't empty, the mapped span has all that the other has.
+- If both have something of it, a position just before what one has, leaning right, maps to just
+  before what the other has. One just after, leaning left, maps to just after.
+- An empty span maps to an empty one, where a position that leans left goes.
 - Mapping gives none exactly when an offset is outside the text or inside a character, or the two
   sources have different SHA-256 hashes. That different texts have different hashes is assumed.
 
@@ -290,10 +298,10 @@ Parsing, making a version and listing a mark's dependencies never loop forever.
   rejecting an older change leaves nothing of an edit inside it.
 - Where new marks go, their ids, and which spans overlap. These are compared with a slow model in
   tests/placing.tests. The other refusals are tried in tests/annotating.tests.
-- Where a position goes if the target lacks its text, and that mapped positions keep their order and
-  never fall inside a character.
+- Where any other position goes if the target lacks its text, and that mapped positions keep their
+  order and never fall inside a character.
 - That a span which begins or ends in text that the target lacks takes in no more than it should.
-  tests/mapping.tests tries every span of small texts.
+  tests/mapping.tests tries every position and span of small texts.
 - That no text makes the package panic or take quadratic time to parse, show, settle or annotate.
   test/large.stet tries one of 15 MB, and several that nest 200,000 deep. It settles them in five
   orders, and sends 100,000 requests at once.

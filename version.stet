@@ -196,7 +196,8 @@ pub fn assemble(source: Str, digest: Digest, parts: [Part], take choices: List<C
 // Returns the place in `target` that matches a byte offset in this version, or none if the offset
 // is outside the text or inside a character, or the versions were parsed from different texts.
 // Marks may have been settled in between. A position in text that the target lacks goes to where
-// that text would be.
+// that text would be. But if each version has just its own side of a replacement, a position that
+// leans into one end of this side goes to that end of the target's.
 pub fn Version.map_position(self, position: Int, target: Version, lean: Lean = :right) -> Size? {
   // The byte that the position stays with is this far before it.
   spec back = if lean == :left { 1 } else { 0 }
@@ -226,14 +227,26 @@ pub fn Version.map_position(self, position: Int, target: Version, lean: Lean = :
 
   if @source_digest != target.source_digest { return none }
   if not 0 <= position <= @text.size or not @text.is_boundary(position) { return none }
-  in_source = carry(position, @runs, @origins, @source_size, lean)
+
+  proof @edges_are_found(position, lean, target)
+  var in_source = carry(position, @runs, @origins, @source_size, lean)
+  neighbor = if lean == :left { in_source - 1 } else { in_source }
+  if target.replacement_discarding(neighbor) is some(replacement) {
+    // If this version has both sides, `own` takes in the tokens, so the position is well inside it.
+    // A position in a separator or a written signature can be outside it.
+    own = @text_between(replacement.start, replacement.end)
+    if lean == :right and position <= own.start { in_source = replacement.start }
+    if lean == :left and position >= own.end { in_source = replacement.end }
+  }
+
   carry(in_source, target.origins, target.runs, target.text.size, lean)
 }
 
 // Returns the span of `target` that matches one of this version, or none if either end can't be
 // mapped. It includes what the target has added inside the span, but not at its ends, and is empty
 // if nothing is left. If the span has the whole of one side of a replacement, and each version has
-// just its own side, it also includes the whole of the target's.
+// just its own side, it also includes the whole of the target's. An empty span goes where a
+// position that leans left does.
 pub fn Version.map_span(self, span: Span, target: Version) -> Span? {
   claim (result is not none) == (@source_digest == target.source_digest and span.fits(@text))
   claim if result is some(mapped) and span.is_empty() {
@@ -260,6 +273,10 @@ pub fn Version.map_span(self, span: Span, target: Version) -> Span? {
   }
 
   if @source_digest != target.source_digest or not span.fits(@text) { return none }
+  if span.is_empty() {
+    return Span.empty_at(try @map_position(span.start, target, :left))
+  }
+
   var start = carry(span.start, @runs, @origins, @source_size, :right)
   var end = carry(span.end, @runs, @origins, @source_size, :left)
 

@@ -199,6 +199,16 @@ test "a separator beside a replacement isn't part of it" {
   expect moved_span(marked, "++", original) == "a"
 }
 
+test "a position in such a separator goes with the character that it leans toward" {
+  var document = parse(`{{~~a~>++-~~}-}`)
+  document.settle(0, :accept)
+  original = document.version(:original)
+  marked = document.version(:marked)
+  expect marked.text == `{{>><<}++-{>><<}-}`
+  expect marked.map_position(each(1..=7), original, :right) == 1
+  expect marked.map_position(each(10..=16), original, :left) == 2
+}
+
 test "a deletion beside an insertion isn't a replacement" {
   document = parse(`{--fox--}{++hen++}`)
   expect mapped(document.version(:original), 0, 3, document.version(:revised)) == (0, 0)

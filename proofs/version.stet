@@ -1,5 +1,5 @@
 // What follows from a version's runs being copies of its origins, and why a span that has the whole
-// of a replacement's side finds that replacement.
+// of a replacement's side, or a position at its edge, finds that replacement.
 
 part of version
 
@@ -97,5 +97,50 @@ proof fn Version.whole_sides_are_found(self, span: Span, choices: [Choice]) {
     }
   } by {
     @whole_side_is_found(span, choice)
+  }
+}
+
+// Where `carry` takes the end of a part of the source that a position with this lean would be at.
+spec fn Version.edge_of(self, part: Span, lean: Lean) -> Int {
+  carry(if lean == :left { part.end } else { part.start }, @origins, @runs, @text.size, lean)
+}
+
+proof fn Version.has_one_edge(self, position: Int, lean: Lean, part: Span) {
+  require @is_edge_of(position, lean, part)
+  claim position == @edge_of(part, lean)
+  claim not @text_between(part.start, part.end).is_empty()
+
+  prove none_is_empty(@runs)
+  prove every i, run in @runs {
+    every at in run.start..run.end { @copies(at, @origins[i].start + at - run.start) }
+  }
+
+  prove not @text_between(part.start, part.end).is_empty()
+
+  @text_between_ends_in_copies(part.start, part.end)
+}
+
+proof fn Version.edges_are_found(self, position: Size, lean: Lean, target: Version) {
+  spec in_source = carry(position, @runs, @origins, @source_size, lean)
+
+  claim every choice in target.choices {
+    whole = choice.replacement
+    if @has_just(choice.discarded, whole) and @is_edge_of(position, lean, whole) {
+      choice.discarded.has(if lean == :left { in_source - 1 } else { in_source })
+        and position == @edge_of(whole, lean)
+        and not @text_between(whole.start, whole.end).is_empty()
+    }
+  } by {
+    @has_one_edge(position, lean, choice.replacement)
+  }
+
+  claim every choice in target.choices {
+    every there in 0..=target.text.size {
+      if target.is_edge_of(there, lean, choice.replacement) {
+        there == target.edge_of(choice.replacement, lean)
+      }
+    }
+  } by {
+    target.has_one_edge(there, lean, choice.replacement)
   }
 }

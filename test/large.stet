@@ -2,7 +2,7 @@
 // the stack, in a careless parser.
 
 import reviewmarks {
-  Decision, Document, Edit, Remark, Reply, Request, Span, Version, View, parse_lenient,
+  Decision, Document, Edit, Lean, Remark, Reply, Request, Span, Version, View, parse_lenient,
 }
 
 const copies = 200_000
@@ -46,6 +46,19 @@ fn spans_grow(from: Version, target: Version) -> Bool {
   true
 }
 
+fn positions_keep_order(from: Version, target: Version) -> Bool {
+  for lean in Lean.all {
+    var previous: Size = 0
+    for at in 0..=min(from.text.size, copies) {
+      mapped = from.map_position(at, target, lean) else return false
+      if mapped < previous { return false }
+      previous = mapped
+    }
+  }
+
+  true
+}
+
 // Returns how long it took, and fails if that's over the limit.
 fn check(
   shape: Str,
@@ -72,9 +85,10 @@ fn check(
     if from.map_span(mark.span, target) != mark.span { fail WrongAnswer { shape, what: "a span" } }
   }
 
-  if not spans_grow(document.version(:original), document.version(:revised))
-      or not spans_grow(document.version(:revised), document.version(:original)) {
-    fail WrongAnswer { shape, what: "a longer span" }
+  for (from_view, to_view) in [(View.original, View.revised), (View.revised, View.original)] {
+    (one, other) = (document.version(from_view), document.version(to_view))
+    if not spans_grow(one, other) { fail WrongAnswer { shape, what: "a longer span" } }
+    if not positions_keep_order(one, other) { fail WrongAnswer { shape, what: "a later position" } }
   }
 
   for (decision, expected) in [(Decision.reject, original), (Decision.accept, revised)] {
