@@ -31,6 +31,7 @@
 12. Who signed a mark makes no difference to the original, current or revised text.
 13. If I reject an older insertion, nothing is left of an edit to words that were all inside it.
 14. Signing a mark, or commenting on it, never changes which text another comment is about.
+15. A selection that crosses a save in README.md's way maps as it would have without the save.
 
 ## Other rules that a user would notice
 - A comment is attached to a mark only if nothing but spaces, tabs and other comments lies between
@@ -72,7 +73,8 @@
   just after the old.
 - A version that shows a replacement's tokens has both of its sides, even if one is empty.
 - What the marked text has of a side includes the pending marks and comments in it, but not a
-  separator just before or after it, or a signature that was written at its end.
+  separator just before or after it, or a signature that was written at its end. Once the text is
+  saved and parsed, that signature is like any other, and is included.
 - An empty span stays with the character to its left, and so comes before any text added there,
   unless that's the replacement of words that end with that character.
 - A position in a separator maps as the one beside the character that it leans toward does, even if

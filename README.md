@@ -128,10 +128,35 @@ that. So a cursor before "sly" goes to before "quick". An empty span goes where 
 leans left does.
 
 Parsing the marked text gives a new document, which numbers its marks and finds its comments'
-passages afresh. Mapping gives none between documents that were parsed from different texts. So to
-cross a save, map to the old one's `:marked`, which is the new one's `:source`, and go on from
-there. Documents that were parsed from the same text, byte for byte, map to each other whatever has
-been settled in each. Texts are told apart by their SHA-256.
+passages afresh. Mapping gives none between documents that were parsed from different texts.
+Documents that were parsed from the same text, byte for byte, map to each other whatever has been
+settled in each. Texts are told apart by their SHA-256.
+
+To cross a save, use a text that both documents have. The old `:current` is the new `:original`, and
+the `:revised` text is the same in both until you settle more. A selection in either of those keeps
+its offsets, and maps on from there as it would have without the save.
+
+```stet
+import review/reviewmarks { Span }
+
+fn main() {
+  var document = reviewmarks.parse(`{++A ++}{~~quick~>sly~~} fox`)
+  document.settle(0, :accept)
+  selection = Span { start: 2, end: 7 }
+  Console.print(selection.text_in(document.text(:current)))  // quick
+
+  // The old current text is the new original, so the selection is the same span there.
+  saved = reviewmarks.parse(document.text(:marked))
+  revised = saved.version(:revised)
+  moved = saved.version(:original).map_span(selection, revised)
+  if moved is some(span) { Console.print(span.text_in(revised.text)) }  // sly
+}
+```
+
+For a selection in any other view, map it before the save, straight to the text that you want it in.
+The old `:marked` is the new `:source`, but don't go through it on the way to another view. It has
+both sides of a pending replacement, so a selection that goes through it loses its replacement, and
+"quick" would come to an empty span.
 
 Parsing and making a version take linear time, and mapping a position or a span takes logarithmic
 time. Settling all of n marks takes O(n log n) time at worst, at once or one at a time in any order.
@@ -291,6 +316,8 @@ Parsing, making a version and listing a mark's dependencies never loop forever.
   passage. tests/languages.tests tries names and replies in other scripts.
 - That the marked text has separators and signatures wherever it needs them, and so means the same
   when it's parsed again, with the same authors, even if it's made of scraps of marks.
+- That a selection which crosses a save maps as it would have without one. tests/saving.tests tries
+  every span of drawn texts.
 - That changing who signed a mark leaves the original, current and revised texts as they were.
   tests/signing.tests tries that on drawn texts.
 - That making marks gives the right revised and original texts, and that neither making nor settling

@@ -31,6 +31,12 @@ stet prove
 
 run_example 2
 diff printed.txt - <<'END'
+quick
+sly
+END
+
+run_example 3
+diff printed.txt - <<'END'
 {~~One~>A~~}{>>@ann<<}{>>@ann: shorter<<} {++sly ++}{>>@ann: Yes.<<}fox
 [[0, 1], [3]]
 2

@@ -1,19 +1,16 @@
 // Carries a selection across a save, in the way that README.md gives.
 
-import reviewmarks { Document, Span, View, parse }
+import reviewmarks { Document, Span, parse }
 import ./drawn { Picks, Steps, document_of, pending_ids }
-
-// Takes a span of the old current text to a view of the document that was saved and parsed.
-fn carried(span: Span, document: Document, saved: Document, view: View) -> Span? {
-  marked = try document.version(:current).map_span(span, document.version(:marked))
-  saved.version(:source).map_span(marked, saved.version(view))
-}
 
 test "a selection of replaced words comes to their replacement after a save" {
   var document = parse(`{++A ++}{~~quick~>sly~~} fox`)
   document.settle(0, :accept)
   saved = parse(document.text(:marked))
-  expect carried(Span { start: 2, end: 7 }, document, saved, :revised) == Span { start: 2, end: 5 }
+  selection = Span { start: 2, end: 7 }
+  expect selection.text_in(document.text(:current)) == "quick"
+  expect saved.version(:original).map_span(selection, saved.version(:revised))
+    == Span { start: 2, end: 5 }
 }
 
 fn spans_in(text: Str) -> List<Span> {
@@ -28,7 +25,8 @@ test "any selection maps as it would have without the save, even if more is sett
 ) {
   document = document_of(steps, picks)
   old_ids = pending_ids(document)
-  var unsaved = copy document, saved = parse(document.text(:marked))
+  just_saved = parse(document.text(:marked))
+  var unsaved = copy document, saved = copy just_saved
   for (pick, decision) in later_picks {
     pending = pending_ids(saved)
     if pending.is_empty() { break }
@@ -37,15 +35,21 @@ test "any selection maps as it would have without the save, even if more is sett
     unsaved.settle(old_ids[id], decision)
   }
 
-  current = document.version(:current)
-  for (view, target) in [
-    (View.source, document.version(:marked)),
-    (View.current, unsaved.version(:current)),
-    (View.revised, unsaved.version(:revised)),
+  for (from, same) in [
+    (document.version(:current), just_saved.version(:original)),
+    (document.version(:revised), just_saved.version(:revised)),
   ] {
-    expect saved.text(view) == target.text
-    for span in spans_in(current.text) {
-      expect carried(span, document, saved, view) == current.map_span(span, target)
+    expect same.text == from.text
+    for (target, new_target) in [
+      (document.version(:marked), saved.version(:source)),
+      (document.version(:current), saved.version(:original)),
+      (unsaved.version(:current), saved.version(:current)),
+      (unsaved.version(:revised), saved.version(:revised)),
+    ] {
+      expect new_target.text == target.text
+      for span in spans_in(from.text) {
+        expect same.map_span(span, new_target) == from.map_span(span, target)
+      }
     }
   }
 }
