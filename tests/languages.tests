@@ -1,6 +1,6 @@
 // Tries reviewers who write in any script, without repeating the rule for names.
 
-import reviewmarks { parse }
+import reviewmarks { Edit, Span, parse }
 import unicode
 
 // Names such as O’Brien, 阿沛·阿旺晋美 and ジョン・スミス have punctuation in them.
@@ -34,4 +34,16 @@ test "a name in any script signs a mark, with any space around it" {
   space = each("", " ", "\u{a0}", "\u{202f}", "\u{3000}")
   document = parse("\{++a++}{space}\{>>{space}@{name}{space}<<}")
   expect document.marks().size == 1 and document.marks()[0].author == name
+}
+
+test "a name can have the keyboard's apostrophe" {
+  document = parse(`{--a--}{++b++}{>>@o'brien<<}{>>@d'arc: it's fine<<}{>>@bob's idea<<}`)
+  expect document.marks().map(mark => mark.author else "-") == ["o'brien", "o'brien", "d'arc", "-"]
+  expect document.marks()[2].body is :comment(words, _) and document.quote(words) == "it's fine"
+  expect document.marks()[3].body is :comment(words, _) and document.quote(words) == "@bob's idea"
+}
+
+test "so can the name that marks are made in" {
+  made = parse("a").annotate("o'brien", [:edit(Edit { span: Span.empty_at(1), text: "b" })])
+  expect made.document.source == `a{++b++}{>>@o'brien<<}`
 }
