@@ -3,11 +3,11 @@
 import reviewmarks { Edit, Span, parse }
 import unicode
 
-// Names such as O’Brien, 阿沛·阿旺晋美 and ジョン・スミス have punctuation in them.
-const name_punctuation = "_-.+@’·・"
+// Names such as O'Brien, O’Brien, 阿沛·阿旺晋美 and ジョン・スミス have punctuation in them.
+const name_punctuation = "_-.+@'’·・"
 
 test "no space, punctuation or symbol makes a reply vanish into a name" {
-  for code in 128..0x20000 {
+  for code in 0..0x20000 {
     c = Char.of(u32(code)) else continue
     if not c.is_space() and not unicode.is_punctuation_or_symbol(c) { continue }
     if name_punctuation.contains("{c}") { continue }
@@ -46,4 +46,16 @@ test "a name can have the keyboard's apostrophe" {
 test "so can the name that marks are made in" {
   made = parse("a").annotate("o'brien", [:edit(Edit { span: Span.empty_at(1), text: "b" })])
   expect made.document.source == `a{++b++}{>>@o'brien<<}`
+}
+
+test "any punctuation that names have, anywhere in one, is kept as typed by each use of a name" {
+  c = each(name_punctuation.char_list())
+  name = each("{c}t", "o{c}Brien", "zoë{c}", "李{c}{c}明")
+  var document = parse("\{--a--}\{++b++}\{>>@{name}<<}\{>>@{name}: c<<}")
+  expect document.marks().map(mark => mark.author) == [name, name, name]
+
+  // The deletion's signature is written by the package, and so are the new mark's and its reason's.
+  document.settle(1, :accept)
+  made = document.annotate(name, [:edit(Edit { span: Span.empty_at(1), text: "d", reason: "e" })])
+  expect made.document.marks().map(mark => mark.author) == [name, name, name]
 }

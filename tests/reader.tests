@@ -146,7 +146,7 @@ fn Reader.said(self, comment: Span) -> (Text?, Text) {
   (before, after) = inside.cut(':')
   (first, rest) = if before.contains("：") { inside.cut_text("：") } else { (before, after) }
   is_name = first.char_list().all(
-    c => "LMN".has(unicode.category(c).label[0]) or "_-.+@’·・\u{200c}\u{200d}".contains("{c}")
+    c => "LMN".has(unicode.category(c).label[0]) or "_-.+@'’·・\u{200c}\u{200d}".contains("{c}")
   )
 
   if first.size < 2 or first[0] != '@' or not is_name { return (none, inside) }
