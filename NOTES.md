@@ -42,9 +42,9 @@
   tokens of any marks there, but those alone don't count as text. At the top of a text it's empty.
 - A signature, or a comment that's attached to a mark, doesn't count as text, and a line break
   inside it doesn't start a line. A passage may have one in it, but never begins or ends with one.
-- A name is one word, of letters, accents and digits in any script, `_ - . + @ ’ · ・` and the
-  zero-width joiner and non-joiner. `{>>@bob look<<}` has no colon, so it's a comment with no
-  author.
+- A name is one word, of letters, accents and digits in any script, `_ - . + @ ' ’ · ・` and the
+  zero-width joiner and non-joiner. It's kept as it's typed, so o'brien and o’brien are two authors.
+  `{>>@bob look<<}` has no colon, so it's a comment with no author.
 - Spaces and whitespace are Unicode's, so they include the no-break and the ideographic space.
 - A reply such as `{>>@bob: no<<}` doesn't make Bob a change's author, and a mark doesn't inherit the
   author of the one around it. Only the first name by itself signs a mark, and later ones are

@@ -50,8 +50,9 @@ the insertion in `a{>>p<<}{++b++}{>><<} {>>q<<}`.
 
 CriticMarkup, whose marks these are, has no way to write an author, so a name goes inside a comment,
 where other tools pass over it. One unbroken word after the `@` is read as a name, even in
-`{>>@bob...<<}` or `{>>@李明请看<<}`. The colon after a name can be `:` or the full-width `：`. The
-first of either ends the name, and any later one is among the words.
+`{>>@bob...<<}` or `{>>@李明请看<<}`. It may have either apostrophe, as in `{>>@o'brien<<}`, and is kept
+as it's typed. The colon after a name can be `:` or the full-width `：`. The first of either ends the
+name, and any later one is among the words.
 
 A deletion that has no signature of its own, and is directly followed by a signed insertion, has
 that insertion's author. So both marks in `{--quick--}{++sly++}{>>@ann<<}` are Ann's. Nothing may

@@ -13,7 +13,7 @@ fn is_name_char(c: Char) -> Bool {
     :decimal_number | :letter_number | :other_number => true
     // Persian and Indic names are spelled with these joiners.
     :format => c is '\u{200c}' | '\u{200d}'
-    else => c is '_' | '-' | '.' | '+' | '@' | '’' | '·' | '・'
+    else => c is '_' | '-' | '.' | '+' | '@' | '\'' | '’' | '·' | '・'
   }
 }
 
