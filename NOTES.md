@@ -1,20 +1,15 @@
 # Notes
 
 ## Open questions about the spec
-1. Should a deletion keep the author that it got from an insertion, once the two are parted? For now
-   it does, as rules 5 and 10 require, so the marked text gains a signature that nobody typed.
-   Accepting just the insertion in `{--a--}{++b++}{>>@ann<<}` leaves `{--a--}{>>@ann<<}b`.
-2. Should a deletion that has no author gain one when a signed insertion comes up to it? For now it
-   doesn't, by the same rules, so a separator parts them. That changes one of the owner's cases for
-   making marks, which now gives `a {--big --}{>><<}{++sly ++}{>>@ann<<}fox`.
-3. Should a position in a separator, or in a signature that was written, go to an end of a
+1. Should a position in a separator, or in a signature that was written, go to an end of a
    replacement along with the character that it leans toward? The ticket names only the position
    just beside that character. For now it does, since mapped positions would otherwise fall out of
    order.
 
 ## Rules that must always hold
 1. If I reject everything, I get the original text back, byte for byte.
-2. The order in which I settle independent suggestions makes no difference to the result.
+2. The order in which I settle independent suggestions makes no difference to the result, apart from
+   the marked text's separators if I save in between.
 3. Rejecting an insertion drops the suggestions inside it, and settling one suggestion never touches
    another that doesn't depend on it.
 4. A mark that someone forgot to close is reported, and costs me no text in any version.

@@ -67,7 +67,9 @@ insertion, the deletion is given a signature of its own, and the marked text is
 deletion that has no author comes to be directly before a signed insertion, a separator parts them.
 
 A mark that's inside a change depends on it, and is dropped if the text around it goes. You can
-settle the inner mark first, but it's still dropped in that case.
+settle the inner mark first, but it's still dropped in that case. A comment at the very start of a
+mark's text, as in `{++{>>Check this<<}Sales rose.++}`, is attached to that mark. So it goes with
+either decision on that mark, whatever its dependencies say.
 
 To write a mark's punctuation as text, split it with `{>><<}`, as in `i+{>><<}+}`. You also need
 that when a mark's text ends with `{`, as in `{++\emph{{>><<}++}`. A separator also parts a comment
@@ -85,6 +87,12 @@ as unclosed too.
 Backticks are nothing special, and a mark may have several paragraphs. So if a mark is left open and
 text that looks like its closer comes later, as in the code `{i--}`, the two make a whole mark, and
 nothing is reported. That goes for a comment too.
+
+With a save between, the order in which you settle marks can change the marked text's separators,
+and so whether a stray closer is still reported. Say that you accept both marks in
+`{==a {++x==}y++}==}`, and save after each. If the insertion goes first, you get `a x={>><<}=}y`,
+which parses. If the highlight does, you get `a x==}y`, which has a stray closer. The other views
+agree.
 
 ## Calls
 | Call | What it does |

@@ -1,4 +1,8 @@
 # Reviews
+The owner has decided all of the points below. These were changed, and README.md and NOTES.md have
+the rules: a passage runs on over signatures, a selection has a way across a save, a name may have
+`'`, a correction stays inside its suggestion, and the ends of a replacement's sides map to each
+other. The rest stay as they were built.
 
 ## 2027-01-08, at 45e9467
 No bug was found.

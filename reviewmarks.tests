@@ -158,6 +158,13 @@ test "a comment at the start of a mark's text is attached to that mark" {
   expect parse(`{~~{++a++}~> {>>b<<}c~~}`).summary()[2] == "'b' on 0"
 }
 
+test "so it goes with either decision on that mark, whatever its dependencies say" {
+  var document = parse(`{++{>>Check this<<}Sales rose.++}`)
+  expect document.dependencies(1) == [needs(0, :accept)]
+  document.settle(0, each(Decision.all))
+  expect document.status(1) == :dropped
+}
+
 test "any other comment is attached to the passage before it" {
   expect parse("One.\r\n  Two, \{>>a<<}\{>>b<<} three. \r\n\r\n\{>>c<<}").summary()
     == ["'a' on 'Two,'", "'b' on 'Two,'", "'c' on 'three.'"]

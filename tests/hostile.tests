@@ -224,6 +224,12 @@ test "independent marks can be settled in either order, even with a save between
   }
 }
 
+test "with a save between, the order can decide whether a stray closer is given a separator" {
+  source = `{==a {++x==}y++}==}`
+  expect settle_in_turn(source, (1, :accept), (0, :accept)) == `a x={>><<}=}y`
+  expect settle_in_turn(source, (0, :accept), (1, :accept)) == `a x==}y`
+}
+
 test "mapped positions keep their order, and never fall inside a character" (
   steps: List<Step>,
   from_view: View,
