@@ -110,13 +110,6 @@ proof fn Version.has_one_edge(self, position: Int, lean: Lean, part: Span) {
   claim position == @edge_of(part, lean)
   claim not @text_between(part.start, part.end).is_empty()
 
-  prove none_is_empty(@runs)
-  prove every i, run in @runs {
-    every at in run.start..run.end { @copies(at, @origins[i].start + at - run.start) }
-  }
-
-  prove not @text_between(part.start, part.end).is_empty()
-
   @text_between_ends_in_copies(part.start, part.end)
 }
 
