@@ -5,6 +5,11 @@
    replacement along with the character that it leans toward? The ticket names only the position
    just beside that character. For now it does, since mapped positions would otherwise fall out of
    order.
+2. Should a span take in a signature that was written at the end of a replacement's side? For now it
+   doesn't, but it does once that signature has been saved. That's an exception to rule 15, if the
+   replacement is settled after the save and the selection is mapped to the marked text. Take
+   `{~~x~>{--a--}{++b++}{>>@ann<<}~~}`, reject the insertion, and accept the replacement. "x" maps
+   to `{--a--}`, or to `{--a--}{>>@ann<<}` with a save between the two.
 
 ## Rules that must always hold
 1. If I reject everything, I get the original text back, byte for byte.
@@ -72,8 +77,8 @@
   saved and parsed, that signature is like any other, and is included.
 - An empty span stays with the character to its left, and so comes before any text added there,
   unless that's the replacement of words that end with that character.
-- A position in a separator maps as the one beside the character that it leans toward does, even if
-  that's at an end of a replacement's side.
+- A position in a separator of the marked text maps as the one beside the character that it leans
+  toward does, even if that's at an end of a replacement's side.
 - An edit that changes nothing is still checked, so its span can overlap another, and its reason can
   be refused.
 - A refusal names the first request in the list that's wrong by itself. If there's none, it names

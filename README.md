@@ -143,7 +143,8 @@ settled in each. Texts are told apart by their SHA-256.
 
 To cross a save, use a text that both documents have. The old `:current` is the new `:original`, and
 the `:revised` text is the same in both until you settle more. A selection in either of those keeps
-its offsets, and maps on from there as it would have without the save.
+its offsets, and maps on from there as it would have without the save. (But a signature that was
+written for the save is then part of the source, so a span of a later marked text may take it in.)
 
 ```stet
 import review/reviewmarks { Span }

@@ -13,6 +13,23 @@ test "a selection of replaced words comes to their replacement after a save" {
     == Span { start: 2, end: 5 }
 }
 
+test "a signature that was written at the end of a side is part of it once it's saved" {
+  var unsaved = parse(`{~~x~>{--a--}{++b++}{>>@ann<<}~~}`)
+  unsaved.settle(2, :reject)
+  saved = parse(unsaved.text(:marked))
+  expect whole_after_accepting(unsaved) == `{--a--}`
+  expect whole_after_accepting(saved) == `{--a--}{>>@ann<<}`
+}
+
+// Returns what the whole original maps to in the marked text, once the first mark is accepted.
+fn whole_after_accepting(take document: Document) -> Text {
+  document.settle(0, :accept)
+  original = document.version(:original)
+  marked = document.version(:marked)
+  span = original.map_span(Span { start: 0, end: original.text.size }, marked) else panic("a span")
+  span.text_in(marked.text)
+}
+
 fn spans_in(text: Str) -> List<Span> {
   places = List.filled_by(text.size + 1, at => at).filter(at => text.is_boundary(at))
   places.flat_map(start => places.filter(end => end >= start).map(end => Span { start, end }))
