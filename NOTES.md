@@ -1,16 +1,5 @@
 # Notes
 
-## Open questions about the spec
-1. Should a position in a separator, or in a signature that was written, go to an end of a
-   replacement along with the character that it leans toward? The ticket names only the position
-   just beside that character. For now it does, since mapped positions would otherwise fall out of
-   order.
-2. Should a span take in a signature that was written at the end of a replacement's side? For now it
-   doesn't, but it does once that signature has been saved. That's an exception to rule 15, if the
-   replacement is settled after the save and the selection is mapped to the marked text. Take
-   `{~~x~>{--a--}{++b++}{>>@ann<<}~~}`, reject the insertion, and accept the replacement. "x" maps
-   to `{--a--}`, or to `{--a--}{>>@ann<<}` with a save between the two.
-
 ## Rules that must always hold
 1. If I reject everything, I get the original text back, byte for byte.
 2. The order in which I settle independent suggestions makes no difference to the result, apart from
@@ -31,7 +20,9 @@
 12. Who signed a mark makes no difference to the original, current or revised text.
 13. If I reject an older insertion, nothing is left of an edit to words that were all inside it.
 14. Signing a mark, or commenting on it, never changes which text another comment is about.
-15. A selection that crosses a save in README.md's way maps as it would have without the save.
+15. A selection that crosses a save in README.md's way maps as it would have without the save. The
+    one exception is a signature that was written at the end of a replacement's side, which a span
+    takes in only once it's saved.
 
 ## Other rules that a user would notice
 - A comment is attached to a mark only if nothing but spaces, tabs and other comments lies between
