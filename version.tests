@@ -66,6 +66,16 @@ test "the ends of a side with marks in it are those of what each version has" {
   expect moved(revised, "xd|ef", original, :right) == "ab|"
 }
 
+test "a side can end in a character of two bytes, with an insertion after it" {
+  document = parse(`{~~café~>thé~~}{++s++}!`)
+  original = document.version(:original)
+  revised = document.version(:revised)
+  expect original.map_position(5, revised, :left) == 4
+  expect original.map_position(5, revised, :right) == 5
+  expect original.map_position(4, revised, each(Lean.all)) is none
+  expect mapped(original, 0, 5, revised) == (0, 4)
+}
+
 test "a position follows its text as marks are settled" {
   var document = parse(`{{--x--}++ {++new++}`)
   before = document.version(:marked)

@@ -22,6 +22,11 @@ test "the marked text has the marks that are still pending" {
   expect after(source, 3, :reject) == `{++a {--b--}{>>@bob<<}++}{>>@ann<<}{>>@cy: ok<<} c`
 }
 
+test "rejecting a deletion drops a comment at the start of its text, and keeps one at the end" {
+  expect after(`{--{>>Keep<<}Old.--}`, 0, :reject) == "Old."
+  expect after(`{--Old.{>>Keep<<}--}`, 0, :reject) == `Old.{>>Keep<<}`
+}
+
 test "text that comes together never makes a mark" {
   expect after(`{{--x--}-- keep -{++x++}-}`, 0, :accept) == `{{>><<}-- keep -{++x++}-}`
   expect after(`{--a-{++x++}-}b--}`, 1, :reject) == `{--a-{>><<}-}b--}`

@@ -72,6 +72,16 @@ test "it goes just before the closer, in a replacement or a highlight too" {
     == `{=={--a--}{>>@ann<<}{++{--b--}{>>@ann<<}++}{++d++}{>>@ann<<}==}c`
 }
 
+test "it leaves an inner mark that has only the last of its words" {
+  made = annotated(`{++a{==b==}c++}`, [change(0, 2, "x")])
+  expect made.document.source == `{++{--a--}{>>@ann<<}{=={--b--}{>>@ann<<}==}{++x++}{>>@ann<<}c++}`
+  expect made.ids == [[1, 3, 4]]
+
+  var document = copy made.document
+  document.settle(0, :reject)
+  expect document.text(:marked) == ""
+}
+
 test "marks are made in the text that's left after settling" {
   var document = parse(`{++a ++}{--big --}fox`)
   document.settle(0, :accept)
@@ -80,6 +90,15 @@ test "marks are made in the text that's left after settling" {
   expect made.ids == [[1]]
   expect made.document.text(:original) == "a big fox"
   expect made.document.text(:revised) == "a sly fox"
+}
+
+test "a deletion doesn't gain a new insertion's author once the comment between them goes" {
+  made = annotated(`{--a--}{>>why<<}b`, [change(0, 0, "x")])
+  expect made.document.source == `{--a--}{>>why<<}{++x++}{>>@ann<<}b`
+
+  marked = marked_after_accepting(made.document, 1)
+  expect marked == `{--a--}{>><<}{++x++}{>>@ann<<}b`
+  expect parse(marked).marks()[0].author is none
 }
 
 test "a comment about a passage isn't taken by a new mark, or by the older one before it" {
@@ -254,6 +273,13 @@ test "a document with problems is refused" {
   expect document.annotate("ann", []) fails :broken_marks([_])
 }
 
+test "a problem in text that has gone is refused until the text is saved" {
+  var document = parse_lenient(`a {--b ++} c--} d`)
+  document.settle(0, :accept)
+  expect document.annotate("ann", [change(0, 1, "A")]) fails :broken_marks([_])
+  expect source_after(document.text(:marked), [change(0, 1, "A")]) == `{~~a~>A~~}{>>@ann<<}  d`
+}
+
 test "a span has to fit the revised text" {
   expect annotated(short, [change(0, 8, "")]) fails :bad_request(0, :span_does_not_fit)
   expect annotated("é", [change(0, 0, "a"), change(1, 1, "")]) fails :bad_request(
@@ -270,6 +296,12 @@ test "spans may touch, but not overlap" {
     change(0, 2, "a "),
   ]) fails :bad_request(2, :overlaps(0))
   expect annotated(short, [change(0, 3, ""), change(3, 4, "")]).ids == [[0, 2], [3]]
+}
+
+test "a request that's wrong by itself is named before any that overlap" {
+  edits: List<Request> = [change(0, 2, "x"), change(1, 3, "y")]
+  expect annotated("abc", edits + [reply(0, "no")]) fails :bad_request(2, :not_pending)
+  expect annotated("abc", edits) fails :bad_request(1, :overlaps(0))
 }
 
 test "a remark needs some text, and words" {

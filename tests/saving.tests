@@ -13,6 +13,15 @@ test "a selection of replaced words comes to their replacement after a save" {
     == Span { start: 2, end: 5 }
 }
 
+test "a selection of new words comes to the old ones, before a save and after it" {
+  var document = parse(`{--Oh, --}{~~quick~>sly~~} fox`)
+  document.settle(0, :reject)
+  saved = parse(document.text(:marked))
+  (sly, quick) = (Span { start: 4, end: 7 }, Span { start: 4, end: 9 })
+  expect document.version(:revised).map_span(sly, document.version(:current)) == quick
+  expect saved.version(:revised).map_span(sly, saved.version(:original)) == quick
+}
+
 test "a signature that was written at the end of a side is part of it once it's saved" {
   var unsaved = parse(`{~~x~>{--a--}{++b++}{>>@ann<<}~~}`)
   unsaved.settle(2, :reject)

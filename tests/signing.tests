@@ -91,6 +91,17 @@ test "a comment about a passage is parted from that signature" {
     == `{--a--}{>>@ann<<}{>><<}{>>c<<}`
 }
 
+test "a text can need a signature, a parted comment and a split token at once" {
+  var document = parse(`{--a--}{++b++}{>>@o'brien<<}{>><<}{>>p<<}{{++x++}--`)
+  for id in [1, 3] { document.settle(id, :reject) }
+  expect document.text(:marked) == `{--a--}{>>@o'brien<<}{>><<}{>>p<<}{{>><<}--`
+
+  saved = parse(document.text(:marked))
+  expect saved.marks()[0].author == "o'brien"
+  expect saved.marks()[1].body is :comment(_, :passage(passage))
+    and saved.quote(passage) == `{--a--}`
+}
+
 fn source_after(request: Request) -> Text {
   parse(`{--a--}{++b++}{>>@ann<<}c`).annotate("cy", [request]).document.source
 }
