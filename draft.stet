@@ -116,7 +116,7 @@ fn Draft.push(edit self, text: Str, role: Role, owner: Id? = none) {
 
 fn Draft.separated(self) -> Text {
   var text = ""
-  for part in writer.write(@text, @pieces, @marks) {
+  for part in writer.write(@text, @pieces, @marks, new_author: @author) {
     match part {
       :copied(span) => text.add(span.text_in(@text))
       :separator => text.add(tokens.separator)

@@ -116,6 +116,13 @@ pub fn is_about_passage(piece: Piece, marks: [Mark]) -> Bool {
   piece.owner is some(id) and marks[id].body is :comment(_, :passage(_))
 }
 
+// Returns the mark whose signature a piece is, or none if it's anything else.
+pub fn mark_signed_by(piece: Piece, marks: [Mark]) -> Id? {
+  if piece.role is not :comment { return none }
+  id = try piece.owner
+  if marks[id].body is :comment(_, _) { none } else { id }
+}
+
 // Whether the marks are just those that the pieces spell, and each owns its own pieces. Any other
 // piece is outside a mark or within one of its texts, and an unclosed opener is outside them all.
 pub spec fn are_marks_of(marks: [Mark], pieces: [Piece]) -> Bool {

@@ -20,6 +20,8 @@ pub type Role =
   | unused(Token)         // The same, for the arrows and the closer of a replacement that's faulty.
 
 // The owner is the id of the mark that the piece goes away with. It's set once the marks are known.
+// From then on, markup or a comment has no owner only if it's new: `annotate` is adding it, and its
+// mark has no id until the new text is parsed.
 pub data Piece {
   span: Span,
   role: Role,

@@ -11,7 +11,7 @@
 // deletion's author as it was.
 
 import ./comments { is_gap }
-import ./finder { is_about_passage }
+import ./finder { is_about_passage, mark_signed_by }
 import ./marks { Mark }
 import ./pieces { Piece, active_token_at }
 import ./selection { ascend_to, have, none_is_empty }
@@ -47,8 +47,9 @@ pub spec fn ends_authored_deletion(piece: Piece, marks: [Mark]) -> Bool {
 }
 
 // Returns the parts of the marked text, given the pieces that remain. Tokens that were already
-// faulty are left as they are wherever that's safe, so that they're reported again.
-pub fn write(source: Str, pieces: [Piece], marks: [Mark]) -> List<Part> {
+// faulty are left as they are wherever that's safe, so that they're reported again. If the
+// pieces have new marks, which aren't among `marks`, then `new_author` has signed each of those.
+pub fn write(source: Str, pieces: [Piece], marks: [Mark], new_author: Str? = none) -> List<Part> {
   spec spans = pieces.map(piece => piece.span)
   spec is_plain = has_no_token(selection.joined(source.bytes, spans))
     and every piece in pieces { piece.role is not :markup(_) }
@@ -60,13 +61,8 @@ pub fn write(source: Str, pieces: [Piece], marks: [Mark]) -> List<Part> {
   claim if is_plain { not result.has(:separator) }
   claim has_no_signature(result) or any piece in pieces { ends_authored_deletion(piece, marks) }
 
-  var joined = "", has_signature = List.filled(marks.size, false)
-  for done, piece in pieces {
-    invariant joined.bytes == selection.joined(source.bytes, spans[..done])
-
-    joined.add(piece.span.text_in(source))
-    if piece.role is :comment and piece.owner is some(id) { has_signature[id] = true }
-  }
+  joined = join(source, pieces)
+  authors = Authors(pieces, marks, new_author)
 
   // `open` has the marks that a reader would have open, and `at` is a position in `joined`.
   var parts = List<Part>(), open = List<Kind>(), at: Size = 0
@@ -87,53 +83,55 @@ pub fn write(source: Str, pieces: [Piece], marks: [Mark]) -> List<Part> {
     invariant has_no_signature(parts)
       or any other in pieces { ends_authored_deletion(other, marks) }
 
-    if follows_mark and piece.role is :comment and is_about_passage(piece, marks) {
-      parts.push(:separator)
-      follows_mark = false
-    }
+    if follows_mark and is_about_passage(piece, marks) { parts.push(:separator) }
+    add_piece(edit parts, edit open, piece, joined.bytes[at..])
+    if authors.part_between(piece, pieces.get(done + 1)) is some(part) { parts.push(part) }
 
-    match piece.role {
-      :text => add_text(edit parts, piece.span, joined.bytes[at..], open.last())
-      :faulty(:closer(kind), _) if open.last() == kind => {
-        add_text(edit parts, piece.span, joined.bytes[at..], kind)
-      }
-      :faulty(:closer(_), _) | :comment | :separator => parts.push(:copied(piece.span))
-      :markup(token) | :faulty(token, _) | :unused(token) => {
-        track(edit open, token)
-        parts.push(:copied(piece.span))
-      }
-    }
-
-    follows_mark = piece.role is :markup(_)
-      or (follows_mark
-        and parts.last() is not some(:separator)
-        and (piece.role is :comment or is_gap(piece.span.text_in(source))))
+    follows_mark = parts.last() is not some(:separator)
+      and (piece.role is :markup(_) or (follows_mark and stays_with_mark(piece, source, marks)))
     at += piece.span.size()
-
-    if piece.role is :markup(:closer(:deletion))
-        and piece.owner is some(id)
-        and not has_signature[id]
-        and part_to_keep_author(marks[id], pieces.get(done + 1), marks) is some(part) {
-      follows_mark = part is :signature(_)
-      parts.push(part)
-    }
   }
 
   parts
 }
 
-// Returns what has to come between a deletion that has no signature of its own and the next piece.
-fn part_to_keep_author(deletion: Mark, next: Piece?, marks: [Mark]) -> Part? {
-  if next?.role == :markup(:opener(:insertion)) {
-    // An insertion that has no owner is being made by `annotate`, which signs it.
-    insertion = next?.owner.map(id => marks[id])
-    if insertion?.span.start == deletion.span.end { return none }
-    if deletion.author is none and (insertion is none or insertion?.author is not none) {
-      return :separator
-    }
+fn join(source: Str, pieces: [Piece]) -> Text {
+  spec spans = pieces.map(piece => piece.span)
+
+  claim result.bytes == selection.joined(source.bytes, spans)
+
+  var joined = ""
+  for done, piece in pieces {
+    invariant joined.bytes == selection.joined(source.bytes, spans[..done])
+
+    joined.add(piece.span.text_in(source))
   }
 
-  :signature(try deletion.author)
+  joined
+}
+
+// Whether a piece can lie between a mark and a comment that's attached to it.
+fn stays_with_mark(piece: Piece, source: Str, marks: [Mark]) -> Bool {
+  if piece.role is :comment { return not is_about_passage(piece, marks) }
+  is_gap(piece.span.text_in(source))
+}
+
+// Adds a piece so that it's read in the role that it has, and opens or closes a mark if it does.
+// `ahead` is the piece's text and all that follows it.
+fn add_piece(edit parts: List<Part>, edit open: List<Kind>, piece: Piece, ahead: [u8]) {
+  proved require ascend_to(origins_of(parts), piece.span.start) and are_split_singly(parts)
+  proved require none_is_empty(origins_of(parts))
+
+  match piece.role {
+    :text => add_text(edit parts, piece.span, ahead, open.last())
+    :faulty(:closer(kind), _) if open.last() == kind =>
+      add_text(edit parts, piece.span, ahead, kind)
+    :faulty(:closer(_), _) | :comment | :separator => parts.push(:copied(piece.span))
+    :markup(token) | :faulty(token, _) | :unused(token) => {
+      track(edit open, token)
+      parts.push(:copied(piece.span))
+    }
+  }
 }
 
 fn track(edit open: List<Kind>, token: Token) {
@@ -177,4 +175,42 @@ fn add_text(edit parts: List<Part>, span: Span, ahead: [u8], innermost: Kind?) {
   }
 
   if start < span.end { parts.push(:copied(Span { start, end: span.end })) }
+}
+
+// Who made each mark of a text that's being written.
+type Authors {
+  marks: [Mark],
+  has_signature: List<Bool>,  // For each of `marks`, whether it has one of its own.
+  new_author: Str?,
+}
+
+fn Authors.new(pieces: [Piece], marks: [Mark], new_author: Str?) -> Authors {
+  var has_signature = List.filled(marks.size, false)
+  for piece in pieces {
+    if mark_signed_by(piece, marks) is some(id) { has_signature[id] = true }
+  }
+
+  Authors { marks, has_signature, new_author }
+}
+
+// Returns what has to come between two pieces, if the first ends a deletion that would otherwise be
+// read with the wrong author.
+fn Authors.part_between(self, piece: Piece, next: Piece?) -> Part? {
+  if piece.role is not :markup(:closer(:deletion)) { return none }
+  id = try piece.owner  // A new deletion is signed already.
+  if @has_signature[id] { return none }
+
+  deletion = @marks[id]
+  if next is some(opener) and opener.role is :markup(:opener(:insertion)) {
+    were_paired = opener.owner is some(other) and @marks[other].span.start == deletion.span.end
+    if were_paired { return none }
+    if deletion.author is none and @has_author(opener) { return :separator }
+  }
+
+  :signature(try deletion.author)
+}
+
+// Whether the mark that a token belongs to has an author.
+fn Authors.has_author(self, token: Piece) -> Bool {
+  if token.owner is some(id) { @marks[id].author is not none } else { @new_author is not none }
 }
