@@ -1,6 +1,7 @@
 // Draws documents, and requests on them, for the tests of making marks.
 
 import reviewmarks { Decision, Document, Edit, Remark, Reply, Request, Span, parse }
+import ./composing { Stroke, compose }
 
 // Each bit of punctuation ends in a separator, so that no text has problems. Spaces and comments
 // are common, since most of the rules are about those.
@@ -78,20 +79,16 @@ pub fn pending_ids(document: Document) -> List<Int> {
   document.marks().map(mark => Int(mark.id)).filter(id => document.status(id) == :pending)
 }
 
-pub fn document_of(steps: [Step], picks: Picks) -> Document {
-  var text = "", owed = List<Text>()
-  for step in steps {
-    match step {
-      :scrap(index) => text.add(scraps[index])
-      :open(index) => {
-        text.add(shapes[index][0])
-        owed += shapes[index][1..].reversed()
-      }
-      :close => if owed.pop() is some(token) { text.add(token) }
-    }
-  }
+fn source_of(steps: [Step]) -> Text {
+  compose(steps.map(step => match step {
+    :scrap(index) => Stroke.text(scraps[index])
+    :open(index) => Stroke.open(shapes[index])
+    :close => Stroke.close
+  }))
+}
 
-  var document = parse(text + owed.reversed().join(""))
+pub fn document_of(steps: [Step], picks: Picks) -> Document {
+  var document = parse(source_of(steps))
   for (pick, decision) in picks {
     pending = pending_ids(document)
     if not pending.is_empty() { document.settle(pending[Int(pick) % pending.size], decision) }

@@ -1,6 +1,7 @@
 // Tries texts that are made of little but tokens and their characters, whole or broken.
 
 import reviewmarks { Decision, Document, Kind, Lean, View, parse_lenient }
+import ./composing { Stroke, compose, tokens_of }
 
 const scraps: List<Text> = [
   `{`,
@@ -38,21 +39,12 @@ type Scrap = Int where 0 <= it < scraps.size
 type Step = scrap(Scrap) | open(Kind) | close
 
 // Writes the scraps inside marks that are properly nested, though the scraps may break them.
-fn compose(steps: [Step]) -> Text {
-  var text = "", owed = List<Text>()
-  for step in steps {
-    match step {
-      :scrap(index) => text.add(scraps[index])
-      :open(kind) => {
-        text.add(kind.opener)
-        owed.push(kind.closer)
-        if kind == :replacement { owed.push("~>") }
-      }
-      :close => if owed.pop() is some(token) { text.add(token) }
-    }
-  }
-
-  text + owed.reversed().join("")
+fn source_of(steps: [Step]) -> Text {
+  compose(steps.map(step => match step {
+    :scrap(index) => Stroke.text(scraps[index])
+    :open(kind) => Stroke.open(tokens_of(kind))
+    :close => Stroke.close
+  }))
 }
 
 fn pending_ids(document: Document) -> List<Int> {
@@ -121,7 +113,7 @@ test "the marked text means the same when it's read again" (
   steps: List<Step>,
   picks: List<(u8, Decision)>,
 ) {
-  var document = parse_lenient(compose(steps))
+  var document = parse_lenient(source_of(steps))
   expect_same_when_reread(document)
   for (pick, decision) in picks {
     pending = pending_ids(document)
@@ -204,7 +196,7 @@ test "independent marks can be settled in either order, even with a save between
   for_a: Decision,
   for_b: Decision,
 ) {
-  source = compose(steps)
+  source = source_of(steps)
   document = parse_lenient(source)
   marks = document.marks()
   if marks.is_empty() { return }
@@ -236,7 +228,7 @@ test "mapped positions keep their order, and never fall inside a character" (
   to_view: View,
   lean: Lean,
 ) {
-  var document = parse_lenient(compose(steps))
+  var document = parse_lenient(source_of(steps))
   if not document.marks().is_empty() { document.settle(document.marks().size - 1, :accept) }
   from = document.version(from_view)
   target = document.version(to_view)

@@ -3,6 +3,7 @@
 // source, which other tests check.
 
 import reviewmarks { Decision, Document, Lean, Span, Version, View, parse_lenient }
+import ./composing { Stroke, compose }
 
 // Some of these need a separator once a mark between them is settled.
 const scraps: List<Text> = ["a", "é", `{`, "++", `{>><<}`, `{>>b<<}`, `{>>@c<<}`]
@@ -26,20 +27,12 @@ type Step = scrap(Scrap) | open(Shape) | close
 type Steps = List<Step> where it.size <= 16
 type Picks = List<(u8, Decision)> where it.size <= 6
 
-fn compose(steps: [Step]) -> Text {
-  var text = "", owed = List<Text>()
-  for step in steps {
-    match step {
-      :scrap(index) => text.add(scraps[index])
-      :open(index) => {
-        text.add(shapes[index][0])
-        owed += shapes[index][1..].reversed()
-      }
-      :close => if owed.pop() is some(token) { text.add(token) }
-    }
-  }
-
-  text + owed.reversed().join("")
+fn source_of(steps: [Step]) -> Text {
+  compose(steps.map(step => match step {
+    :scrap(index) => Stroke.text(scraps[index])
+    :open(index) => Stroke.open(shapes[index])
+    :close => Stroke.close
+  }))
 }
 
 fn reviewed(source: Str, picks: Picks) -> Document {
@@ -129,7 +122,7 @@ test "just the positions at the ends of a side go to the ends of the other" (
   first_picks: Picks,
   second_picks: Picks,
 ) {
-  source = compose(steps)
+  source = source_of(steps)
   first = reviewed(source, first_picks)
   second = reviewed(source, second_picks)
   for from_view in View.all {
@@ -168,7 +161,7 @@ test "a span takes in the other side of just the replacements that it has a whol
   first_picks: Picks,
   second_picks: Picks,
 ) {
-  source = compose(steps)
+  source = source_of(steps)
   first = reviewed(source, first_picks)
   second = reviewed(source, second_picks)
   for from_view in View.all {
@@ -200,7 +193,7 @@ test "two documents map to each other just if they were parsed from the same tex
   second_picks: Picks,
   lean: Lean,
 ) {
-  first = reviewed(compose(steps), first_picks)
+  first = reviewed(source_of(steps), first_picks)
   second = reviewed(edited(first, change), second_picks)
   for from in View.all.map(view => first.version(view)) {
     for target in View.all.map(view => second.version(view)) {

@@ -3,6 +3,7 @@
 
 import reviewmarks { Document, Fault, Kind, Lean, Span, View, parse_lenient }
 import unicode
+import ./composing { Stroke, compose, tokens_of }
 
 // A whole change or highlight. `tokens` are its opener, any arrow, and its closer.
 type Found { kind: Kind, tokens: List<Span> }
@@ -254,27 +255,18 @@ type Step = scrap(Scrap) | open(Kind) | close | lone_opener(Kind) | lone_closer(
 type Steps = List<Step> where it.size <= 60
 
 // A lone opener usually breaks all the marks around it, so those are left out of some texts.
-fn compose(steps: [Step], has_lone_tokens: Bool) -> Text {
-  var text = "", owed = List<Text>()
-  for step in steps {
-    match step {
-      :scrap(index) => text.add(scraps[index])
-      :open(kind) => {
-        text.add(kind.opener)
-        owed.push(kind.closer)
-        if kind == :replacement { owed.push("~>") }
-      }
-      :close => if owed.pop() is some(token) { text.add(token) }
-      :lone_opener(kind) => if has_lone_tokens { text.add(kind.opener) }
-      :lone_closer(kind) => if has_lone_tokens { text.add(kind.closer) }
-    }
-  }
-
-  text + owed.reversed().join("")
+fn source_of(steps: [Step], has_lone_tokens: Bool) -> Text {
+  compose(steps.map(step => match step {
+    :scrap(index) => Stroke.text(scraps[index])
+    :open(kind) => Stroke.open(tokens_of(kind))
+    :close => Stroke.close
+    :lone_opener(kind) => Stroke.text(if has_lone_tokens { kind.opener } else { "" })
+    :lone_closer(kind) => Stroke.text(if has_lone_tokens { kind.closer } else { "" })
+  }))
 }
 
 test "any text is read as the slow reader reads it" (steps: Steps, has_lone_tokens: Bool) {
-  expect_same_reading(compose(steps, has_lone_tokens))
+  expect_same_reading(source_of(steps, has_lone_tokens))
 }
 
 test "so is every short run of tokens" {
@@ -326,7 +318,7 @@ test "so is each character, in a name, between a mark and a comment, and around 
 
 // This doesn't use the rule for passages. A comment that has lost its text can't be shown anywhere.
 test "a comment's passage has the last text before it" (steps: Steps, has_lone_tokens: Bool) {
-  source = compose(steps, has_lone_tokens)
+  source = source_of(steps, has_lone_tokens)
   reader = read(source)
   document = parse_lenient(source)
   for mark in document.marks() {
@@ -351,7 +343,7 @@ test "signing a mark, or commenting on it, never changes another comment's passa
   steps: Steps,
   has_lone_tokens: Bool,
 ) {
-  source = compose(steps, has_lone_tokens)
+  source = source_of(steps, has_lone_tokens)
   reader = read(source)
   attached =
     reader.comments.filter(comment => comment.size() > 6 and reader.subject(comment) is not none)
@@ -389,7 +381,7 @@ test "a position goes to where its neighbor is, or would be, or to that end of i
   steps: Steps,
   lean: Lean,
 ) {
-  source = compose(steps, false)
+  source = source_of(steps, false)
   reader = read(source)
   document = parse_lenient(source)
   versions = [View.source, :original, :revised].map(
