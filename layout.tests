@@ -1,18 +1,15 @@
-import ./reviewmarks { Annotated, Edit, Remark, Request, parse }
-
-fn annotated(source: Str, request: Request) -> Annotated {
-  parse(source).annotate("ann", [request])
-}
+import ./reviewmarks { Edit, Remark, parse }
+import ./tests/helpers { annotated }
 
 // Returns the source with a | where an insertion goes.
 fn with_caret(source: Str, position: Size) -> Text {
-  made = annotated(source, :edit(Edit { span: Span.empty_at(position), text: "|" }))
+  made = annotated(source, [:edit(Edit { span: Span.empty_at(position), text: "|" })])
   made.document.source.replace(`{++|++}{>>@ann<<}`, "|")
 }
 
 // Returns the text of each deletion that's made.
 fn stretches_of(source: Str, start: Size, end: Size) -> List<Text> {
-  made = annotated(source, :edit(Edit { span: Span { start, end }, text: "" }))
+  made = annotated(source, [:edit(Edit { span: Span { start, end }, text: "" })])
   made.ids[0].map(id => {
     :deletion(removed) = made.document.marks()[id].body else panic("a deletion")
     "{made.document.quote(removed)}"
@@ -49,7 +46,7 @@ test "a span is cut by each token, and by each comment about a passage" {
 
 // Returns the revised text and the source that a highlight covers.
 fn widened(source: Str, start: Size, end: Size) -> (Text, Text) {
-  made = annotated(source, :remark(Remark { span: Span { start, end }, words: "why?" }))
+  made = annotated(source, [:remark(Remark { span: Span { start, end }, words: "why?" })])
   :highlight(passage) = made.document.marks()[made.ids[0][0]].body else panic("a highlight")
   covered = made.document.quote(passage)
   (parse(covered).text(:revised), covered)

@@ -1,6 +1,7 @@
 // Makes marks in small texts. The first tests of each part are the owner's own cases.
 
-import reviewmarks { Annotated, Document, Edit, Remark, Reply, Request, Span, parse, parse_lenient }
+import reviewmarks { Edit, Remark, Reply, Request, Span, parse, parse_lenient }
+import ./helpers { annotated, marked_after }
 
 fn change(start: Size, end: Size, text: Str, reason: Text? = none) -> Request {
   :edit(Edit { span: Span { start, end }, text, reason })
@@ -12,17 +13,8 @@ fn remark(start: Size, end: Size, words: Str) -> Request {
 
 fn reply(id: Int, words: Str) -> Request { :reply(Reply { id, words }) }
 
-fn annotated(source: Str, requests: [Request]) -> Annotated {
-  parse(source).annotate("ann", requests)
-}
-
 fn source_after(source: Str, requests: [Request]) -> Text {
   annotated(source, requests).document.source
-}
-
-fn marked_after_accepting(take document: Document, id: Int) -> Text {
-  document.settle(id, :accept)
-  document.text(:marked)
 }
 
 test "an edit makes an insertion, a replacement, a deletion or nothing" {
@@ -96,7 +88,7 @@ test "a deletion doesn't gain a new insertion's author once the comment between 
   made = annotated(`{--a--}{>>why<<}b`, [change(0, 0, "x")])
   expect made.document.source == `{--a--}{>>why<<}{++x++}{>>@ann<<}b`
 
-  marked = marked_after_accepting(made.document, 1)
+  marked = marked_after(made.document, 1, :accept)
   expect marked == `{--a--}{>><<}{++x++}{>>@ann<<}b`
   expect parse(marked).marks()[0].author is none
 }
@@ -104,7 +96,7 @@ test "a deletion doesn't gain a new insertion's author once the comment between 
 test "a comment about a passage isn't taken by a new mark, or by the older one before it" {
   made = annotated(`{++a++} b{>>why<<}`, [change(2, 3, "")])
   expect made.document.source == `{++a++} {--b--}{>>@ann<<}{>><<}{>>why<<}`
-  expect marked_after_accepting(made.document, 1) == `{++a++} {>><<}{>>why<<}`
+  expect marked_after(made.document, 1, :accept) == `{++a++} {>><<}{>>why<<}`
 }
 
 test "a correction leaves a comment about the whole of its sentence" {
@@ -224,7 +216,7 @@ test "a reply to a comment about a passage is about a passage too" {
   expect made.document.source
     == `The {~~fox~>hen~~}{>>@ann<<}{>><<}{>>@bob: a hen?<<}{>>@ann: Yes.<<}`
   expect made.document.marks()[1..].all(mark => mark.body is :comment(_, :passage(_)))
-  expect marked_after_accepting(made.document, 0) == `The hen{>>@bob: a hen?<<}{>>@ann: Yes.<<}`
+  expect marked_after(made.document, 0, :accept) == `The hen{>>@bob: a hen?<<}{>>@ann: Yes.<<}`
 }
 
 test "replies go after the comments that run on from their marks, in the list's order" {

@@ -2,6 +2,7 @@
 
 import reviewmarks { Decision, Document, Edit, Remark, Reply, Request, Span, parse }
 import ./composing { Stroke, compose }
+import ./helpers { pending_ids }
 
 // Each bit of punctuation ends in a separator, so that no text has problems. Spaces and comments
 // are common, since most of the rules are about those.
@@ -74,10 +75,6 @@ pub type Wish =
   | reply(u8, Wording)
 
 pub type Wishes = List<Wish> where it.size <= 8
-
-pub fn pending_ids(document: Document) -> List<Int> {
-  document.marks().map(mark => Int(mark.id)).filter(id => document.status(id) == :pending)
-}
 
 fn source_of(steps: [Step]) -> Text {
   compose(steps.map(step => match step {

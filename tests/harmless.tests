@@ -2,7 +2,8 @@
 // Nothing here knows where a new mark should go.
 
 import reviewmarks { Decision, Document, Edit, Request, Span, parse }
-import ./drawn { Picks, Steps, Wishes, document_of, pending_ids, requests_of }
+import ./drawn { Picks, Steps, Wishes, document_of, requests_of }
+import ./helpers { after_settling, describe_pending, pending_ids }
 
 // Leaves out each request that overlaps an earlier one.
 fn accepted(document: Document, requests: [Request]) -> List<Request> {
@@ -45,24 +46,6 @@ test "the revised text has just the edits, and the original is the old current t
   expect after.text(:original) == before.text(:current)
 }
 
-// Describes the pending marks that aren't new, and names marks by their order among those.
-fn older_marks(document: Document, new_ids: [Int]) -> List<Text> {
-  older = pending_ids(document).filter(id => not new_ids.has(id))
-  older.map(id => {
-    mark = document.marks()[id]
-    what = match mark.body {
-      :comment(words, :mark(subject)) => "{document.quote(words)} on {older.find(subject) else -1}"
-      :comment(words, :passage(_)) => "{document.quote(words)} on a passage"
-      else => "{document.source[mark.span.start..mark.span.start + 3]}"
-    }
-
-    chain = (document.dependencies(id) else panic("a mark"))
-      .filter(link => document.status(link.change) == :pending)
-      .map(link => (older.find(link.change) else -1, link.needs))
-    "{what} by {mark.author else "nobody"}, which needs {chain}"
-  })
-}
-
 test "older marks are unchanged as the new ones are settled, even with a save after each" (
   steps: Steps,
   picks: Picks,
@@ -70,16 +53,16 @@ test "older marks are unchanged as the new ones are settled, even with a save af
   decisions: [(u8, Decision); 5],
 ) {
   before = document_of(steps, picks)
-  expected = older_marks(before, [])
+  expected = describe_pending(before)
   made = before.annotate("ann", accepted(before, requests_of(wishes, before)))
   new_ids = made.ids.flat_map(ids => ids.map(id => Int(id)))
   var after = copy made.document
   for turn in 0..=new_ids.size {
-    expect older_marks(after, new_ids) == expected
+    expect describe_pending(after, left_out: new_ids) == expected
 
     pending = pending_ids(after)
     saved_ids = new_ids.filter_map(id => pending.find(id).map(at => Int(at)))
-    expect older_marks(parse(after.text(:marked)), saved_ids) == expected
+    expect describe_pending(parse(after.text(:marked)), left_out: saved_ids) == expected
 
     if saved_ids.is_empty() { break }
     (pick, decision) = decisions[turn % 5]
@@ -93,11 +76,6 @@ fn added_by(document: Document, id: Int) -> Span? {
   document.version(:source).map_span(added, document.version(:revised))
 }
 
-fn rejecting(take document: Document, id: Int) -> Document {
-  document.settle(id, :reject)
-  document
-}
-
 test "rejecting an older change leaves nothing of an edit to words that were all inside it" (
   steps: Steps,
   picks: Picks,
@@ -106,7 +84,7 @@ test "rejecting an older change leaves nothing of an edit to words that were all
   revised = before.text(:revised)
   for order, id in pending_ids(before) {
     added = added_by(before, id) else continue
-    expected = rejecting(before, id).text(:revised)
+    expected = after_settling(before, id, :reject).text(:revised)
     for start in added.start..added.end {
       for end in start + 1..=added.end {
         span = Span { start, end }
@@ -114,7 +92,7 @@ test "rejecting an older change leaves nothing of an edit to words that were all
 
         made = before.annotate("ann", [:edit(Edit { span, text: "new", reason: "why" })])
         older = pending_ids(made.document).filter(other => not made.ids[0].has(other))
-        after = rejecting(made.document, older[order])
+        after = after_settling(made.document, older[order], :reject)
         expect after.text(:revised) == expected
         expect made.ids[0].all(new_id => after.status(new_id) == :dropped)
       }

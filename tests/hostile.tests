@@ -2,6 +2,7 @@
 
 import reviewmarks { Decision, Document, Kind, Lean, View, parse_lenient }
 import ./composing { Stroke, compose, tokens_of }
+import ./helpers { describe_pending, marked_after, pending_ids }
 
 const scraps: List<Text> = [
   `{`,
@@ -47,33 +48,11 @@ fn source_of(steps: [Step]) -> Text {
   }))
 }
 
-fn pending_ids(document: Document) -> List<Int> {
-  document.marks().map(mark => Int(mark.id)).filter(id => document.status(id) == :pending)
-}
-
-// Describes the pending marks, in words that don't depend on their ids or positions.
-fn describe(document: Document) -> List<Text> {
-  pending = pending_ids(document)
-  pending.map(id => {
-    mark = document.marks()[id]
-    what = match mark.body {
-      :comment(words, :mark(subject)) =>
-        "{document.quote(words)} on {pending.find(subject) else -1}"
-      :comment(words, :passage(_)) => "{document.quote(words)} on a passage"
-      else => "{document.source[mark.span.start..mark.span.start + 3]}"
-    }
-
-    chain = document.dependencies(id) else panic("a mark")
-    needs = chain.filter_map(link => pending.find(link.change).map(at => (at, link.needs)))
-    "{what} by {mark.author else "nobody"}, which needs {needs}"
-  })
-}
-
 fn reread(document: Document) -> Document { parse_lenient(document.text(:marked)) }
 
 fn expect_same_when_reread(document: Document) {
   again = reread(document)
-  expect describe(again) == describe(document)
+  expect describe_pending(again) == describe_pending(document)
   expect again.text(:original) == document.text(:current)
   expect again.text(:revised) == document.text(:revised)
   expect again.text(:marked) == again.source
@@ -87,7 +66,8 @@ fn expect_no_spare_separator_after_a_deletion(document: Document) {
   for mark in document.marks() {
     if mark.body is not :deletion(_) { continue }
     after = document.source[mark.span.end..].strip_prefix(`{>><<}`) else continue
-    expect describe(parse_lenient(document.source[..mark.span.end] + after)) != describe(document)
+    expect describe_pending(parse_lenient(document.source[..mark.span.end] + after))
+      != describe_pending(document)
   }
 }
 
@@ -172,9 +152,7 @@ fn expect_same_after_two_decisions(take document: Document, first: Int, for_firs
   document.settle(first, for_first)
   expect_same_when_reread(document)
   for second in pending_ids(document) {
-    var unsaved = copy document
-    unsaved.settle(second, :accept)
-    expect unsaved.text(:marked)
+    expect marked_after(document, second, :accept)
       == settle_in_turn(document.source, (first, for_first), (second, :accept))
   }
 }
@@ -184,9 +162,7 @@ fn settle_in_turn(source: Str, first: (Int, Decision), second: (Int, Decision)) 
   var document = parse_lenient(source)
   document.settle(first.0, first.1)
   new_id = pending_ids(document).find(second.0) else panic("an independent mark is still pending")
-  var again = reread(document)
-  again.settle(new_id, second.1)
-  again.text(:marked)
+  marked_after(reread(document), new_id, second.1)
 }
 
 test "independent marks can be settled in either order, even with a save between" (
@@ -210,7 +186,7 @@ test "independent marks can be settled in either order, even with a save between
   // A stray closer that needed a separator at the save keeps it, so only then may separators
   // differ.
   if document.problems.is_empty() { expect one_way == other_way }
-  expect describe(parse_lenient(one_way)) == describe(parse_lenient(other_way))
+  expect describe_pending(parse_lenient(one_way)) == describe_pending(parse_lenient(other_way))
   for view in [View.original, :revised] {
     expect parse_lenient(one_way).text(view) == parse_lenient(other_way).text(view)
   }

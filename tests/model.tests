@@ -2,6 +2,7 @@
 // to settle a mark. The model parses nothing, and calls nothing of the package's.
 
 import reviewmarks { Decision, Document, Span, Version, View, parse, parse_lenient }
+import ./helpers { pending_ids }
 
 type Style = insertion | deletion | replacement | highlight
 
@@ -136,10 +137,6 @@ fn settled(nodes: [Node], id: Int, decision: Decision) -> List<Node> {
   }
 
   left
-}
-
-fn pending_ids(document: Document) -> List<Int> {
-  document.marks().map(mark => Int(mark.id)).filter(id => document.status(id) == :pending)
 }
 
 // What a version has made of each mark, by its id. It's none if the mark is still shown.

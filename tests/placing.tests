@@ -3,7 +3,8 @@
 
 import reviewmarks { Document, Edit, Mark, Remark, Reply, Request, Span, parse }
 import unicode
-import ./drawn { Picks, Steps, Wishes, document_of, pending_ids, requests_of }
+import ./drawn { Picks, Steps, Wishes, document_of, requests_of }
+import ./helpers { pending_ids }
 
 // A character may have a position in the revised text. A comment may be attached to a mark.
 type Role = char(Int?) | token | comment(Int?)

@@ -1,7 +1,8 @@
 // Carries a selection across a save, in the way that README.md gives.
 
 import reviewmarks { Document, Span, parse }
-import ./drawn { Picks, Steps, document_of, pending_ids }
+import ./drawn { Picks, Steps, document_of }
+import ./helpers { pending_ids }
 
 test "a selection of replaced words comes to their replacement after a save" {
   var document = parse(`{++A ++}{~~quick~>sly~~} fox`)

@@ -1,10 +1,9 @@
 // One signature for a deletion and the insertion after it. The first tests are the owner's own
 // cases.
 
-import reviewmarks {
-  Decision, Document, Edit, Remark, Reply, Request, Span, View, parse, parse_lenient,
-}
+import reviewmarks { Document, Edit, Remark, Reply, Request, Span, View, parse, parse_lenient }
 import ./drawn { Picks, Steps, document_of }
+import ./helpers { marked_after }
 
 // Lists each mark's author, with a - for one that has none.
 fn authors_in(document: Document) -> Text {
@@ -12,12 +11,6 @@ fn authors_in(document: Document) -> Text {
 }
 
 fn authors(source: Str) -> Text { authors_in(parse(source)) }
-
-fn marked_after(source: Str, id: Int, decision: Decision) -> Text {
-  var document = parse(source)
-  document.settle(id, decision)
-  document.text(:marked)
-}
 
 const correction = `The {--quick--}{++sly++}{>>@ann<<} fox`
 
@@ -31,7 +24,7 @@ test "one signature counts for a deletion and the insertion after it, which are 
   }
 
   expect document.text(each(:current, :marked)) == "The sly fox"
-  expect marked_after(correction, 0, :accept) == `The {++sly++}{>>@ann<<} fox`
+  expect marked_after(parse(correction), 0, :accept) == `The {++sly++}{>>@ann<<} fox`
 }
 
 test "the insertion may be signed in any way" {
@@ -75,19 +68,21 @@ test "only whole marks share a signature" {
 
 test "a deletion is given a signature of its own once its insertion is settled" {
   expect parse(correction).text(:marked) == correction
-  expect marked_after(correction, 1, :accept) == `The {--quick--}{>>@ann<<}sly fox`
-  expect marked_after(correction, 1, :reject) == `The {--quick--}{>>@ann<<} fox`
-  expect marked_after(`{--a--}{++{>> @李明： <<}b++}`, 1, :accept) == `{--a--}{>>@李明<<}b`
-  expect marked_after(`{--{>>@bob<<}a--}{++b++}{>>@ann<<}`, 1, :accept) == `{--{>>@bob<<}a--}b`
+  expect marked_after(parse(correction), 1, :accept) == `The {--quick--}{>>@ann<<}sly fox`
+  expect marked_after(parse(correction), 1, :reject) == `The {--quick--}{>>@ann<<} fox`
+  expect marked_after(parse(`{--a--}{++{>> @李明： <<}b++}`), 1, :accept) == `{--a--}{>>@李明<<}b`
+  expect marked_after(parse(`{--{>>@bob<<}a--}{++b++}{>>@ann<<}`), 1, :accept)
+    == `{--{>>@bob<<}a--}b`
 }
 
 test "so it is if another insertion comes next, whoever signed that" {
   next = each(`{++c++}`, `{++c++}{>>@ann<<}`, `{++c++}{>>@bob<<}`)
-  expect marked_after(`{--a--}{++b++}{>>@ann<<}` + next, 1, :reject) == `{--a--}{>>@ann<<}` + next
+  expect marked_after(parse(`{--a--}{++b++}{>>@ann<<}` + next), 1, :reject)
+    == `{--a--}{>>@ann<<}` + next
 }
 
 test "a comment about a passage is parted from that signature" {
-  expect marked_after(`{--a--}{++b++}{>>@ann<<}{>><<}{>>c<<}`, 1, :reject)
+  expect marked_after(parse(`{--a--}{++b++}{>>@ann<<}{>><<}{>>c<<}`), 1, :reject)
     == `{--a--}{>>@ann<<}{>><<}{>>c<<}`
 }
 
@@ -102,18 +97,18 @@ test "a text can need a signature, a parted comment and a split token at once" {
     and saved.quote(passage) == `{--a--}`
 }
 
-fn source_after(request: Request) -> Text {
+fn pair_after(request: Request) -> Text {
   parse(`{--a--}{++b++}{>>@ann<<}c`).annotate("cy", [request]).document.source
 }
 
 test "a deletion is given a signature of its own if something new parts it from its insertion" {
-  expect source_after(:reply(Reply { id: 0, words: "No." }))
+  expect pair_after(:reply(Reply { id: 0, words: "No." }))
     == `{--a--}{>>@ann<<}{>>@cy: No.<<}{++b++}{>>@ann<<}c`
-  expect source_after(:edit(Edit { span: Span.empty_at(0), text: "x" }))
+  expect pair_after(:edit(Edit { span: Span.empty_at(0), text: "x" }))
     == `{--a--}{>>@ann<<}{++x++}{>>@cy<<}{++b++}{>>@ann<<}c`
-  expect source_after(:remark(Remark { span: Span { start: 0, end: 2 }, words: "Why?" }))
+  expect pair_after(:remark(Remark { span: Span { start: 0, end: 2 }, words: "Why?" }))
     == `{--a--}{>>@ann<<}{=={++b++}{>>@ann<<}c==}{>>@cy<<}{>>@cy: Why?<<}`
-  expect source_after(:reply(Reply { id: 1, words: "No." }))
+  expect pair_after(:reply(Reply { id: 1, words: "No." }))
     == `{--a--}{++b++}{>>@ann<<}{>>@cy: No.<<}c`
 }
 
