@@ -40,11 +40,11 @@ pub fn write(layout: Layout, plan: Plan, author: Str) -> Written {
   }
 
   for addition in draft.additions { draft.add(addition) }
-  Written { source: draft.separated(), ids: draft.ids }
+  Written { source: draft.marked_text(), ids: draft.ids }
 }
 
-// The new text so far, without any separators. An older piece keeps its owner, and a new one has
-// none.
+// The new text so far. It lacks the separators, and the signatures of older deletions, that the
+// writer puts in at the end. An older piece keeps its owner, and a new one has none.
 type Draft {
   source: Str,
   marks: [Mark],
@@ -114,7 +114,8 @@ fn Draft.push(edit self, text: Str, role: Role, owner: Id? = none) {
   @pieces.push(Piece { span: Span { start, end: @text.size }, role, owner })
 }
 
-fn Draft.separated(self) -> Text {
+// Returns the text with the separators and signatures that it needs to be read back as it is.
+fn Draft.marked_text(self) -> Text {
   var text = ""
   for part in writer.write(@text, @pieces, @marks, new_author: @author) {
     match part {

@@ -1,6 +1,7 @@
-// The rules in NOTES.md, as laws about the package's calls. They cover unclosed marks, the
-// original, dependencies and positions, in that order. This file is only here for its proofs, and
-// users can't import it.
+// Laws about the package's calls. They cover unclosed marks, the original, dependencies and
+// positions, in that order, which are only some of the rules in NOTES.md. README.md says what's
+// proved of the others, and what's only tested. This file is only here for its proofs, and users
+// can't import it.
 
 import sha256 { sha256 }
 import ./reviewmarks {
@@ -75,7 +76,7 @@ pub proof fn no_text_is_lost_after_the_last_closer(document: Document, view: Vie
     }
 
   claim if document.version(view) returns version {
-    text = if view == :marked { version.unseparated() } else { version.text.bytes }
+    text = if view == :marked { version.copied_text() } else { version.text.bytes }
     text.size >= source.size - start
       and text[text.size - (source.size - start)..] == source[start..]
   }
@@ -118,7 +119,7 @@ spec fn has_text(version: Version, view: View, text: [u8]) -> Bool {
     or (view == :marked
       and not has_no_token(text)
       and version.adds_only_separators()
-      and version.unseparated() == text)
+      and version.copied_text() == text)
 }
 
 pub fn the_original_has_just_the_old_text(document: Document) -> Text {

@@ -21,8 +21,6 @@ import ./version
 import ./views { Contents, are_parsed_from }
 import ./writer { origins_of }
 
-pub type Remark = requests.Remark
-
 pub type Body = marks.Body
 pub type Decision = marks.Decision
 pub type Dependency = marks.Dependency
@@ -36,6 +34,7 @@ pub type Mark = marks.Mark
 pub type Objection = requests.Objection
 pub type Problem = problems.Problem
 pub type Refusal = review.Refusal
+pub type Remark = requests.Remark
 pub type Reply = requests.Reply
 pub type Request = requests.Request
 pub type Span = span.Span
@@ -232,7 +231,7 @@ pub fn Document.text(self, view: View) -> Text {
 // Returns the same text, along with what it takes to map positions to any other version of the
 // same source.
 pub fn Document.version(self, view: View) -> Version {
-  claim result.unseparated() == @shown_text(view)
+  claim result.copied_text() == @shown_text(view)
   claim if view != :marked or has_no_token(@shown_text(view)) {
     result.text.bytes == @shown_text(view)
   }

@@ -6,7 +6,7 @@ import ./digest { Digest }
 import ./selection { ascend_to, have, joined, none_is_empty }
 import ./span { Span }
 import ./tokens
-import ./writer { Part, are_split_singly, has_no_signature, origins_of }
+import ./writer { Part, extras_follow_copies, has_no_signature, origins_of }
 
 // A position lies between two characters, which may not be next to each other in another version.
 // This says which of them it stays with.
@@ -70,7 +70,7 @@ spec fn is_signature_or_nothing(text: [u8], start: Int, end: Int) -> Bool {
 internal spec fn Version.adds_only_separators(self) -> Bool { are_separated(@text.bytes, @runs) }
 
 // The text without the separators and signatures that were put in it.
-pub spec fn Version.unseparated(self) -> [u8] { joined(@text.bytes, @runs) }
+pub spec fn Version.copied_text(self) -> [u8] { joined(@text.bytes, @runs) }
 
 // Whether the byte at a position is a copy of one in the source.
 pub spec fn Version.copies(self, position: Int, origin: Int) -> Bool {
@@ -150,15 +150,15 @@ spec fn are_copies(text: [u8], runs: [Span], source: [u8], origins: [Span]) -> B
 }
 
 pub fn assemble(source: Str, digest: Digest, parts: [Part], take choices: List<Choice>) -> Version {
-  proved require ascend_to(origins_of(parts), source.size) and are_split_singly(parts)
+  proved require ascend_to(origins_of(parts), source.size) and extras_follow_copies(parts)
   proved require source.is_empty() or none_is_empty(origins_of(parts))
   proved require are_left_out(choices, origins_of(parts)) and are_in_source_order(choices)
   claim result.chosen() == choices
   claim result.is_made_of(source.bytes, origins_of(parts)) and result.has_digest(digest)
-  claim result.unseparated() == joined(source.bytes, origins_of(parts))
+  claim result.copied_text() == joined(source.bytes, origins_of(parts))
   claim if has_no_signature(parts) {
     result.adds_only_separators()
-      and (parts.has(:separator) or result.text.bytes == result.unseparated())
+      and (parts.has(:separator) or result.text.bytes == result.copied_text())
   }
 
   var text = "", runs = List<Span>(), origins = List<Span>()

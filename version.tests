@@ -85,7 +85,9 @@ test "a position follows its text as marks are settled" {
   expect moved(after, `{{>>|<<}++ {++new++}`, before, :left) == `{|{--x--}++ {++new++}`
 }
 
-test "a position crosses a save by way of the marked text" {
+// This is no way to cross a save, since a selection would lose its replacement. tests/saving.tests
+// tries the way that README.md gives.
+test "a position in the old marked text is the same position in the new source" {
   var document = parse(`{--long text--}a fox{++!++}`)
   before = document.version(:revised)
   document.settle(0, :accept)

@@ -10,7 +10,7 @@ import ./review { Review, Status }
 import ./span { Span }
 import ./tokens { has_no_token }
 import ./version { Choice, are_left_out, are_in_source_order }
-import ./writer { Part, are_split_singly, has_no_signature, origins_of }
+import ./writer { Part, extras_follow_copies, has_no_signature, origins_of }
 
 pub type View =
   | source    // The text that was parsed.
@@ -25,7 +25,7 @@ pub fn contents(source: Str, pieces: [Piece], review: Review, view: View) -> Con
   spec shown = shown_bytes(source.size, pieces, review, view)
 
   proved require are_parsed_from(source.bytes, pieces, review.marks)
-  claim select(origins_of(result.parts), shown) and are_split_singly(result.parts)
+  claim select(origins_of(result.parts), shown) and extras_follow_copies(result.parts)
   claim source.is_empty() or none_is_empty(origins_of(result.parts))
   claim are_left_out(result.choices, origins_of(result.parts))
     and are_in_source_order(result.choices)
@@ -56,7 +56,8 @@ pub fn contents(source: Str, pieces: [Piece], review: Review, view: View) -> Con
   Contents { parts, choices }
 }
 
-// Returns the pieces that the marked text is made of, apart from its separators.
+// Returns the pieces that the marked text is made of, apart from the separators and signatures that
+// the writer puts in.
 pub fn marked_pieces(source: Str, pieces: [Piece], review: Review) -> List<Piece> {
   proved require are_parsed_from(source.bytes, pieces, review.marks)
 

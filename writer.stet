@@ -18,6 +18,8 @@ import ./selection { ascend_to, have, none_is_empty }
 import ./span { Span }
 import ./tokens { Kind, Token, has_no_token }
 
+// A text is made of spans that are copied from the source, and of extras, which are the separators
+// and signatures that the writer puts between those.
 pub type Part = copied(Span) | separator | signature(Str)
 
 pub spec fn origins_of(parts: [Part]) -> [Span] {
@@ -25,7 +27,7 @@ pub spec fn origins_of(parts: [Part]) -> [Span] {
 }
 
 // Whether each signature follows some copied text, and each separator follows that or a signature.
-pub spec fn are_split_singly(parts: [Part]) -> Bool {
+pub spec fn extras_follow_copies(parts: [Part]) -> Bool {
   every i, part in parts {
     match part {
       :copied(_) => true
@@ -57,7 +59,7 @@ pub fn write(source: Str, pieces: [Piece], marks: [Mark], new_author: Str? = non
   proved require ascend_to(spans, source.size) and none_is_empty(spans)
   claim ascend_to(origins_of(result), source.size) and none_is_empty(origins_of(result))
   claim every at in 0..source.size { have(origins_of(result), at) == have(spans, at) }
-  claim are_split_singly(result)
+  claim extras_follow_copies(result)
   claim if is_plain { not result.has(:separator) }
   claim has_no_signature(result) or any piece in pieces { ends_authored_deletion(piece, marks) }
 
@@ -119,7 +121,7 @@ fn stays_with_mark(piece: Piece, source: Str, marks: [Mark]) -> Bool {
 // Adds a piece so that it's read in the role that it has, and opens or closes a mark if it does.
 // `ahead` is the piece's text and all that follows it.
 fn add_piece(edit parts: List<Part>, edit open: List<Kind>, piece: Piece, ahead: [u8]) {
-  proved require ascend_to(origins_of(parts), piece.span.start) and are_split_singly(parts)
+  proved require ascend_to(origins_of(parts), piece.span.start) and extras_follow_copies(parts)
   proved require none_is_empty(origins_of(parts))
 
   match piece.role {
@@ -147,9 +149,9 @@ fn track(edit open: List<Kind>, token: Token) {
 fn add_text(edit parts: List<Part>, span: Span, ahead: [u8], innermost: Kind?) {
   spec earlier = origins_of(old parts)
 
-  proved require ascend_to(earlier, span.start) and are_split_singly(parts)
+  proved require ascend_to(earlier, span.start) and extras_follow_copies(parts)
   proved require none_is_empty(earlier)
-  claim are_split_singly(parts) and none_is_empty(origins_of(parts))
+  claim extras_follow_copies(parts) and none_is_empty(origins_of(parts))
   claim if has_no_token(ahead) { parts.has(:separator) == (old parts).has(:separator) }
   claim if has_no_signature(old parts) { has_no_signature(parts) }
   claim ascend_to(origins_of(parts), span.end)
@@ -159,7 +161,7 @@ fn add_text(edit parts: List<Part>, span: Span, ahead: [u8], innermost: Kind?) {
 
   var start = span.start
   for offset in 0..span.size() {
-    invariant are_split_singly(parts) and none_is_empty(origins_of(parts))
+    invariant extras_follow_copies(parts) and none_is_empty(origins_of(parts))
     invariant if has_no_token(ahead) { parts == old parts }
     invariant if has_no_signature(old parts) { has_no_signature(parts) }
     invariant span.start <= start <= span.start + offset and ascend_to(origins_of(parts), start)
