@@ -2,6 +2,7 @@
 
 import unicode
 import ./span { Span }
+import ./tokens { Token }
 
 // A name can be in any script. Other punctuation and spaces are left out, or a reply that used them
 // would be taken for one long name, and its words lost.
@@ -36,7 +37,9 @@ pub data Comment { author: Text?, words: Span }
 // Reads a comment, given its span from opener to closer. A name only counts if it's alone or has a
 // colon after it, so "@bob can you check?" is all words. The colon may be full-width.
 pub fn read_comment(source: Str, span: Span) -> Comment {
-  inside = Span { start: span.start + 3, end: span.end - 3 }.trimmed(source)
+  start = span.start + Token.opener(:comment).size()
+  end = span.end - Token.closer(:comment).size()
+  inside = Span { start, end }.trimmed(source)
   if inside.text_in(source).strip_prefix("@") is some(signed) {
     (name, rest) = unicode.split_prefix_where(signed, is_name_char)
     after_colon = rest.strip_prefix(":") else rest.strip_prefix("：")

@@ -102,7 +102,7 @@ fn Draft.add(edit self, addition: Addition) {
     :token(token) => @push(token.spelling(), :markup(token))
     :text(text) => @push(text, :text)
     :signature => @push(tokens.signature(@author), :comment)
-    :comment(words) => @push("\{>>@{@author}: {unicode.trim(words)}<<}", :comment)
+    :comment(words) => @push(tokens.signed_comment(@author, unicode.trim(words)), :comment)
   }
 }
 
@@ -118,11 +118,7 @@ fn Draft.push(edit self, text: Str, role: Role, owner: Id? = none) {
 fn Draft.marked_text(self) -> Text {
   var text = ""
   for part in writer.write(@text, @pieces, @marks, new_author: @author) {
-    match part {
-      :copied(span) => text.add(span.text_in(@text))
-      :separator => text.add(tokens.separator)
-      :signature(name) => text.add(tokens.signature(name))
-    }
+    part.spell(@text, edit text)
   }
 
   text

@@ -5,8 +5,7 @@ import ./marks { Id, Mark }
 import ./pieces { Piece }
 import ./span { Span }
 import ./threads { thread_ends }
-
-const closer_size = 3
+import ./tokens { Kind, Token }
 
 // A piece of the source that the revised text has.
 type Run {
@@ -27,7 +26,7 @@ type Run {
 pub data Extent { revised: Span, source: Span }
 
 // A change or a highlight, and the innermost one around it.
-type Branch { extent: Extent, outer: Id? }
+type Branch { kind: Kind, extent: Extent, outer: Id? }
 
 pub type Layout {
   pub readonly source: Str,
@@ -55,10 +54,10 @@ pub fn Layout.new(source: Str, pieces: [Piece], marks: [Mark]) -> Layout {
           hidden_until = max(hidden_until, text.end)
         }
       }
-      :markup(:closer(_)) => {
+      :markup(:closer(kind)) => {
         (id, start) = open.pop() else panic("markup nests properly")
         extent = Extent { revised: Span { start, end: revised.size }, source: marks[id].span }
-        branches[id] = Branch { extent, outer: open.last()?.0 }
+        branches[id] = Branch { kind, extent, outer: open.last()?.0 }
         least_depth = min(least_depth, open.size)
       }
       :text if piece.span.start >= hidden_until => {
@@ -97,8 +96,8 @@ pub fn Layout.new(source: Str, pieces: [Piece], marks: [Mark]) -> Layout {
 // Returns where in the source the new text for a span goes. That's as late as it can be without
 // leaving a mark that has the whole span, or entering one that lacks the character on either side.
 pub fn Layout.insertion_point(self, span: Span) -> Size {
-  if @innermost_around(span) is some(mark) and mark.revised.end == span.end {
-    return mark.source.end - closer_size
+  if @innermost_around(span) is some(mark) and mark.extent.revised.end == span.end {
+    return mark.extent.source.end - Token.closer(mark.kind).size()
   }
 
   run = @runs.get(@run_with(span.end)) else return @source.size
@@ -107,13 +106,13 @@ pub fn Layout.insertion_point(self, span: Span) -> Size {
 
 // Returns the innermost mark that has a span's first and last characters. It takes a step for each
 // mark that has only the last, and spans that don't overlap have no such mark in common.
-fn Layout.innermost_around(self, span: Span) -> Extent? {
+fn Layout.innermost_around(self, span: Span) -> Branch? {
   if span.is_empty() { return none }
 
   var around = @runs[@run_with(span.end - 1)].innermost
   while around is some(id) {
     branch = @branches.get(id) else panic("every mark is closed")
-    if branch.extent.revised.has(span.start) { return branch.extent }
+    if branch.extent.revised.has(span.start) { return branch }
     around = branch.outer
   }
 

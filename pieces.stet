@@ -197,7 +197,9 @@ fn find_comment_ends(text: [u8]) -> Map<Size, Size> {
 
     match token_at(text, at) {
       some(:opener(:comment)) => starts.push(at)
-      some(:closer(:comment)) => if starts.pop() is some(start) { ends[start] = at + 3 }
+      some(:closer(:comment)) => if starts.pop() is some(start) {
+        ends[start] = at + Token.closer(:comment).size()
+      }
       else => {}
     }
   }

@@ -17,6 +17,8 @@ pub const separator = `{>><<}`
 
 pub fn signature(name: Str) -> Text { "\{>>@{name}<<}" }
 
+pub fn signed_comment(name: Str, words: Str) -> Text { "\{>>@{name}: {words}<<}" }
+
 pub fn Token.size(self) -> Size {
   if self is :arrow { 2 } else { 3 }
 }

@@ -5,7 +5,6 @@ part proofs/version
 import ./digest { Digest }
 import ./selection { ascend_to, have, joined, none_is_empty }
 import ./span { Span }
-import ./tokens
 import ./writer { Part, extras_follow_copies, has_no_signature, origins_of }
 
 // A position lies between two characters, which may not be next to each other in another version.
@@ -177,15 +176,11 @@ pub fn assemble(source: Str, digest: Digest, parts: [Part], take choices: List<C
         and (parts[..done].has(:separator) or text.bytes == joined(source.bytes, origins))
     }
 
-    match part {
-      :separator => text.add(tokens.separator)
-      :signature(name) => text.add(tokens.signature(name))
-      :copied(origin) => {
-        start = text.size
-        text.add(origin.text_in(source))
-        runs.push(Span { start, end: text.size })
-        origins.push(origin)
-      }
+    start = text.size
+    part.spell(source, edit text)
+    if part is :copied(origin) {
+      runs.push(Span { start, end: text.size })
+      origins.push(origin)
     }
   }
 

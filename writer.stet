@@ -22,6 +22,15 @@ import ./tokens { Kind, Token, has_no_token }
 // and signatures that the writer puts between those.
 pub type Part = copied(Span) | separator | signature(Str)
 
+// Adds this part to the end of a text.
+pub fn Part.spell(self, source: Str, edit text: Text) {
+  match self {
+    :copied(span) => text.add(span.text_in(source))
+    :separator => text.add(tokens.separator)
+    :signature(name) => text.add(tokens.signature(name))
+  }
+}
+
 pub spec fn origins_of(parts: [Part]) -> [Span] {
   parts.filter_map(part => if part is :copied(origin) { some(origin) } else { none })
 }
