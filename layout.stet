@@ -9,13 +9,8 @@ import ./tokens { Kind, Token }
 
 // A piece of the source that the revised text has.
 type Run {
-  span: Span,      // In the revised text.
-  origin: Size,    // Where it starts in the source.
-  innermost: Id?,  // The innermost mark that it's in, which may be a highlight.
-
-  // Where in the source the text before it ends and its own marks begin. That's at the opener of
-  // the outermost mark that has it but not the run before, or else at its origin.
-  entry: Size,
+  span: Span,    // In the revised text.
+  origin: Size,  // Where it starts in the source.
 
   // Whether a token or a comment about a passage lies between it and the run before. Other comments
   // don't count, since they move up to their marks if they're in the way.
@@ -25,8 +20,17 @@ type Run {
 // What a mark covers of each text.
 pub data Extent { revised: Span, source: Span }
 
-// A change or a highlight, and the innermost one around it.
-type Branch { kind: Kind, extent: Extent, outer: Id? }
+// How the pending changes and highlights nest, and where each run lies among them.
+type Tree { branches: List<Branch>, leaves: List<Leaf> }
+
+// A change or a highlight, and the index of the innermost one around it.
+type Branch { kind: Kind, extent: Extent, outer: Size? }
+
+// The branches around the run that has the same index.
+type Leaf {
+  innermost: Size?,
+  entered: Size?,  // The outermost one that has this run, but not the run before.
+}
 
 pub type Layout {
   pub readonly source: Str,
@@ -35,88 +39,103 @@ pub type Layout {
   pub readonly thread_ends: List<Size>,
   pub readonly revised: Text,
   runs: List<Run>,
-  branches: Map<Id, Branch>,
+  tree: Tree,
 }
 
 pub fn Layout.new(source: Str, pieces: [Piece], marks: [Mark]) -> Layout {
-  var revised = "", runs = List<Run>(), branches = Map<Id, Branch>()
-  var open = List<(Id, Size)>(), hidden_until: Size = 0  // Each open mark has its revised start.
+  runs = runs_of(pieces, marks)
+  Layout {
+    source,
+    pieces,
+    marks,
+    thread_ends: thread_ends(source, pieces, marks),
+    revised: text_of(runs, source),
+    tree: tree_of(pieces, runs),
+    runs,
+  }
+}
 
-  // These are about what has come since the last run.
-  var least_depth: Size = 0, is_cut_off = false
+// Returns the pieces of text that would be left if every pending change were accepted.
+fn runs_of(pieces: [Piece], marks: [Mark]) -> List<Run> {
+  var runs = List<Run>(), hidden_until: Size = 0, is_cut_off = false
   for piece in pieces {
-    if piece.role is :markup(_) or is_about_passage(piece, marks) { is_cut_off = true }
     match piece.role {
       :markup(:opener(_)) => {
+        is_cut_off = true
         id = piece.owner else panic("markup has an owner")
-        open.push((id, revised.size))
         if marks[id].discarded_by(:accept) is some(text) {
           hidden_until = max(hidden_until, text.end)
         }
       }
-      :markup(:closer(kind)) => {
-        (id, start) = open.pop() else panic("markup nests properly")
-        extent = Extent { revised: Span { start, end: revised.size }, source: marks[id].span }
-        branches[id] = Branch { kind, extent, outer: open.last()?.0 }
-        least_depth = min(least_depth, open.size)
-      }
+      :markup(_) => is_cut_off = true
+      :comment if is_about_passage(piece, marks) => is_cut_off = true
       :text if piece.span.start >= hidden_until => {
-        start = revised.size
-        revised.add(piece.span.text_in(source))
-        runs.push(Run {
-          span: Span { start, end: revised.size },
-          origin: piece.span.start,
-          innermost: open.last()?.0,
-          entry: if open.get(least_depth) is some((id, _)) {
-            marks[id].span.start
-          } else {
-            piece.span.start
-          },
-          is_cut_off,
-        })
-
-        least_depth = open.size
+        start = runs.last()?.span.end else 0
+        span = Span { start, end: start + piece.span.size() }
+        runs.push(Run { span, origin: piece.span.start, is_cut_off })
         is_cut_off = false
       }
       else => {}
     }
   }
 
-  Layout {
-    source,
-    pieces,
-    marks,
-    thread_ends: thread_ends(source, pieces, marks),
-    revised,
-    runs,
-    branches,
+  runs
+}
+
+fn text_of(runs: [Run], source: Str) -> Text {
+  var text = ""
+  for run in runs { text.add(source[run.origin..run.in_source(run.span.end)]) }
+  text
+}
+
+fn tree_of(pieces: [Piece], runs: [Run]) -> Tree {
+  // `here` is the leaf that a run would have if it came next, at `position` in the revised text.
+  var tree = Tree { branches: [], leaves: [] }
+  var here = Leaf { innermost: none, entered: none }, position: Size = 0
+  for piece in pieces {
+    match piece.role {
+      :markup(:opener(kind)) => {
+        index = tree.branches.size
+        extent = Extent { revised: Span.empty_at(position), source: piece.span }
+        tree.branches.push(Branch { kind, extent, outer: here.innermost })
+        here = Leaf { innermost: index, entered: here.entered else index }
+      }
+      :markup(:closer(_)) => {
+        index = here.innermost else panic("markup nests properly")
+        edit branch = tree.branches[index]
+        branch.extent.revised.end = position
+        branch.extent.source.end = piece.span.end
+        here.innermost = branch.outer
+        if here.entered == index { here.entered = none }
+      }
+      :text if runs.get(tree.leaves.size) is some(run) and run.origin == piece.span.start => {
+        tree.leaves.push(here)
+        here.entered = none
+        position = run.span.end
+      }
+      else => {}
+    }
   }
+
+  tree
 }
 
 // Returns where in the source the new text for a span goes. That's as late as it can be without
 // leaving a mark that has the whole span, or entering one that lacks the character on either side.
 pub fn Layout.insertion_point(self, span: Span) -> Size {
-  if @innermost_around(span) is some(mark) and mark.extent.revised.end == span.end {
+  if not span.is_empty()
+      and @walk_out(span.end - 1, span).enclosing is some(mark)
+      and mark.extent.revised.end == span.end {
     return mark.extent.source.end - Token.closer(mark.kind).size()
   }
 
-  run = @runs.get(@run_with(span.end)) else return @source.size
-  if span.end == run.span.start { run.entry } else { run.in_source(span.end) }
-}
-
-// Returns the innermost mark that has a span's first and last characters. It takes a step for each
-// mark that has only the last, and spans that don't overlap have no such mark in common.
-fn Layout.innermost_around(self, span: Span) -> Branch? {
-  if span.is_empty() { return none }
-
-  var around = @runs[@run_with(span.end - 1)].innermost
-  while around is some(id) {
-    branch = @branches.get(id) else panic("every mark is closed")
-    if branch.extent.revised.has(span.start) { return branch }
-    around = branch.outer
+  next = @run_with(span.end)
+  run = @runs.get(next) else return @source.size
+  if span.end == run.span.start and @tree.leaves[next].entered is some(index) {
+    return @tree.branches[index].extent.source.start
   }
 
-  none
+  run.in_source(span.end)
 }
 
 // Returns where in the source a reply to a pending mark goes, which is at the end of a piece.
@@ -153,21 +172,38 @@ pub fn Layout.widened(self, span: Span) -> Extent {
     source: Span { start: first.in_source(span.start), end: last.in_source(span.end) },
   }
 
-  for run in [first, last] {
-    var around = run.innermost
-    while around is some(id) {
-      branch = @branches.get(id) else panic("every mark is closed")
-      if branch.extent.revised.has(span.start) and branch.extent.revised.has(span.end - 1) { break }
-      extent = Extent {
-        revised: hull(extent.revised, branch.extent.revised),
-        source: hull(extent.source, branch.extent.source),
-      }
-
-      around = branch.outer
+  for byte in [span.start, span.end - 1] {
+    mark = @walk_out(byte, span).crossed else continue
+    extent = Extent {
+      revised: hull(extent.revised, mark.extent.revised),
+      source: hull(extent.source, mark.extent.source),
     }
   }
 
   extent
+}
+
+// The marks around one of a span's first and last characters.
+type Walk {
+  crossed: Branch?,    // The outermost that lacks the other character.
+  enclosing: Branch?,  // The innermost that has both.
+}
+
+// Walks out from a span's first or last byte. It takes a step for each mark that has only that one,
+// and spans that don't overlap have no such mark in common at the same end.
+fn Layout.walk_out(self, from: Size, span: Span) -> Walk {
+  var crossed: Branch? = none, around = @tree.leaves[@run_with(from)].innermost
+  while around is some(index) {
+    branch = @tree.branches[index]
+    if branch.extent.revised.has(span.start) and branch.extent.revised.has(span.end - 1) {
+      return Walk { crossed, enclosing: branch }
+    }
+
+    crossed = branch
+    around = branch.outer
+  }
+
+  Walk { crossed, enclosing: none }
 }
 
 fn hull(a: Span, b: Span) -> Span {
