@@ -31,123 +31,6 @@ pub type Version {
   claim @source_size == 0 or none_is_empty(@origins)
   claim are_left_out(@choices, @origins) and are_in_source_order(@choices)
 
-// Whether spans of the source have nothing of the sides that were discarded.
-pub spec fn are_left_out(choices: [Choice], spans: [Span]) -> Bool {
-  every choice in choices {
-    every at in choice.discarded.start..choice.discarded.end { not have(spans, at) }
-  }
-}
-
-pub spec fn are_in_source_order(choices: [Choice]) -> Bool {
-  every i, choice in choices {
-    every earlier in 0..i { choices[earlier].discarded.end <= choice.discarded.start }
-  }
-}
-
-// Whether a text is just its runs, with at most one separator after each.
-spec fn are_separated(text: [u8], runs: [Span]) -> Bool {
-  (runs.first()?.start else text.size) == 0 and every i, run in runs {
-    next = runs.get(i + 1)?.start else text.size
-    next == run.end or (next == run.end + 6 and appears_at(text, `{>><<}`, run.end))
-  }
-}
-
-// The same, but there may also be a signature directly after each run.
-spec fn are_separated_or_signed(text: [u8], runs: [Span]) -> Bool {
-  (runs.first()?.start else text.size) == 0 and every i, run in runs {
-    next = runs.get(i + 1)?.start else text.size
-    is_signature_or_nothing(text, run.end, next)
-      or (is_signature_or_nothing(text, run.end, next - 6) and appears_at(text, `{>><<}`, next - 6))
-  }
-}
-
-spec fn is_signature_or_nothing(text: [u8], start: Int, end: Int) -> Bool {
-  end == start
-    or (end >= start + 7 and appears_at(text, `{>>@`, start) and appears_at(text, `<<}`, end - 3))
-}
-
-internal spec fn Version.adds_only_separators(self) -> Bool { are_separated(@text.bytes, @runs) }
-
-// The text without the separators and signatures that were put in it.
-pub spec fn Version.copied_text(self) -> [u8] { joined(@text.bytes, @runs) }
-
-// Whether the byte at a position is a copy of one in the source.
-pub spec fn Version.copies(self, position: Int, origin: Int) -> Bool {
-  any i, run in @runs {
-    run.has(position) and origin - @origins[i].start == position - run.start
-  }
-}
-
-// Whether a byte of this version and one of another are copies of the same byte of the source.
-pub spec fn Version.shares(self, position: Int, other: Version, there: Int) -> Bool {
-  any origin in 0..@source_size { @copies(position, origin) and other.copies(there, origin) }
-}
-
-// Whether a span of this version has every byte that came from a part of the source.
-internal spec fn Version.selects(self, span: Span, part: Span) -> Bool {
-  every position in 0..@text.size {
-    every origin in part.start..part.end {
-      if @copies(position, origin) { span.has(position) }
-    }
-  }
-}
-
-// Whether this version has something of one side of a replacement, and nothing else of it.
-internal spec fn Version.has_just(self, side: Span, replacement: Span) -> Bool {
-  replacement.encloses(side)
-    and (any origin in side.start..side.end { @has_byte(origin) })
-    and every origin in replacement.start..replacement.end {
-      side.has(origin) or not @has_byte(origin)
-    }
-}
-
-// Whether a position leans right on the first byte that this version has from a part of the source,
-// or left on the last.
-internal spec fn Version.is_edge_of(self, position: Int, lean: Lean, part: Span) -> Bool {
-  byte = if lean == :left { position - 1 } else { position }
-  (any origin in part.start..part.end { @copies(byte, origin) }) and every other in 0..@text.size {
-    every origin in part.start..part.end {
-      if @copies(other, origin) {
-        if lean == :left { other <= byte } else { other >= byte }
-      }
-    }
-  }
-}
-
-internal spec fn Version.has_byte(self, origin: Int) -> Bool {
-  any position in 0..@text.size { @copies(position, origin) }
-}
-
-internal spec fn Version.chosen(self) -> [Choice] { @choices }
-
-internal spec fn Version.has_digest(self, digest: Digest) -> Bool { @source_digest == digest }
-
-// Whether this was made from just these spans of a source.
-pub spec fn Version.is_made_of(self, source: [u8], spans: [Span]) -> Bool {
-  @origins == spans
-    and @source_size == source.size
-    and are_copies(@text.bytes, @runs, source, spans)
-}
-
-// Whether each byte that's said to be a copy is the same as the one in a source.
-pub spec fn Version.is_copied_from(self, source: [u8]) -> Bool {
-  @source_size == source.size and every position in 0..@text.size {
-    every origin in 0..source.size {
-      if @copies(position, origin) { @text.bytes[position] == source[origin] }
-    }
-  }
-}
-
-// Whether each run of a text has the same bytes as its origin in the source.
-spec fn are_copies(text: [u8], runs: [Span], source: [u8], origins: [Span]) -> Bool {
-  runs.size == origins.size and every i, run in runs {
-    run.end <= text.size
-      and origins[i].end <= source.size
-      and run.size() == origins[i].size()
-      and every at in run.start..run.end { text[at] == source[origins[i].start + at - run.start] }
-  }
-}
-
 pub fn assemble(source: Str, digest: Digest, parts: [Part], take choices: List<Choice>) -> Version {
   proved require ascend_to(origins_of(parts), source.size) and extras_follow_copies(parts)
   proved require source.is_empty() or none_is_empty(origins_of(parts))
@@ -346,5 +229,124 @@ fn carry(position: Size, from: [Span], to: [Span], to_size: Size, lean: Lean) ->
       if next == from.size { return to_size }
       to[next].start + max(position - from[next].start, 0)
     }
+  }
+}
+
+// The rest of this file has the terms that claims use. None of it is compiled.
+
+// Whether spans of the source have nothing of the sides that were discarded.
+pub spec fn are_left_out(choices: [Choice], spans: [Span]) -> Bool {
+  every choice in choices {
+    every at in choice.discarded.start..choice.discarded.end { not have(spans, at) }
+  }
+}
+
+pub spec fn are_in_source_order(choices: [Choice]) -> Bool {
+  every i, choice in choices {
+    every earlier in 0..i { choices[earlier].discarded.end <= choice.discarded.start }
+  }
+}
+
+// Whether a text is just its runs, with at most one separator after each.
+spec fn are_separated(text: [u8], runs: [Span]) -> Bool {
+  (runs.first()?.start else text.size) == 0 and every i, run in runs {
+    next = runs.get(i + 1)?.start else text.size
+    next == run.end or (next == run.end + 6 and appears_at(text, `{>><<}`, run.end))
+  }
+}
+
+// The same, but there may also be a signature directly after each run.
+spec fn are_separated_or_signed(text: [u8], runs: [Span]) -> Bool {
+  (runs.first()?.start else text.size) == 0 and every i, run in runs {
+    next = runs.get(i + 1)?.start else text.size
+    is_signature_or_nothing(text, run.end, next)
+      or (is_signature_or_nothing(text, run.end, next - 6) and appears_at(text, `{>><<}`, next - 6))
+  }
+}
+
+spec fn is_signature_or_nothing(text: [u8], start: Int, end: Int) -> Bool {
+  end == start
+    or (end >= start + 7 and appears_at(text, `{>>@`, start) and appears_at(text, `<<}`, end - 3))
+}
+
+internal spec fn Version.adds_only_separators(self) -> Bool { are_separated(@text.bytes, @runs) }
+
+// The text without the separators and signatures that were put in it.
+pub spec fn Version.copied_text(self) -> [u8] { joined(@text.bytes, @runs) }
+
+// Whether the byte at a position is a copy of one in the source.
+pub spec fn Version.copies(self, position: Int, origin: Int) -> Bool {
+  any i, run in @runs {
+    run.has(position) and origin - @origins[i].start == position - run.start
+  }
+}
+
+// Whether a byte of this version and one of another are copies of the same byte of the source.
+pub spec fn Version.shares(self, position: Int, other: Version, there: Int) -> Bool {
+  any origin in 0..@source_size { @copies(position, origin) and other.copies(there, origin) }
+}
+
+// Whether a span of this version has every byte that came from a part of the source.
+internal spec fn Version.selects(self, span: Span, part: Span) -> Bool {
+  every position in 0..@text.size {
+    every origin in part.start..part.end {
+      if @copies(position, origin) { span.has(position) }
+    }
+  }
+}
+
+// Whether this version has something of one side of a replacement, and nothing else of it.
+internal spec fn Version.has_just(self, side: Span, replacement: Span) -> Bool {
+  replacement.encloses(side)
+    and (any origin in side.start..side.end { @has_byte(origin) })
+    and every origin in replacement.start..replacement.end {
+      side.has(origin) or not @has_byte(origin)
+    }
+}
+
+// Whether a position leans right on the first byte that this version has from a part of the source,
+// or left on the last.
+internal spec fn Version.is_edge_of(self, position: Int, lean: Lean, part: Span) -> Bool {
+  byte = if lean == :left { position - 1 } else { position }
+  (any origin in part.start..part.end { @copies(byte, origin) }) and every other in 0..@text.size {
+    every origin in part.start..part.end {
+      if @copies(other, origin) {
+        if lean == :left { other <= byte } else { other >= byte }
+      }
+    }
+  }
+}
+
+internal spec fn Version.has_byte(self, origin: Int) -> Bool {
+  any position in 0..@text.size { @copies(position, origin) }
+}
+
+internal spec fn Version.chosen(self) -> [Choice] { @choices }
+
+internal spec fn Version.has_digest(self, digest: Digest) -> Bool { @source_digest == digest }
+
+// Whether this was made from just these spans of a source.
+pub spec fn Version.is_made_of(self, source: [u8], spans: [Span]) -> Bool {
+  @origins == spans
+    and @source_size == source.size
+    and are_copies(@text.bytes, @runs, source, spans)
+}
+
+// Whether each byte that's said to be a copy is the same as the one in a source.
+pub spec fn Version.is_copied_from(self, source: [u8]) -> Bool {
+  @source_size == source.size and every position in 0..@text.size {
+    every origin in 0..source.size {
+      if @copies(position, origin) { @text.bytes[position] == source[origin] }
+    }
+  }
+}
+
+// Whether each run of a text has the same bytes as its origin in the source.
+spec fn are_copies(text: [u8], runs: [Span], source: [u8], origins: [Span]) -> Bool {
+  runs.size == origins.size and every i, run in runs {
+    run.end <= text.size
+      and origins[i].end <= source.size
+      and run.size() == origins[i].size()
+      and every at in run.start..run.end { text[at] == source[origins[i].start + at - run.start] }
   }
 }
