@@ -107,17 +107,9 @@ pub fn Version.map_position(self, position: Int, target: Version, lean: Lean = :
   if not 0 <= position <= @text.size or not @text.is_boundary(position) { return none }
 
   proof @edges_are_found(position, lean, target)
-  var in_source = carry(position, @runs, @origins, @source_size, lean)
-  neighbor = if lean == :left { in_source - 1 } else { in_source }
-  if target.replacement_discarding(neighbor) is some(replacement) {
-    // If this version has both sides, `own` takes in the tokens, so the position is well inside it.
-    // A position in a separator or a written signature can be outside it.
-    own = @text_between(replacement.start, replacement.end)
-    if lean == :right and position <= own.start { in_source = replacement.start }
-    if lean == :left and position >= own.end { in_source = replacement.end }
-  }
-
-  carry(in_source, target.origins, target.runs, target.text.size, lean)
+  in_source = carry(position, @runs, @origins, @source_size, lean)
+  place = @replacement_edge(position, in_source, lean, target) else in_source
+  carry(place, target.origins, target.runs, target.text.size, lean)
 }
 
 // Returns the span of `target` that matches one of this version, or none if either end can't be
@@ -169,6 +161,30 @@ pub fn Version.map_span(self, span: Span, target: Version) -> Span? {
   }
 
   target.text_between(start, end)
+}
+
+// Returns where a replacement starts or ends in the source, if a position leans into that end of a
+// side that the target has discarded. `in_source` is the position's own place in the source.
+fn Version.replacement_edge(
+  self,
+  position: Size,
+  in_source: Size,
+  lean: Lean,
+  target: Version,
+) -> Size? {
+  neighbor = if lean == :left { in_source - 1 } else { in_source }
+  replacement = try target.replacement_discarding(neighbor)
+
+  // If this version has both sides, `own` takes in the tokens, so the position is at neither end.
+  own = @text_between(replacement.start, replacement.end)
+
+  // The position leans toward a character in `own`, so it can only be outside `own` if just
+  // separators and written signatures lie between. It then goes with that character, which is why
+  // these aren't `==`. If it stayed behind, mapped positions would fall out of order.
+  match lean {
+    :right => if position <= own.start { replacement.start } else { none }
+    :left => if position >= own.end { replacement.end } else { none }
+  }
 }
 
 // Returns the outermost replacement that left a byte of the source out of this version.
