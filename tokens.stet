@@ -48,7 +48,7 @@ pub spec fn has_no_token(text: [u8]) -> Bool {
 // Returns the token that begins at a position. Tokens can overlap, as in {--}, and whoever reads
 // from left to right then finds the opener. That's the safe reading, since an opener that's left
 // unclosed deletes nothing.
-pub fn token_at(text: [u8], at: Size) -> Token? {
+pub inline fn token_at(text: [u8], at: Size) -> Token? {
   claim every token: Token { (result == token) == token.is_at(text, at) }
 
   match text[at..] {

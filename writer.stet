@@ -23,7 +23,7 @@ import ./tokens { Kind, Token, has_no_token }
 pub type Part = copied(Span) | separator | signature(Str)
 
 // Adds this part to the end of a text.
-pub fn Part.spell(self, source: Str, edit text: Text) {
+pub inline fn Part.spell(self, source: Str, edit text: Text) {
   match self {
     :copied(span) => text.add(span.text_in(source))
     :separator => text.add(tokens.separator)
