@@ -1,9 +1,15 @@
 # reviewmarks
-A package that parses the review marks that people type into plain text, and lets you accept or
-reject each one. You can then get the remaining marked text, the original or the revised text, and
-map positions among them. A program such as a spelling checker can also make marks of its own.
+Reviewers of plain text can suggest changes by typing marks such as `{++added++}`, `{--removed--}`
+and `{~~old~>new~~}`. This package parses those marks, and lets your program accept or reject each
+one. You can then get the text with the marks that remain, the original text or the revised text,
+and map positions among them. A program such as a spelling checker can also make marks of its own.
 
 Add it to a Stet project with `stet add PATH/TO/THIS/FOLDER review/reviewmarks`.
+
+## Parsing, settling and getting a text
+`parse` reads a text, and returns a document. To *settle* one of its marks is to accept or reject
+it, and until then the mark is *pending*. At any stage, `text` gives you the document in the view
+that you ask for.
 
 ```stet
 import review/reviewmarks
@@ -35,24 +41,26 @@ demo/main.stet is a longer program, which lists marks and settles them by author
 | `{>>why?<<}` or `{>>@bob: why?<<}` | A comment, or a comment by Bob. |
 | `{++new++}{>>@ann<<}` | A name by itself signs the mark before it, and becomes its `author`. |
 | `{--old--}{++new++}{>>@ann<<}` | One signature counts for both. |
-| `{>><<}` | Nothing. It separates characters that would otherwise be read as a mark's own, or parts a comment from the mark before it, or a deletion from an insertion. |
 
-Marks can span lines and nest to any depth, but are plain text inside a comment. A comment is
-attached to the change or highlight that it follows, or else to the passage before it. Settling a
-change drops its comments. But a comment on the line after a change is about the passage, and
-outlives the change, so that a reviewer's words aren't lost. If that passage is deleted, the comment
-is attached to the text before it once you save and parse again.
+Insertions, deletions and replacements are the *changes*. Marks can span lines and nest to any
+depth, but they're plain text inside a comment. A mark that's inside a change depends on it, and is
+*dropped* if the text around it goes. You can settle the inner mark first, but it's still dropped in
+that case.
 
-A passage runs on over signatures and the comments on marks, so correcting a word leaves a comment
-about its whole sentence. But a comment about a passage ends one. So text that's inserted between
-two such comments becomes the later one's passage: q is about "a" in `a{>>p<<} {>>q<<}`, and about
-the insertion in `a{>>p<<}{++b++}{>><<} {>>q<<}`.
+### Comments and passages
+A comment is attached to the change or highlight that it follows, or whose text it begins. Settling
+that mark drops its comments.
 
-CriticMarkup, whose marks these are, has no way to write an author, so a name goes inside a comment,
-where other tools pass over it. One unbroken word after the `@` is read as a name, even in
-`{>>@bob...<<}` or `{>>@李明请看<<}`. It may have either apostrophe, as in `{>>@o'brien<<}`, and is kept
-as it's typed. The colon after a name can be `:` or the full-width `：`. The first of either ends the
-name, and any later one is among the words.
+Any other comment is about the *passage* before it. That's the last line that has text, back to the
+start of that line or to an earlier comment about a passage. A passage runs on over signatures and
+the comments on marks, so correcting a word leaves a comment about its whole sentence.
+
+### Authors
+CriticMarkup, whose marks these are, has no way to write an author. So a name goes inside a comment,
+where other tools pass over it, and a comment that signs a mark is its *signature*. A name is one
+unbroken word after the `@`, and may have either apostrophe, as in `{>>@o'brien<<}`. The colon after
+a name can be `:` or the full-width `：`. The first of either ends the name, and any later one is
+among the words.
 
 A deletion that has no signature of its own, and is directly followed by a signed insertion, has
 that insertion's author. So both marks in `{--quick--}{++sly++}{>>@ann<<}` are Ann's. Nothing may
@@ -61,42 +69,30 @@ way, and the pair may be at any depth. No other pair shares a signature, and the
 one don't. They're still two marks, each with its own id and comments, and each is settled by
 itself.
 
-Settling, saving and making marks never change a pending mark's author. If you accept just that
-insertion, the deletion is given a signature of its own, and the marked text is
-`{--quick--}{>>@ann<<}sly`. The same happens if a new mark or a reply comes between the two. If a
-deletion that has no author comes to be directly before a signed insertion, a separator parts them.
+### Separators
+An empty comment, `{>><<}`, is a *separator*. It means nothing, and only keeps apart what's on either
+side of it. It has three uses.
 
-A mark that's inside a change depends on it, and is dropped if the text around it goes. You can
-settle the inner mark first, but it's still dropped in that case. A comment at the very start of a
-mark's text, as in `{++{>>Check this<<}Sales rose.++}`, is attached to that mark. So it goes with
-either decision on that mark, whatever its dependencies say.
+- It splits a mark's punctuation so that it's read as text, as in `i+{>><<}+}`. You also need that
+  when a mark's text ends with `{`, as in `{++\emph{{>><<}++}`.
+- It parts a comment or a signature from the mark before it, as a word does. So the comment in
+  `{++a++}{>><<}{>>why?<<}` is about the passage.
+- It parts a deletion from the insertion after it, so that they don't share a signature.
 
-To write a mark's punctuation as text, split it with `{>><<}`, as in `i+{>><<}+}`. You also need
-that when a mark's text ends with `{`, as in `{++\emph{{>><<}++}`. A separator also parts a comment
-or a signature from the mark before it, as a word does, so the comment in `{++a++}{>><<}{>>why?<<}`
-is about the passage. The marked text that you get back has these separators wherever they're
-needed, so it's safe to save it and parse it again.
+### Broken marks
+A mark's *tokens* are its opener, such as `{++`, its closer, such as `++}`, and a replacement's `~>`.
+`parse` fails with `BrokenMarks` if a mark is unclosed, a replacement doesn't have exactly one `~>`,
+or a closer is *stray*, which means that it has no opener. It gives the line and column of each. A
+mark that has an unclosed one inside it counts as unclosed too.
 
-## Broken marks
-`parse` fails with `BrokenMarks` if a mark is unclosed, a closer has no opener, or a replacement
-doesn't have exactly one `~>`. It gives the line and column of each. `parse_lenient` reads any text.
-It lists the same things in `document.problems`, and treats each broken mark as plain text, which
-only goes if a whole mark around it throws it away. A mark that has an unclosed one inside it counts
-as unclosed too.
-
-Backticks are nothing special, and a mark may have several paragraphs. So if a mark is left open and
-text that looks like its closer comes later, as in the code `{i--}`, the two make a whole mark, and
-nothing is reported. That goes for a comment too.
-
-With a save between, the order in which you settle marks can change the marked text's separators,
-and so whether a stray closer is still reported. Say that you accept both marks in
-`{==a {++x==}y++}==}`, and save after each. If the insertion goes first, you get `a x={>><<}=}y`,
-which parses. If the highlight does, you get `a x==}y`, which has a stray closer. The other views
-agree.
+`parse_lenient` reads any text. It lists the same things in `document.problems`, and treats each
+broken mark as plain text, which only goes if a whole mark around it throws it away.
 
 ## Calls
 | Call | What it does |
 |-|-|
+| `parse(text)` | Returns a document, or fails if the text has a broken mark. |
+| `parse_lenient(text)` | Returns a document for any text. |
 | `document.marks()` | Lists every mark, with its `id`, `span`, `body`, `author`, `comments` and `depends_on`. |
 | `document.quote(span)` | Returns a part of the source, such as the text in a mark's body. |
 | `document.status(id)` | Returns `:pending`, `:settled(decision)` or `:dropped`. |
@@ -106,11 +102,14 @@ agree.
 | `mark.drops(decision, other)` | Says whether a decision would drop another mark. |
 | `mark.is_independent_of(other)` | Says whether neither mark can drop the other. |
 | `document.annotate(author, requests)` | Returns a new document that has more marks, and their ids. See "Making marks". |
-| `document.text(view)` | Returns one of the texts below. |
+| `document.text(view)` | Returns the text of one of the views below. |
 | `document.version(view)` | Returns that text in a form that can map positions. |
 | `version.map_position(at, target, lean)` | Finds a position in another version. It stays with the character to its `:right`, unless you pass `:left`. |
 | `version.map_span(span, target)` | Finds a span in another version, with any text that was added inside it, and the replacement of any words that it has the whole of. It may be empty. |
 
+A decision is `:accept` or `:reject`. Ids don't change as you settle.
+
+## Views
 | View | Accepted changes | Pending changes |
 |-|-|-|
 | `:source` | as they were typed | as they were typed |
@@ -121,30 +120,39 @@ agree.
 
 The original never changes, whatever you accept. The text with what you've accepted is `:current`.
 
-Positions are byte offsets in UTF-8, and a mark's spans are in the `:source` view. A version is a
-snapshot, so you can map from one that you took before settling to one that you took after. Ids don't
-change as you settle.
+## Mapping
+A *version* is the text of a view, in a form that can map positions and spans to another. It's a
+snapshot, so you can map from one that you took before settling to one that you took after.
+Documents that were parsed from the same text, byte for byte, map to each other whatever has been
+settled in each. Positions are byte offsets in UTF-8, and a mark's spans are in the `:source` view.
 
-Say that a version has only one side of a replacement, and the target only the other. If a span has
-all that its version has of that side, and that's at least one character, it takes in all that the
-target has of the other. This goes both ways, and at any depth. So in
-`{~~quick~>sly~~} {~~fox~>hen~~}`, "quick fox" maps to "sly hen" and back, but "quick fo" maps to
-"sly ". A deletion beside an insertion isn't a replacement.
+A replacement's old text and new text are its two *sides*. Say that a version has only one side, and
+the target has only the other. If a span has all that its version has of that side, and that's at
+least one character, it takes in all that the target has of the other. This goes both ways, and at
+any depth. So in `{~~quick~>sly~~} {~~fox~>hen~~}`, "quick fox" maps to "sly hen" and back, but
+"quick fo" maps to "sly ".
 
 Likewise, a position just before the first of those characters, leaning right, maps to the start of
 what the target has of the other side. One just after the last, leaning left, maps to the end of
 that. So a cursor before "sly" goes to before "quick". An empty span goes where a position that
 leans left does.
 
-Parsing the marked text gives a new document, which numbers its marks and finds its comments'
-passages afresh. Mapping gives none between documents that were parsed from different texts.
-Documents that were parsed from the same text, byte for byte, map to each other whatever has been
-settled in each. Texts are told apart by their SHA-256.
+## Saving
+To *save* is to take the `:marked` text, and parse it again when you want to carry on. The package
+writes no files, so where you keep that text is up to you. Parsing it gives a new document, which
+numbers its marks and finds its comments' passages afresh. The marked text has separators wherever
+they're needed, so it's read back as the same pending marks.
 
-To cross a save, use a text that both documents have. The old `:current` is the new `:original`, and
-the `:revised` text is the same in both until you settle more. A selection in either of those keeps
-its offsets, and maps on from there as it would have without the save. (But a signature that was
-written for the save is then part of the source, so a span of a later marked text may take it in.)
+Settling, saving and making marks never change a pending mark's author. If you accept just that
+insertion, the deletion is given a signature of its own, and the marked text is
+`{--quick--}{>>@ann<<}sly`. The same happens if a new mark or a reply comes between the two. If a
+deletion that has no author comes to be directly before a signed insertion, a separator parts them.
+
+To carry a selection across a save, use a text that both documents have. The old `:current` is the
+new `:original`, and the `:revised` text is the same in both until you settle more. A selection in
+either of those keeps its offsets, and maps on from there as it would have without the save, with
+one exception that's under "Limits". For a selection in any other view, map it before the save,
+straight to the text that you want it in.
 
 ```stet
 import review/reviewmarks { Span }
@@ -162,14 +170,6 @@ fn main() {
   if moved is some(span) { Console.print(span.text_in(revised.text)) }  // sly
 }
 ```
-
-For a selection in any other view, map it before the save, straight to the text that you want it in.
-The old `:marked` is the new `:source`, but don't go through it on the way to another view. It has
-both sides of a pending replacement, so a selection that goes through it loses its replacement, and
-"quick" would come to an empty span.
-
-Parsing and making a version take linear time, and mapping a position or a span takes logarithmic
-time. Settling all of n marks takes O(n log n) time at worst, at once or one at a time in any order.
 
 ## Making marks
 `annotate` takes an author's name and a list of requests. It returns a new `document`, whose source
@@ -244,12 +244,60 @@ The whole call fails with an `Objection`: `:broken_marks` if the document has pr
 | `:blank_words` | A reason or words are blank. |
 | `:unpaired_comment_token` | They have a `{>>` or a `<<}` that isn't one of a pair. |
 
-A call takes time that's linear in the text, and logarithmic for each request, so send many requests
-at once. 100,000 on a text of 15 MB take about a second.
+## Limits
+**Text that looks like a mark**
+- A forgotten closer can go unnoticed. Backticks are nothing special, and a mark may have several
+  paragraphs. So if a mark is left open and text that looks like its closer comes later, directly
+  inside it, as in the code `{i--}`, the two make a whole mark. Nothing is reported, and the text
+  between them can be lost. That goes for a comment too.
+- Code such as `{i++}` is otherwise a stray closer, so `parse` fails, and `annotate` refuses what
+  `parse_lenient` returns. Even if settling removes that text, `annotate` refuses until you save.
+
+**Comments and names**
+- A comment at the very start of a mark's text, as in `{++{>>Check this<<}Sales rose.++}`, is
+  attached to that mark. So it goes with either decision on that mark, whatever its dependencies
+  say.
+- A comment on the line after a change is about the passage, and outlives the change, so that a
+  reviewer's words aren't lost. If that passage is deleted, the comment is about the text before it
+  once you save.
+- Text that's inserted between two comments about a passage becomes the later one's passage. So q is
+  about "a" in `a{>>p<<} {>>q<<}`, and about the insertion in `a{>>p<<}{++b++}{>><<} {>>q<<}`.
+- One unbroken word after the `@` is read as a name, even in `{>>@bob...<<}` or `{>>@李明请看<<}`.
+- A name is kept as it's typed, so o'brien and o’brien are two authors.
+
+**The marked text**
+- It can differ in its separators from the source before anything is settled, and from the current
+  text after everything is.
+- With a save between, the order in which you settle marks can change its separators, and so whether
+  a stray closer is still reported. Say that you accept both marks in `{==a {++x==}y++}==}`, and save
+  after each. If the insertion goes first, you get `a x={>><<}=}y`, which parses. If the highlight
+  does, you get `a x==}y`, which has a stray closer. The other views agree.
+
+**Positions and spans**
+- A deletion beside an insertion isn't a replacement, so the words of one don't map to the other's.
+- Mapping gives none between documents that were parsed from different texts, as those on either
+  side of a save usually were. Texts are told apart by their SHA-256.
+- After a save, the old `:marked` is the new `:source`, but don't go through it on the way to another
+  view. It has both sides of a pending replacement, so a selection that goes through it loses its
+  replacement. In the example under "Saving", "quick" would come to an empty span.
+- If the package writes a signature at the end of a replacement's side, a span takes it in only once
+  it's saved. Take `{~~x~>{--a--}{++b++}{>>@ann<<}~~}`, reject the insertion, and accept the
+  replacement. "x" then maps to `{--a--}` in the marked text, or to `{--a--}{>>@ann<<}` if you saved
+  between the two decisions.
+- `quote` panics if it's given a span that doesn't fit the source.
+
+**Time**
+- Parsing and making a version take linear time, and mapping a position or a span takes logarithmic
+  time. Settling all of n marks takes O(n log n) time at worst, at once or one at a time in any
+  order.
+- `annotate` takes time that's linear in the text, and logarithmic for each request, so send many
+  requests at once. On a text of 15 MB, 100,000 take about a second.
+- `drops` and `is_independent_of` take a step for each of a mark's comments.
 
 ## What's proved
-These hold for every text, whenever the calls return. proved.stet and reviewmarks.stet state them,
-version.stet those about mapping, and finder.stet those about authors.
+These rules hold for every text, whenever the calls return. proved.stet and reviewmarks.stet state
+most of them. Those about mapping are also in version.stet, and finder.stet has the one about shared
+signatures.
 
 Each rule is about the marks, comments and signatures that the parser found. Finding the right ones
 is only tested, so a parser that called every mark broken would still meet these rules.
@@ -259,7 +307,7 @@ is only tested, so a parser that called every mark broken would still meet these
   its spans say. Marks nest properly, and no two share a closer.
 - Every opener outside a comment either begins such a mark or is reported. It's always reported if
   no closer of its kind comes anywhere after it. But a later look-alike can close it, and then text
-  can be lost with no warning, as "Broken marks" explains.
+  can be lost with no warning, as "Limits" explains.
 - Every view has each byte that's outside the whole marks and the closed comments, whatever has been
   settled. An opener that's reported as unclosed is never inside one of those. All the text after
   the last closer is kept.
@@ -317,35 +365,33 @@ is only tested, so a parser that called every mark broken would still meet these
 Parsing, making a version and listing a mark's dependencies never loop forever.
 
 ## What's only tested
-- That a well-formed mark is found, ends at the first closer that's its own, and isn't reported as
-  broken. Stray closers, replacements with several arrows, and the line and column of a problem are
-  only tested too.
-- A comment's words, author and subject, and which comments are signatures. These and the point
-  above are compared with a slow reader in tests/reader.tests, on whole and broken texts.
-  That file also checks that signing a mark, or commenting on it, changes no other comment's
-  passage. tests/languages.tests tries names and replies in other scripts.
-- That the marked text has separators and signatures wherever it needs them, and so means the same
-  when it's parsed again, with the same authors, even if it's made of scraps of marks.
-- That a selection which crosses a save maps as it would have without one. tests/saving.tests tries
-  every span of drawn texts.
-- That changing who signed a mark leaves the original, current and revised texts as they were.
-  tests/signing.tests tries that on drawn texts.
-- That making marks gives the right revised and original texts, and that neither making nor settling
-  them harms an older mark. tests/harmless.tests checks those, carrying a position over, and that
-  rejecting an older change leaves nothing of an edit inside it.
-- Where new marks go, their ids, and which spans overlap. These are compared with a slow model in
-  tests/placing.tests. The other refusals are tried in tests/annotating.tests.
-- Where any other position goes if the target lacks its text, and that mapped positions keep their
-  order and never fall inside a character.
-- That a span which begins or ends in text that the target lacks takes in no more than it should.
-  tests/mapping.tests tries every position and span of small texts.
-- That no text makes the package panic or take quadratic time to parse, show, settle or annotate.
-  test/large.stet tries one of 15 MB, and several that nest 200,000 deep. It settles them in five
-  orders, and sends 100,000 requests at once.
-
-tests/model.tests also compares settling, the views and mapping with a model that rewrites a tree.
-test/importer.sh runs the examples above from another project, and checks that `stet prove` passes
-there.
-
-Indexes, and that a span cuts no character in two, are checked at run time. `quote` panics if it's
-given a span that doesn't fit the source.
+- tests/reader.tests compares the parser with a slow reader, on whole and broken texts. It checks
+  that a well-formed mark is found, ends at the first closer that's its own, and isn't reported as
+  broken. It also checks stray closers, replacements with several arrows, and the line and column of
+  a problem.
+- The same file checks a comment's words, author and subject, and which comments are signatures. It
+  checks that signing a mark, or commenting on it, changes no other comment's passage.
+  tests/languages.tests tries names and replies in other scripts.
+- tests/hostile.tests checks that the marked text has separators and signatures wherever it needs
+  them. That text has to mean the same when it's parsed again, with the same authors, even if it's
+  made of scraps of marks.
+- tests/saving.tests checks that a selection which crosses a save maps as it would have without one.
+  It tries every span of random texts.
+- tests/signing.tests checks, on random texts, that changing who signed a mark leaves the original,
+  current and revised texts as they were.
+- tests/harmless.tests checks that making marks gives the right revised and original texts, and that
+  neither making nor settling them harms an older mark. It also checks that a position carries over,
+  and that rejecting an older change leaves nothing of an edit inside it.
+- tests/placing.tests uses a slow model to check where new marks go, their ids, and which spans
+  overlap. tests/annotating.tests tries the other refusals.
+- tests/mapping.tests tries every position and span of small texts. It checks where a position goes
+  if the target lacks its text, and that a span which begins or ends in such text takes in no more
+  than it should. tests/hostile.tests checks that mapped positions keep their order, and never fall
+  inside a character.
+- tests/model.tests compares settling, the views and mapping with a model that rewrites a tree.
+- It isn't proved that no text makes the package panic, or take quadratic time to parse, show, settle
+  or annotate. The package checks at run time that its indexes are in range, and that its spans cut
+  no character in two. test/large.stet tries a text of 15 MB, and several that nest 200,000 deep. It
+  settles them in five orders, and sends 100,000 requests at once.
+- test/importer.sh runs the examples above from another project, and checks that `stet prove` passes
+  there.
