@@ -25,51 +25,48 @@
     takes in only once it's saved.
 
 ## Other rules that a user would notice
-- A comment is attached to a mark only if nothing but spaces, tabs and other comments lies between
-  them. A separator parts them as a word does, and that goes for a signature too. A comment at the
-  very start of a mark's text is attached to that mark.
-- Any other comment's passage is the last line before it that has text, back to the start of that
-  line or to an earlier comment about a passage, without the whitespace around it. It includes the
-  tokens of any marks there, but those alone don't count as text. At the top of a text it's empty.
-- A signature, or a comment that's attached to a mark, doesn't count as text, and a line break
-  inside it doesn't start a line. A passage may have one in it, but never begins or ends with one.
-- A name is one word, of letters, accents and digits in any script, `_ - . + @ ' ’ · ・` and the
-  zero-width joiner and non-joiner. It's kept as it's typed, so o'brien and o’brien are two authors.
-  `{>>@bob look<<}` has no colon, so it's a comment with no author.
+These add to the rules in SPEC.md and README.md.
+
+### Reading marks
+- A closer only closes the innermost open mark. Anywhere else it's text, and is reported.
+- `{--}` and its like are read as an opener, so that they can't close a deletion that was left open.
+- `~>` is plain text, and isn't reported, unless it's directly inside a replacement.
+- A comment may contain `{>>` and `<<}` in pairs.
+
+### Comments and authors
 - Spaces and whitespace are Unicode's, so they include the no-break and the ideographic space.
+- A comment or a signature is attached to a mark only if nothing but spaces, tabs and other comments
+  lies between them.
+- When a passage's line is looked for, a mark's tokens, signature and comments don't count as text,
+  and a line break inside those doesn't start a line. The passage includes the tokens on its line,
+  but never begins or ends with whitespace, a signature or a comment. At the top of a text it's
+  empty.
+- A name's characters are letters, accents and digits in any script, `_ - . + @ ' ’ · ・` and the
+  zero-width joiner and non-joiner. `{>>@bob look<<}` has no colon, so it's a comment with no author.
 - A reply such as `{>>@bob: no<<}` doesn't make Bob a change's author, and a mark doesn't inherit the
   author of the one around it. Only the first name by itself signs a mark, and later ones are
   comments with no words. A signature has no id.
-- A deletion that has no signature of its own has the author of a signed insertion whose opener
-  begins where its closer ends.
-- A closer only closes the innermost open mark. Anywhere else it's text, and is reported.
-- `{--}` and its like are read as an opener, so that they can't close a deletion that was left open.
-- A stray closer that comes directly inside an unclosed mark of its kind can't be told from that
-  mark's own, and closes it.
-- `~>` is plain text, and isn't reported, unless it's directly inside a replacement.
-- A comment may contain `{>>` and `<<}` in pairs.
-- The marked text has a separator only where one is needed: after the first character of a token
-  that it splits, directly before a comment about a passage that would otherwise be attached to a
-  mark, or between a deletion that has no author and a signed insertion. So it can differ from the
-  source in its separators before anything is settled, and from the current text after everything
-  is.
+
+### The marked text
+- It has a separator only where one is needed: after the first character of a token that it splits,
+  directly before a comment about a passage that would otherwise be attached to a mark, or between a
+  deletion that has no author and a signed insertion. A stray closer is split if settling would let
+  it close a mark, and it's then no longer reported when that text is parsed.
 - A signature that's written for a deletion is spelled `{>>@name<<}`, and comes directly after its
-  closer. It's written even if another insertion by that author comes next. It isn't a copy of the
-  insertion's signature, so positions in it map as those in a separator do.
-- A stray closer is given a separator if settling would let it close a mark. It's no longer reported
-  when that text is parsed.
+  closer. It's written even if another insertion by that author comes next.
+
+### Mapping
 - A span maps to what the other version has between the span's first and last characters, going by
   their places in the source, and to any replacement that it gains. If that's nothing, it keeps its
   place, so a part of a replacement's old text maps to just before the new, and a part of the new to
   just after the old.
 - A version that shows a replacement's tokens has both of its sides, even if one is empty.
 - What the marked text has of a side includes the pending marks and comments in it, but not a
-  separator just before or after it, or a signature that was written at its end. Once the text is
-  saved and parsed, that signature is like any other, and is included.
-- An empty span stays with the character to its left, and so comes before any text added there,
-  unless that's the replacement of words that end with that character.
-- A position in a separator of the marked text maps as the one beside the character that it leans
-  toward does, even if that's at an end of a replacement's side.
+  separator just before or after it, or a written signature at its end that hasn't been saved.
+- A position in a separator or a written signature of the marked text goes with the character that
+  it leans toward, even if that's at an end of a replacement's side.
+
+### Making marks
 - An edit that changes nothing is still checked, so its span can overlap another, and its reason can
   be refused.
 - A refusal names the first request in the list that's wrong by itself. If there's none, it names
