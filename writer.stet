@@ -107,17 +107,10 @@ pub fn write(source: Str, pieces: [Piece], marks: [Mark], new_author: Str? = non
 }
 
 fn join(source: Str, pieces: [Piece]) -> Text {
-  spec spans = pieces.map(piece => piece.span)
-
-  claim result.bytes == selection.joined(source.bytes, spans)
+  claim result.bytes == selection.joined(source.bytes, pieces.map(piece => piece.span))
 
   var joined = ""
-  for done, piece in pieces {
-    invariant joined.bytes == selection.joined(source.bytes, spans[..done])
-
-    joined.add(piece.span.text_in(source))
-  }
-
+  for piece in pieces { joined.add(piece.span.text_in(source)) }
   joined
 }
 
