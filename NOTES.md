@@ -42,9 +42,10 @@ These add to the rules in SPEC.md and README.md.
   but never begins or ends with whitespace, a signature or a comment. At the top of a text it's
   empty.
 - A name's characters are letters, accents and digits in any script, `_ - . + @ ' ’ · ・` and the
-  zero-width joiner and non-joiner. `{>>@bob look<<}` has no colon, so it's a comment with no author.
-- A reply such as `{>>@bob: no<<}` doesn't make Bob a change's author, and a mark doesn't inherit the
-  author of the one around it. Only the first name by itself signs a mark, and later ones are
+  zero-width joiner and non-joiner. `{>>@bob look<<}` has no colon, so it's a comment with no
+  author.
+- A reply such as `{>>@bob: no<<}` doesn't make Bob a change's author, and a mark doesn't inherit
+  the author of the one around it. Only the first name by itself signs a mark, and later ones are
   comments with no words. A signature has no id.
 
 ### The marked text

@@ -37,9 +37,9 @@ demo/main.stet is a longer program, which lists marks and settles them by author
 | `{++new++}` | Insert this. |
 | `{--old--}` | Delete this. |
 | `{~~old~>new~~}` | Replace this. |
-| `{==passage==}` | Highlight this. |
+| `{==words==}` | Highlight this. |
 | `{>>why?<<}` or `{>>@bob: why?<<}` | A comment, or a comment by Bob. |
-| `{++new++}{>>@ann<<}` | A name by itself signs the mark before it, and becomes its `author`. |
+| `{++new++}{>>@ann<<}` | A name by itself is the *signature* of the mark before it, and becomes its `author`. |
 | `{--old--}{++new++}{>>@ann<<}` | One signature counts for both. |
 
 Insertions, deletions and replacements are the *changes*. Marks can span lines and nest to any
@@ -57,7 +57,7 @@ the comments on marks, so correcting a word leaves a comment about its whole sen
 
 ### Authors
 CriticMarkup, whose marks these are, has no way to write an author. So a name goes inside a comment,
-where other tools pass over it, and a comment that signs a mark is its *signature*. A name is one
+where other tools pass over it. A name is one
 unbroken word after the `@`, and may have either apostrophe, as in `{>>@o'brien<<}`. The colon after
 a name can be `:` or the full-width `：`. The first of either ends the name, and any later one is
 among the words.
@@ -70,8 +70,8 @@ one don't. They're still two marks, each with its own id and comments, and each 
 itself.
 
 ### Separators
-An empty comment, `{>><<}`, is a *separator*. It means nothing, and only keeps apart what's on either
-side of it. It has three uses.
+An empty comment, `{>><<}`, is a *separator*. It means nothing, and only keeps apart what's on
+either side of it. It has three uses.
 
 - It splits a mark's punctuation so that it's read as text, as in `i+{>><<}+}`. You also need that
   when a mark's text ends with `{`, as in `{++\emph{{>><<}++}`.
@@ -80,10 +80,10 @@ side of it. It has three uses.
 - It parts a deletion from the insertion after it, so that they don't share a signature.
 
 ### Broken marks
-A mark's *tokens* are its opener, such as `{++`, its closer, such as `++}`, and a replacement's `~>`.
-`parse` fails with `BrokenMarks` if a mark is unclosed, a replacement doesn't have exactly one `~>`,
-or a closer is *stray*, which means that it has no opener. It gives the line and column of each. A
-mark that has an unclosed one inside it counts as unclosed too.
+A mark's *tokens* are its opener, such as `{++`, its closer, such as `++}`, and a replacement's
+`~>`. `parse` fails with `BrokenMarks` if a mark is unclosed, a replacement doesn't have exactly one
+`~>`, or a closer is *stray*, which means that it has no opener. It gives the line and column of
+each. A mark that has an unclosed one inside it counts as unclosed too.
 
 `parse_lenient` reads any text. It lists the same things in `document.problems`, and treats each
 broken mark as plain text, which only goes if a whole mark around it throws it away.
@@ -269,17 +269,17 @@ The whole call fails with an `Objection`: `:broken_marks` if the document has pr
 - It can differ in its separators from the source before anything is settled, and from the current
   text after everything is.
 - With a save between, the order in which you settle marks can change its separators, and so whether
-  a stray closer is still reported. Say that you accept both marks in `{==a {++x==}y++}==}`, and save
-  after each. If the insertion goes first, you get `a x={>><<}=}y`, which parses. If the highlight
-  does, you get `a x==}y`, which has a stray closer. The other views agree.
+  a stray closer is still reported. Say that you accept both marks in `{==a {++x==}y++}==}`, and
+  save after each. If the insertion goes first, you get `a x={>><<}=}y`, which parses. If the
+  highlight does, you get `a x==}y`, which has a stray closer. The other views agree.
 
 **Positions and spans**
 - A deletion beside an insertion isn't a replacement, so the words of one don't map to the other's.
 - Mapping gives none between documents that were parsed from different texts, as those on either
   side of a save usually were. Texts are told apart by their SHA-256.
-- After a save, the old `:marked` is the new `:source`, but don't go through it on the way to another
-  view. It has both sides of a pending replacement, so a selection that goes through it loses its
-  replacement. In the example under "Saving", "quick" would come to an empty span.
+- After a save, the old `:marked` is the new `:source`, but don't go through it on the way to
+  another view. It has both sides of a pending replacement, so a selection that goes through it
+  loses its replacement. In the example under "Saving", "quick" would come to an empty span.
 - If the package writes a signature at the end of a replacement's side, a span takes it in only once
   it's saved. Take `{~~x~>{--a--}{++b++}{>>@ann<<}~~}`, reject the insertion, and accept the
   replacement. "x" then maps to `{--a--}` in the marked text, or to `{--a--}{>>@ann<<}` if you saved
@@ -349,8 +349,9 @@ is only tested, so a parser that called every mark broken would still meet these
 - If two versions of one source both have a byte of it, a position that leans toward it maps to the
   same side of the same byte, whatever has been settled in each. A span maps likewise if both
   versions have its first and last bytes.
-- Say that one version has only the old text of a replacement, and another only the new. If you select
-  all that one of them has of it, and that isn't empty, the mapped span has all that the other has.
+- Say that one version has only the old text of a replacement, and another only the new. If you
+  select all that one of them has of it, and that isn't empty, the mapped span has all that the
+  other has.
 - If both have something of it, a position just before what one has, leaning right, maps to just
   before what the other has. One just after, leaning left, maps to just after.
 - An empty span maps to an empty one, where a position that leans left goes.
@@ -389,9 +390,9 @@ Parsing, making a version and listing a mark's dependencies never loop forever.
   than it should. tests/hostile.tests checks that mapped positions keep their order, and never fall
   inside a character.
 - tests/model.tests compares settling, the views and mapping with a model that rewrites a tree.
-- It isn't proved that no text makes the package panic, or take quadratic time to parse, show, settle
-  or annotate. The package checks at run time that its indexes are in range, and that its spans cut
-  no character in two. test/large.stet tries a text of 15 MB, and several that nest 200,000 deep. It
-  settles them in five orders, and sends 100,000 requests at once.
+- It isn't proved that no text makes the package panic, or take quadratic time to parse, show,
+  settle or annotate. The package checks at run time that its indexes are in range, and that its
+  spans cut no character in two. test/large.stet tries a text of 15 MB, and several that nest
+  200,000 deep. It settles them in five orders, and sends 100,000 requests at once.
 - test/importer.sh runs the examples above from another project, and checks that `stet prove` passes
   there.
