@@ -57,10 +57,9 @@ the comments on marks, so correcting a word leaves a comment about its whole sen
 
 ### Authors
 CriticMarkup, whose marks these are, has no way to write an author. So a name goes inside a comment,
-where other tools pass over it. A name is one
-unbroken word after the `@`, and may have either apostrophe, as in `{>>@o'brien<<}`. The colon after
-a name can be `:` or the full-width `：`. The first of either ends the name, and any later one is
-among the words.
+where other tools pass over it. A name is one unbroken word after the `@`, and may have either
+apostrophe, as in `{>>@o'brien<<}`. The colon after a name can be `:` or the full-width `：`. The
+first of either ends the name, and any later one is among the words.
 
 A deletion that has no signature of its own, and is directly followed by a signed insertion, has
 that insertion's author. So both marks in `{--quick--}{++sly++}{>>@ann<<}` are Ann's. Nothing may
